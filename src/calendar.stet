@@ -1,0 +1,12 @@
+// Days are held as numbers, since the rules mostly compare and subtract them.
+import time
+
+pub type Day = time.DayNumber
+
+// The last day of anything that has no end date. It's 9999-12-31, which no report can go past.
+pub const forever: Day = 2_932_896
+
+// The days from `first` to `last`, including both.
+pub data Span { first: Day, last: Day } where first <= last
+
+pub fn Span.has(self, day: Day) -> Bool { @first <= day <= @last }

@@ -1,0 +1,27 @@
+// A subscription contract, and what it's worth in a month.
+import ./calendar { Day, Span }
+
+pub type Money = Decimal(2)
+pub type Price = Money where it >= 0
+pub type Seats = Int where it >= 0
+
+// A contract is billed `bills` times in every `months` months.
+pub data Period { bills: Int, months: Int } where 1 <= bills <= 52, months >= 1
+
+pub data Contract {
+  term: Span,
+  period: Period,
+  price: Price,  // for one seat, for one billing period
+  seats: Seats,
+}
+
+// Returns the contract's monthly value on the day. It's rounded here, once, to the nearest cent, so
+// that all later arithmetic is exact.
+pub fn Contract.value_on(self, day: Day) -> Price {
+  claim if not @term.has(day) { result == 0 }
+
+  if not @term.has(day) { return 0 }
+  bill = @price * @seats
+  bill.mul_div(@period.bills, @period.months, :half_up)
+    else panic("the reader refuses huge amounts")
+}

@@ -1,0 +1,32 @@
+import ./samples { day, monthly }
+
+fn value(price: Price, seats: Seats, period: Period) -> Money {
+  Contract { ..monthly("2026-01-01", "2026-12-31", price), seats, period }.value_on(
+    day("2026-06-30")
+  )
+}
+
+test "a bill is spread over its period" {
+  expect value(25, 4, Period { bills: 1, months: 1 }) == 100
+  expect value(300, 2, Period { bills: 1, months: 3 }) == 200
+  expect value(1200, 3, Period { bills: 1, months: 12 }) == 300
+  expect value(12, 1, Period { bills: 52, months: 12 }) == 52
+}
+
+test "a value is rounded once for the whole contract, with half a cent going up" {
+  yearly = Period { bills: 1, months: 12 }
+  expect value(100, 1, yearly) == 8.33
+  expect value(100, 3, yearly) == 25
+  expect value(0.06, 1, yearly) == 0.01
+  expect value(0.05, 1, yearly) == 0
+}
+
+test "a contract counts from its first day through its last" {
+  contract = monthly("2026-01-31", "2026-03-31", 10)
+  expect contract.value_on(day("2026-01-30")) == 0
+  expect contract.value_on(day("2026-01-31")) == 10
+  expect contract.value_on(day("2026-03-31")) == 10
+  expect contract.value_on(day("2026-04-01")) == 0
+}
+
+expect day("9999-12-31") == calendar.forever
