@@ -1,0 +1,158 @@
+// Reads the rows of the CSV file, and checks each one by itself. book.stet puts them together.
+import csv
+import time
+import unicode
+import ./calendar { Day, Span, forever }
+import ./contracts { Contract, Period, Price, Seats }
+
+// A mistake in the file.
+pub data Problem { line: Int, message: Text }
+
+pub data Subscription { line: Int, id: Text, customer: Text, contract: Contract }
+
+// There's no place here for one-time fees, so nothing that's worked out later can count one.
+pub data Rows { subscriptions: List<Subscription> = [] }
+
+type Kind = subscription | fee
+
+type Column = kind | customer | contract | start | end | period | price | seats | note
+
+// A cell that its row has no use for is refused, since its author must have meant something by it.
+table has_use_for(kind: Kind, column: Column) -> Bool {
+  _             | :kind or :customer or :contract or :start or :note => true
+  :subscription | _                => true
+  :fee          | :price or :seats => true
+  _             | _                => false
+}
+
+table NamedPeriod | bills: Int | months: Int {
+  weekly          | 52         | 12
+  monthly         | 1          | 1
+  quarterly       | 1          | 3
+  semiannual      | 1          | 6
+  annual          | 1          | 12
+  yearly          | 1          | 12
+}
+
+pub fn read_all(text: Str) -> Rows {
+  {
+    var reader = csv.named_reader(text, ','), rows = Rows {}
+    reader.rename_columns(name => name.trim().lower_ascii())
+    check_header(reader.names, reader.line)
+    while reader.next() {
+      if reader.row.all(cell => cell.is_blank()) { continue }
+      row = Row { reader }
+      rows.add(row, row.kind())
+    }
+
+    rows
+  } catch csv.ParseError(error) {
+    fail Problem { line: error.line, message: "{error.kind.message()}" }
+  }
+}
+
+// A misspelled column, if it were ignored, would give a wrong report that looks right.
+fn check_header(names: [Text], line: Int) {
+  if names.first_where(name => Column.from_name(name) is none) is some(unknown) {
+    known = Column.all.map(column => column.name).join(", ")
+    fail Problem { line, message: "unknown column \"{unknown}\": the columns are {known}" }
+  }
+
+  if not names.has("kind") {
+    fail Problem { line, message: "the header has no kind column" }
+  }
+}
+
+fn Rows.add(edit self, row: Row, kind: Kind) {
+  claim if kind is :fee { identical(self, old self) }
+
+  match kind {
+    :subscription => @subscriptions.push(row.subscription())
+    :fee => row.check_fee()
+  }
+}
+
+// The row that a reader is at.
+type Row { reader: read csv.Reader }
+
+fn Row.kind(self) -> Kind {
+  kinds = Kind.all.map(kind => kind.name).join(", ")
+  kind = Kind.from_name(@required(:kind).lower_ascii()) else fail @misfit(:kind, "one of {kinds}")
+  for column in Column.all {
+    if @has(column) and not has_use_for(kind, column) {
+      fail @problem("{column.name} has to be blank in a {kind.name} row")
+    }
+  }
+
+  kind
+}
+
+fn Row.subscription(self) -> Subscription {
+  Subscription {
+    line: @reader.line,
+    id: @required(:contract),
+    customer: @required(:customer),
+    contract: Contract {
+      term: @span(),
+      period: @period(),
+      price: @price(),
+      seats: if @has(:seats) { @seats() } else { 1 },
+    },
+  }
+}
+
+fn Row.check_fee(self) {
+  _ = @day(:start)
+  _ = @price()
+  if @has(:seats) { _ = @seats() }
+}
+
+fn Row.span(self) -> Span {
+  first = @day(:start)
+  last = if @has(:end) { @day(:end) } else { forever }
+  if last < first { fail @problem("end is before start") }
+  Span { first, last }
+}
+
+fn Row.day(self, column: Column) -> Day {
+  date = time.Date.parse(@required(column)) else fail @misfit(column, "a date such as 2026-01-31")
+  date.day_number()
+}
+
+fn Row.period(self) -> Period {
+  cell = @required(:period).lower_ascii()
+  if NamedPeriod.from_name(cell) is some(named) {
+    return Period { bills: named.bills, months: named.months }
+  }
+
+  if cell.to_int() is some(months) and months >= 1 { return Period { bills: 1, months } }
+  names = NamedPeriod.all.map(named => named.name).join(", ")
+  fail @misfit(:period, "{names} or a number of months")
+}
+
+fn Row.price(self) -> Price {
+  read_price(@required(:price)) else fail @misfit(:price, "an amount such as 1200 or 49.99")
+}
+
+fn read_price(text: Str) -> Price? { Price.of(try contracts.Money.read(text)) }
+
+fn Row.seats(self) -> Seats {
+  if @required(:seats).to_int() is some(seats) and seats >= 0 { return seats }
+  fail @misfit(:seats, "a whole number, 0 or more")
+}
+
+// A column that the file leaves out is blank in every row.
+fn Row.cell(self, column: Column) -> Str { unicode.trim(@reader.get(column.name) else "") }
+
+fn Row.has(self, column: Column) -> Bool { not @cell(column).is_empty() }
+
+fn Row.required(self, column: Column) -> Str {
+  if not @has(column) { fail @problem("{column.name} is missing") }
+  @cell(column)
+}
+
+fn Row.misfit(self, column: Column, expected: Str) -> Problem {
+  @problem("{column.name} is \"{@cell(column)}\", but has to be {expected}")
+}
+
+fn Row.problem(self, message: Str) -> Problem { Problem { line: @reader.line, message } }

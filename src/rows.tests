@@ -1,0 +1,71 @@
+import ./samples { day, monthly }
+
+const header = "kind,customer,contract,start,end,period,price,seats\n"
+
+fn refusal(text: Str) -> Text {
+  _ = read_all(text) catch problem { return "{problem.line}: {problem.message}" }
+  "accepted"
+}
+
+fn contract_in(row: Str) -> Contract { read_all("{header}{row}").subscriptions[0].contract }
+
+test "a subscription is read whatever its columns' order, case and padding" {
+  text = "\u{feff}Price, Kind ,start,end,contract,customer,period,note\r\n"
+    + ",,,,,,,\r\n"
+    + " 49.9 ,Subscription,2026-01-01,2026-12-31,A1,\"Acme, Inc.\",Monthly,anything\r\n"
+  contract = monthly("2026-01-01", "2026-12-31", 49.90)
+  expect read_all(text).subscriptions
+    == [Subscription { line: 3, id: "A1", customer: "Acme, Inc.", contract }]
+}
+
+test "a subscription with no end runs forever" {
+  expect contract_in("subscription,Acme,A1,2026-01-01,,monthly,10,3").term.last == forever
+}
+
+test "each billing period" {
+  (period, value) = each(
+    ("weekly", "780.00"),
+    ("monthly", "180.00"),
+    ("quarterly", "60.00"),
+    ("semiannual", "30.00"),
+    ("annual", "15.00"),
+    ("yearly", "15.00"),
+    ("18", "10.00"),
+  )
+  contract = contract_in("subscription,Acme,A1,2026-01-01,,{period},90,2")
+  expect "{contract.value_on(day("2026-01-31"))}" == value
+}
+
+test "a fee leaves nothing behind" {
+  expect read_all("{header}fee,Acme,,2026-01-01,,,5000,") == Rows {}
+}
+
+test "a bad header is refused" {
+  expect refusal("") == "1: the header has no kind column"
+  expect refusal("customer,price\n") == "1: the header has no kind column"
+  expect refusal("kind,seat\n").starts_with(`1: unknown column "seat": the columns are kind, `)
+  expect refusal("kind,price,Price\n").starts_with("1: ")
+}
+
+test "a bad row is refused, with its line" {
+  (row, message) = each(
+    (",Acme,A1,2026-01-01,,monthly,10,", "kind is missing"),
+    ("refund,Acme,A1,2026-01-01,,,10,", `kind is "refund", but has to be one of subscription, `),
+    ("subscription,,A1,2026-01-01,,monthly,10,", "customer is missing"),
+    ("subscription,Acme,,2026-01-01,,monthly,10,", "contract is missing"),
+    ("subscription,Acme,A1,2026-02-29,,monthly,10,", `start is "2026-02-29", but has to be a date`),
+    ("subscription,Acme,A1,2026-01-02,2026-01-01,monthly,10,", "end is before start"),
+    ("subscription,Acme,A1,2026-01-01,,,10,", "period is missing"),
+    ("subscription,Acme,A1,2026-01-01,,once,10,", `period is "once", but has to be weekly, `),
+    ("subscription,Acme,A1,2026-01-01,,0,10,", `period is "0"`),
+    ("subscription,Acme,A1,2026-01-01,,monthly,-1,", `price is "-1"`),
+    ("subscription,Acme,A1,2026-01-01,,monthly,1.005,", `price is "1.005"`),
+    (`subscription,Acme,A1,2026-01-01,,monthly,"1,200",`, `price is "1,200"`),
+    ("subscription,Acme,A1,2026-01-01,,monthly,10,-1", `seats is "-1"`),
+    ("subscription,Acme,A1,2026-01-01,,monthly,10,1.5", `seats is "1.5"`),
+    ("fee,Acme,,2026-01-01,,monthly,10,", "period has to be blank in a fee row"),
+    ("fee,Acme,,2026-01-01,,,,", "price is missing"),
+    ("fee,Acme", ""),
+  )
+  expect refusal("{header}\n{row}\n").starts_with("3: {message}")
+}
