@@ -45,6 +45,7 @@ pub fn history(account: Account, month_ends: [Day]) -> List<Step> {
   var steps = List<Step>(), standing = Standing.prospect, opening: Price = 0
   for day in month_ends {
     invariant (standing == :prospect) == every step in steps { step.closing == 0 }
+
     closing = account.revenue_on(day)
     movement = classify(standing, opening, closing, account.is_retained_on(day))
     steps.push(Step { opening, closing, movement })

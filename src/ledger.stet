@@ -1,0 +1,68 @@
+// Adds the customers' movements up into one account for each month.
+import ./accounts { Account }
+import ./calendar { Day }
+import ./contracts { Money }
+import ./movements { Movement, Step }
+
+// Reductions and losses are negative.
+pub type Month {
+  pub readonly opening: Money = 0,
+  pub readonly new: Money = 0,
+  pub readonly expanded: Money = 0,
+  pub readonly reduced: Money = 0,
+  pub readonly lost: Money = 0,
+  pub readonly returning: Money = 0,
+  pub readonly closing: Money = 0,
+  pub readonly paying_customers: Size = 0,
+}
+  claim @opening + @new + @expanded + @reduced + @lost + @returning == @closing
+  claim @new >= 0 and @expanded >= 0 and @returning >= 0 and @reduced <= 0 and @lost <= 0
+
+pub fn Month.total(self, movement: Movement) -> Money {
+  match movement {
+    :new => @new
+    :expanded => @expanded
+    :reduced => @reduced
+    :lost => @lost
+    :returning => @returning
+  }
+}
+
+// The closing revenue is added up by itself, and isn't worked out from the movements.
+fn Month.add(edit self, step: Step) {
+  claim @opening == old @opening + step.opening and @closing == old @closing + step.closing
+  claim every movement: Movement {
+    @total(movement)
+      == (old self).total(movement) + if step.movement == movement { step.change() } else { 0 }
+  }
+
+  @opening += step.opening
+  @closing += step.closing
+  if step.closing > 0 { @paying_customers += 1 }
+  movement = step.movement else return
+  match movement {
+    :new => @new += step.change()
+    :expanded => @expanded += step.change()
+    :reduced => @reduced += step.change()
+    :lost => @lost += step.change()
+    :returning => @returning += step.change()
+  }
+}
+
+pub fn tally(accounts: [Account], month_ends: [Day]) -> List<Month> {
+  claim result.size == month_ends.size
+  claim every i, month in result {
+    month.closing == accounts.sum(account => account.revenue_on(month_ends[i]))
+  }
+
+  claim every i, month in result {
+    month.opening == if i == 0 { 0 } else { result[i - 1].closing }
+  }
+
+  var months = List.filled(month_ends.size, Month {})
+  for account in accounts {
+    for i, step in movements.history(account, month_ends) { months[i].add(step) }
+  }
+
+  months
+}
