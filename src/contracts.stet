@@ -23,5 +23,11 @@ pub fn Contract.value_on(self, day: Day) -> Price {
   if not @term.has(day) { return 0 }
   bill = @price * @seats
   bill.mul_div(@period.bills, @period.months, :half_up)
-    else panic("the reader refuses huge amounts")
+    else panic("a book has no contract without an upper bound")
+}
+
+// Returns an amount that neither a bill nor a monthly value exceeds, or none if it's too large.
+pub fn Contract.upper_bound(self) -> Money? {
+  bill = try @price.units.checked_mul(@seats)
+  Money.units(try bill.checked_mul(@period.bills))
 }
