@@ -34,6 +34,13 @@ table NamedPeriod | bills: Int | months: Int {
   yearly          | 1          | 12
 }
 
+pub fn decode(input: [u8]) -> Str {
+  if input.utf8() is some(text) { return text }
+  index = input.split('\n').list().find_where(line => line.utf8() is none)
+    else panic("valid lines make a valid text")
+  fail Problem { line: index + 1, message: "the text isn't UTF-8" }
+}
+
 pub fn read_all(text: Str) -> Rows {
   {
     var reader = csv.named_reader(text, ','), rows = Rows {}

@@ -1,0 +1,66 @@
+// These tests run the real main on a simulated machine.
+import server/scenarios { CommandResult, run_command }
+
+const small = """
+  kind,customer,contract,start,end,period,price,seats
+  subscription,Acme,A1,2026-01-15,,annual,1200,12
+  fee,Acme,,2026-01-15,,,5000,
+  subscription,Birch,B1,2026-01-01,2026-01-31,monthly,49.99,
+  subscription,Birch,B2,2026-04-01,,quarterly,100,
+  """
+
+fn with_tool(scene: fn()) {
+  scenarios.run(main, autostart: false, files: [("small.csv", small)], scene)
+}
+
+fn failure(exit_code: u8, message: Str) -> CommandResult {
+  CommandResult { exit_code, stderr: "mrr: {message}\n" }
+}
+
+test "the report runs from the first contract to last month" with scenarios {
+  with_tool(() => {
+    expect run_command("small.csv --today 2026-05-31").stdout.starts_with("""
+      Monthly recurring revenue
+
+      Month     Opening       New  Expanded  Reduced    Lost  Returning   Closing  Customers
+      2026-01      0.00  1,249.99      0.00     0.00    0.00       0.00  1,249.99          2
+      2026-02  1,249.99      0.00      0.00     0.00  -49.99       0.00  1,200.00          1
+      2026-03  1,200.00      0.00      0.00     0.00    0.00       0.00  1,200.00          1
+      2026-04  1,200.00      0.00      0.00     0.00    0.00      33.33  1,233.33          2
+      """)
+  })
+}
+
+test "a report that starts late still knows who is returning" with scenarios {
+  with_tool(() => {
+    expect run_command("- --from 2026-04 --to 2026-04", input: small).stdout.starts_with("""
+      Monthly recurring revenue
+
+      Month     Opening   New  Expanded  Reduced  Lost  Returning   Closing  Customers
+      2026-04  1,200.00  0.00      0.00     0.00  0.00      33.33  1,233.33          2
+      """)
+  })
+}
+
+test "a month with no contracts yet is a row of zeros" with scenarios {
+  with_tool(() => {
+    result = run_command("- --to 2025-12", input: each("kind\n", small))
+    expect result.stdout.contains(
+      "\n2025-12     0.00  0.00      0.00     0.00  0.00       0.00     0.00          0\n"
+    )
+  })
+}
+
+test "a mistake gives an error and no report" with scenarios {
+  with_tool(() => {
+    expect run_command("-", input: "{small}\nfee,Acme,,,,,5,")
+      == failure(1, "line 6: start is missing")
+    expect run_command("-", input: concat(["kind\n", [u8(0xff)]]))
+      == failure(1, "line 2: the text isn't UTF-8")
+    expect run_command("x.csv") == failure(2, `"x.csv": no such file or folder`)
+    expect run_command("small.csv --from 2026-03 --to 2026-02")
+      == failure(2, "--from is after 2026-02, the report's last month")
+    expect run_command("small.csv --today 0000-01-31") == failure(2, "no month ends before --today")
+    expect run_command("small.csv --to 2026-13").exit_code == 2
+  })
+}
