@@ -1,13 +1,26 @@
 // Puts the file's rows together as customers' accounts, and checks that they agree.
 import unicode
 import ./accounts { Account }
-import ./contracts { Money }
-import ./rows { Problem, Subscription }
+import ./calendar { Day, Span }
+import ./contracts { Contract, Money }
+import ./rows { Amendment, Problem, Subscription }
 
 // Returns the accounts in the order of their names.
 pub fn read_accounts(text: Str) -> List<Account> {
   all = rows.read_all(text)
-  subscriptions = index_by_id(all.subscriptions).values()
+  var by_id = index_by_id(all.subscriptions)
+  for amendment in all.amendments {
+    edit subscription =
+      by_id.get(amendment.id) else fail amendment.problem("has no subscription row")
+    if amendment.customer is some(customer)
+        and not is_same_customer(customer, subscription.customer) {
+      fail amendment.problem("belongs to \"{subscription.customer}\"")
+    }
+
+    amend(edit subscription.contract, amendment)
+  }
+
+  subscriptions = by_id.values()
   check_amounts_fit(subscriptions)
   group_by_customer(subscriptions)
 }
@@ -25,6 +38,37 @@ fn index_by_id(subscriptions: [Subscription]) -> Map<Text, Subscription> {
 
   by_id
 }
+
+fn amend(edit contract: Contract, amendment: Amendment) {
+  match amendment.event {
+    :change(day, price, seats) => {
+      check_in_term(contract, Span { first: day, last: day }, amendment)
+      if price is some(value) {
+        add_change(edit contract.price_changes, day, value, amendment)
+      }
+
+      if seats is some(value) {
+        add_change(edit contract.seat_changes, day, value, amendment)
+      }
+    }
+  }
+}
+
+// A row that misses its contract altogether most likely has the wrong date or the wrong contract.
+fn check_in_term(contract: Contract, span: Span, amendment: Amendment) {
+  if span.last < contract.term.first { fail amendment.problem("hasn't started by then") }
+  if span.first > contract.term.last { fail amendment.problem("has ended by then") }
+}
+
+fn add_change<T: Plain>(edit changes: Map<Day, T>, day: Day, value: T, amendment: Amendment) {
+  if changes.has(day) {
+    fail amendment.problem("already has such a change on that day")
+  }
+
+  changes[day] = value
+}
+
+fn is_same_customer(a: Str, b: Str) -> Bool { unicode.name_key(a) == unicode.name_key(b) }
 
 // No amount in a report is more than all the contracts together, so after this none can overflow.
 fn check_amounts_fit(subscriptions: [Subscription]) {

@@ -1,3 +1,5 @@
+import ./samples { day }
+
 const header = "kind,customer,contract,start,end,period,price,seats\n"
 
 fn refusal(lines: [Str]) -> Text {
@@ -6,6 +8,14 @@ fn refusal(lines: [Str]) -> Text {
   }
 
   "accepted"
+}
+
+const acme = "subscription,Acme,A1,2026-01-01,2026-12-31,monthly,10,2"
+
+// Returns the first customer's revenue on each of these days of 2026.
+fn revenue(lines: [Str], days: [Str]) -> Text {
+  account = read_accounts("{header}{lines.join("\n")}")[0]
+  days.map(date => "{account.revenue_on(day("2026-{date}"))}").join(" ")
 }
 
 test "contracts are grouped by customer, whatever the name's case" {
@@ -28,7 +38,30 @@ test "a contract can't be listed twice" {
 test "amounts that could overflow are refused" {
   most = "subscription,Acme,A1,2026-01-01,,monthly,92233720368547758.07"
   expect refusal(["{most},1"]) == "accepted"
+  expect refusal(["{most},1", "change,,A1,2026-02-01,,,,2"])
+    == "2: the amounts are too large to add up"
   expect refusal(["{most},2"]) == "2: the amounts are too large to add up"
   expect refusal(["{most},1", "subscription,Zeta,Z1,2026-01-01,,monthly,0.01,"])
     == "3: the amounts are too large to add up"
+}
+
+test "the latest change of seats or of price applies, in whatever order they're listed" {
+  lines = [
+    "change,,A1,2026-04-01,,,,1",
+    acme,
+    "change,ACME,A1,2026-02-01,,,,5",
+    "change,,A1,2026-03-01,,,12,",
+  ]
+  expect revenue(lines, ["01-31", "02-01", "03-01", "04-01"]) == "20.00 50.00 60.00 12.00"
+}
+
+test "a row has to fit its contract" {
+  (row, message) = each(
+    ("change,,A2,2026-02-01,,,,5", `"A2" has no subscription row`),
+    ("change,Zeta,A1,2026-02-01,,,,5", `"A1" belongs to "Acme"`),
+    ("change,,A1,2025-12-31,,,,5", `"A1" hasn't started by then`),
+    ("change,,A1,2027-01-01,,,,5", `"A1" has ended by then`),
+    ("change,,A1,2026-06-01,,,,5", `"A1" already has such a change on that day`),
+  )
+  expect refusal([acme, "change,,A1,2026-06-01,,,,3", row]) == "4: contract {message}"
 }

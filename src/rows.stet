@@ -10,19 +10,28 @@ pub data Problem { line: Int, message: Text }
 
 pub data Subscription { line: Int, id: Text, customer: Text, contract: Contract }
 
-// There's no place here for one-time fees, so nothing that's worked out later can count one.
-pub data Rows { subscriptions: List<Subscription> = [] }
+// A row about a contract that has a subscription row of its own, anywhere in the file.
+pub data Amendment { line: Int, id: Text, customer: Text?, event: Event }
 
-type Kind = subscription | fee
+pub fn Amendment.problem(self, about_contract: Str) -> Problem {
+  Problem { line: @line, message: "contract \"{@id}\" {about_contract}" }
+}
+
+pub type Event = change(day: Day, price: Price?, seats: Seats?)
+
+// There's no place here for one-time fees, so nothing that's worked out later can count one.
+pub data Rows { subscriptions: List<Subscription> = [], amendments: List<Amendment> = [] }
+
+type Kind = subscription | change | fee
 
 type Column = kind | customer | contract | start | end | period | price | seats | note
 
 // A cell that its row has no use for is refused, since its author must have meant something by it.
 table has_use_for(kind: Kind, column: Column) -> Bool {
-  _             | :kind or :customer or :contract or :start or :note => true
-  :subscription | _                => true
-  :fee          | :price or :seats => true
-  _             | _                => false
+  _               | :kind or :customer or :contract or :start or :note => true
+  :subscription   | _                => true
+  :change or :fee | :price or :seats => true
+  _               | _                => false
 }
 
 table NamedPeriod | bills: Int | months: Int {
@@ -75,6 +84,7 @@ fn Rows.add(edit self, row: Row, kind: Kind) {
 
   match kind {
     :subscription => @subscriptions.push(row.subscription())
+    :change => @amendments.push(row.amendment(row.change()))
     :fee => row.check_fee()
   }
 }
@@ -106,6 +116,17 @@ fn Row.subscription(self) -> Subscription {
       seats: if @has(:seats) { @seats() } else { 1 },
     },
   }
+}
+
+fn Row.amendment(self, take event: Event) -> Amendment {
+  Amendment { line: @reader.line, id: @required(:contract), customer: @optional(:customer), event }
+}
+
+fn Row.change(self) -> Event {
+  if not @has(:price) and not @has(:seats) { fail @problem("a change needs a price or seats") }
+  price = if @has(:price) { some(@price()) } else { none }
+  seats = if @has(:seats) { some(@seats()) } else { none }
+  :change(@day(:start), price, seats)
 }
 
 fn Row.check_fee(self) {
@@ -152,6 +173,10 @@ fn Row.seats(self) -> Seats {
 fn Row.cell(self, column: Column) -> Str { unicode.trim(@reader.get(column.name) else "") }
 
 fn Row.has(self, column: Column) -> Bool { not @cell(column).is_empty() }
+
+fn Row.optional(self, column: Column) -> Str? {
+  if @has(column) { @cell(column) } else { none }
+}
 
 fn Row.required(self, column: Column) -> Str {
   if not @has(column) { fail @problem("{column.name} is missing") }

@@ -65,6 +65,8 @@ test "a bad row is refused, with its line" {
     ("subscription,Acme,A1,2026-01-01,,monthly,10,1.5", `seats is "1.5"`),
     ("fee,Acme,,2026-01-01,,monthly,10,", "period has to be blank in a fee row"),
     ("fee,Acme,,2026-01-01,,,,", "price is missing"),
+    ("change,,A1,2026-01-01,,,,", "a change needs a price or seats"),
+    ("change,,A1,2026-01-01,2026-02-01,,,5", "end has to be blank in a change row"),
     ("fee,Acme", ""),
   )
   expect refusal("{header}\n{row}\n").starts_with("3: {message}")
