@@ -51,6 +51,10 @@ fn amend(edit contract: Contract, amendment: Amendment) {
         add_change(edit contract.seat_changes, day, value, amendment)
       }
     }
+    :discount(discount) => {
+      check_in_term(contract, discount.span, amendment)
+      contract.discounts.push(discount)
+    }
   }
 }
 

@@ -65,3 +65,15 @@ test "a row has to fit its contract" {
   )
   expect refusal([acme, "change,,A1,2026-06-01,,,,3", row]) == "4: contract {message}"
 }
+
+test "a discount applies from its first day through its last" {
+  text = """
+    kind,customer,contract,start,end,period,price,discount
+    subscription,Acme,A1,2026-01-01,,monthly,100,
+    discount,,A1,2026-02-01,2026-02-28,,,15%
+    """
+  account = read_accounts(text)[0]
+  days = ["2026-01-31", "2026-02-01", "2026-02-28", "2026-03-01"]
+  expect days.map(date => "{account.revenue_on(day(date))}").join(" ")
+    == "100.00 85.00 85.00 100.00"
+}

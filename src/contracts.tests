@@ -1,4 +1,4 @@
-import ./samples { day, monthly }
+import ./samples { day, monthly, span }
 
 fn value(price: Price, seats: Seats, period: Period) -> Money {
   Contract { ..monthly("2026-01-01", "2026-12-31", price), seats, period }.value_on(
@@ -27,6 +27,27 @@ test "a contract counts from its first day through its last" {
   expect contract.value_on(day("2026-01-31")) == 10
   expect contract.value_on(day("2026-03-31")) == 10
   expect contract.value_on(day("2026-04-01")) == 0
+}
+
+fn discounted(price: Price, months: Int, sizes: [DiscountSize]) -> Money {
+  year = monthly("2026-01-01", "2026-12-31", price)
+  discounts = sizes.map(size => Discount { span: span("2026-01-01", "2026-01-31"), size })
+  Contract { ..year, seats: 2, period: Period { bills: 1, months }, discounts }.value_on(
+    day("2026-01-31")
+  )
+}
+
+test "discounts come off the full bill, before it's spread or rounded" {
+  expect discounted(50, 1, [:percent(12.5)]) == 87.50
+  expect discounted(600, 12, [:amount(120)]) == 90
+  expect discounted(50, 1, [:amount(5), :percent(10), :percent(20)]) == 65
+  expect discounted(0.10, 2, [:percent(55)]) == 0.05
+  expect discounted(0.05, 2, [:percent(52)]) == 0.02
+}
+
+test "discounts never make a contract worth less than nothing" {
+  expect discounted(50, 1, [:amount(100.01)]) == 0
+  expect discounted(50, 1, [:percent(60), :percent(60)]) == 0
 }
 
 expect day("9999-12-31") == calendar.forever

@@ -3,7 +3,7 @@ import csv
 import time
 import unicode
 import ./calendar { Day, Span, forever }
-import ./contracts { Contract, Period, Price, Seats }
+import ./contracts { Contract, Discount, DiscountSize, Percent, PercentOff, Period, Price, Seats }
 
 // A mistake in the file.
 pub data Problem { line: Int, message: Text }
@@ -17,21 +17,24 @@ pub fn Amendment.problem(self, about_contract: Str) -> Problem {
   Problem { line: @line, message: "contract \"{@id}\" {about_contract}" }
 }
 
-pub type Event = change(day: Day, price: Price?, seats: Seats?)
+pub type Event = change(day: Day, price: Price?, seats: Seats?) | discount(Discount)
 
 // There's no place here for one-time fees, so nothing that's worked out later can count one.
 pub data Rows { subscriptions: List<Subscription> = [], amendments: List<Amendment> = [] }
 
-type Kind = subscription | change | fee
+type Kind = subscription | change | discount | fee
 
-type Column = kind | customer | contract | start | end | period | price | seats | note
+type Column = kind | customer | contract | start | end | period | price | seats | discount | note
 
 // A cell that its row has no use for is refused, since its author must have meant something by it.
 table has_use_for(kind: Kind, column: Column) -> Bool {
-  _               | :kind or :customer or :contract or :start or :note => true
-  :subscription   | _                => true
-  :change or :fee | :price or :seats => true
-  _               | _                => false
+  _               | :kind or :note         => true
+  _               | :customer or :contract => true
+  _               | :start                 => true
+  :subscription   | _                      => true
+  :change or :fee | :price or :seats       => true
+  :discount       | :end or :discount      => true
+  _               | _                      => false
 }
 
 table NamedPeriod | bills: Int | months: Int {
@@ -85,6 +88,7 @@ fn Rows.add(edit self, row: Row, kind: Kind) {
   match kind {
     :subscription => @subscriptions.push(row.subscription())
     :change => @amendments.push(row.amendment(row.change()))
+    :discount => @amendments.push(row.amendment(:discount(row.discount())))
     :fee => row.check_fee()
   }
 }
@@ -114,6 +118,7 @@ fn Row.subscription(self) -> Subscription {
       period: @period(),
       price: @price(),
       seats: if @has(:seats) { @seats() } else { 1 },
+      discounts: if @has(:discount) { [@discount()] } else { [] },
     },
   }
 }
@@ -127,6 +132,17 @@ fn Row.change(self) -> Event {
   price = if @has(:price) { some(@price()) } else { none }
   seats = if @has(:seats) { some(@seats()) } else { none }
   :change(@day(:start), price, seats)
+}
+
+fn Row.discount(self) -> Discount {
+  size = read_discount(@required(:discount))
+    else fail @misfit(:discount, "an amount such as 25.00, or from 0% to 100%")
+  Discount { span: @span(), size }
+}
+
+fn read_discount(text: Str) -> DiscountSize? {
+  number = text.strip_suffix("%") else return :amount(try read_price(text))
+  :percent(try PercentOff.of(try Percent.read(number)))
 }
 
 fn Row.check_fee(self) {

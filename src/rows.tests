@@ -71,3 +71,15 @@ test "a bad row is refused, with its line" {
   )
   expect refusal("{header}\n{row}\n").starts_with("3: {message}")
 }
+
+test "a discount is a percentage or an amount" {
+  expect read_discount("12.5%") == :percent(12.5)
+  expect read_discount("12.5") == :amount(12.5)
+  expect read_discount(each("100.01%", "-1%", "-1", "%", "ten")) is none
+}
+
+test "a subscription's own discount lasts for its term" {
+  text =
+    "kind,customer,contract,start,period,price,discount\nsubscription,Acme,A1,2026-01-01,1,80,25%"
+  expect read_all(text).subscriptions[0].contract.value_on(forever) == 60
+}
