@@ -55,6 +55,10 @@ fn amend(edit contract: Contract, amendment: Amendment) {
       check_in_term(contract, discount.span, amendment)
       contract.discounts.push(discount)
     }
+    :pause(span) => {
+      check_in_term(contract, span, amendment)
+      contract.pauses.push(span)
+    }
   }
 }
 

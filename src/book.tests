@@ -77,3 +77,9 @@ test "a discount applies from its first day through its last" {
   expect days.map(date => "{account.revenue_on(day(date))}").join(" ")
     == "100.00 85.00 85.00 100.00"
 }
+
+test "a paused contract is worth nothing until it resumes" {
+  lines = [acme, "pause,,A1,2026-02-01,2026-02-28,,,", "pause,,A1,2026-06-30,,,,"]
+  expect revenue(lines, ["01-31", "02-01", "02-28", "03-01", "06-30", "12-31"])
+    == "20.00 0.00 0.00 20.00 0.00 0.00"
+}

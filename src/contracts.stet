@@ -23,13 +23,16 @@ pub data Contract {
   price_changes: Map<Day, Price> = Map(),
   seat_changes: Map<Day, Seats> = Map(),
   discounts: List<Discount> = [],
+  pauses: List<Span> = [],
 }
+
+fn Contract.is_paused_on(self, day: Day) -> Bool { @pauses.any(pause => pause.has(day)) }
 
 // Returns the contract's monthly value on the day.
 pub fn Contract.value_on(self, day: Day) -> Price {
-  claim if not @term.has(day) { result == 0 }
+  claim if not @term.has(day) or @is_paused_on(day) { result == 0 }
 
-  if not @term.has(day) { return 0 }
+  if not @term.has(day) or @is_paused_on(day) { return 0 }
   bill = (latest(@price_changes, day) else @price) * (latest(@seat_changes, day) else @seats)
   var taken_off: i128 = 0
   for discount in @discounts {

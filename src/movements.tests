@@ -1,5 +1,5 @@
 import ./contracts { Contract }
-import ./samples { day, monthly }
+import ./samples { day, monthly, span }
 
 // Describes the customer's months from January to May 2026.
 fn story(take contracts: List<Contract>) -> Text {
@@ -35,4 +35,10 @@ test "a customer on a free plan is only lost when that ends" {
 
 test "a contract that spans no month end is never seen" {
   expect story([monthly("2026-02-02", "2026-02-27", 30)]) == "-, -, -, -, -"
+}
+
+test "a pause is a reduction, and not a loss" {
+  pause = span("2026-02-10", "2026-04-09")
+  expect story([Contract { ..monthly("2026-01-01", "2026-12-31", 30), pauses: [pause] }])
+    == "new 30.00, reduced -30.00, -, expanded 30.00, -"
 }

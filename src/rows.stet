@@ -17,12 +17,12 @@ pub fn Amendment.problem(self, about_contract: Str) -> Problem {
   Problem { line: @line, message: "contract \"{@id}\" {about_contract}" }
 }
 
-pub type Event = change(day: Day, price: Price?, seats: Seats?) | discount(Discount)
+pub type Event = change(day: Day, price: Price?, seats: Seats?) | discount(Discount) | pause(Span)
 
 // There's no place here for one-time fees, so nothing that's worked out later can count one.
 pub data Rows { subscriptions: List<Subscription> = [], amendments: List<Amendment> = [] }
 
-type Kind = subscription | change | discount | fee
+type Kind = subscription | change | discount | pause | fee
 
 type Column = kind | customer | contract | start | end | period | price | seats | discount | note
 
@@ -33,6 +33,7 @@ table has_use_for(kind: Kind, column: Column) -> Bool {
   _               | :start                 => true
   :subscription   | _                      => true
   :change or :fee | :price or :seats       => true
+  :pause          | :end                   => true
   :discount       | :end or :discount      => true
   _               | _                      => false
 }
@@ -89,6 +90,7 @@ fn Rows.add(edit self, row: Row, kind: Kind) {
     :subscription => @subscriptions.push(row.subscription())
     :change => @amendments.push(row.amendment(row.change()))
     :discount => @amendments.push(row.amendment(:discount(row.discount())))
+    :pause => @amendments.push(row.amendment(:pause(row.span())))
     :fee => row.check_fee()
   }
 }
