@@ -5,41 +5,44 @@ import ./calendar { Day, Span }
 import ./contracts { Contract, Money }
 import ./rows { Amendment, Problem, Subscription }
 
+// A subscription whose other rows are still being applied. Its term stays as it was signed until
+// they all have been, so that their order doesn't matter.
+type Draft { subscription: Subscription, last_day: Int }
+
 // Returns the accounts in the order of their names.
 pub fn read_accounts(text: Str) -> List<Account> {
   all = rows.read_all(text)
-  var by_id = index_by_id(all.subscriptions)
+  var drafts = index_by_id(all.subscriptions)
   for amendment in all.amendments {
-    edit subscription =
-      by_id.get(amendment.id) else fail amendment.problem("has no subscription row")
-    if amendment.customer is some(customer)
-        and not is_same_customer(customer, subscription.customer) {
-      fail amendment.problem("belongs to \"{subscription.customer}\"")
-    }
-
-    amend(edit subscription.contract, amendment)
+    edit draft = drafts.get(amendment.id) else fail amendment.problem("has no subscription row")
+    draft.amend(amendment)
   }
 
-  subscriptions = by_id.values()
+  subscriptions = drafts.filter_map((_, draft) => draft.finish())
   check_amounts_fit(subscriptions)
   group_by_customer(subscriptions)
 }
 
-fn index_by_id(subscriptions: [Subscription]) -> Map<Text, Subscription> {
-  var by_id = Map<Text, Subscription>()
+fn index_by_id(subscriptions: [Subscription]) -> Map<Text, Draft> {
+  var drafts = Map<Text, Draft>()
   for subscription in subscriptions {
-    if by_id.get(subscription.id) is some(earlier) {
-      message = "contract \"{subscription.id}\" is already on line {earlier.line}"
+    if drafts.get(subscription.id) is some(earlier) {
+      message = "contract \"{subscription.id}\" is already on line {earlier.subscription.line}"
       fail Problem { line: subscription.line, message }
     }
 
-    by_id[subscription.id] = subscription
+    drafts[subscription.id] = Draft { subscription, last_day: subscription.contract.term.last }
   }
 
-  by_id
+  drafts
 }
 
-fn amend(edit contract: Contract, amendment: Amendment) {
+fn Draft.amend(edit self, amendment: Amendment) {
+  if amendment.customer is some(named) and not is_same_customer(named, @subscription.customer) {
+    fail amendment.problem("belongs to \"{@subscription.customer}\"")
+  }
+
+  edit contract = @subscription.contract
   match amendment.event {
     :change(day, price, seats) => {
       check_in_term(contract, Span { first: day, last: day }, amendment)
@@ -59,7 +62,20 @@ fn amend(edit contract: Contract, amendment: Amendment) {
       check_in_term(contract, span, amendment)
       contract.pauses.push(span)
     }
+    :cancel(last_day) => @end_by(last_day)
+    :notice(day) if day < contract.term.first => @end_by(day)
+    :notice(day) => @end_by(contract.billing_period_end(day))
   }
+}
+
+fn Draft.end_by(edit self, last_day: Int) { @last_day = min(@last_day, last_day) }
+
+// Returns none if the contract was canceled before it began.
+fn Draft.finish(self) -> Subscription? {
+  if @last_day < @subscription.contract.term.first { return none }
+  var subscription = @subscription
+  subscription.contract.term.last = @last_day
+  subscription
 }
 
 // A row that misses its contract altogether most likely has the wrong date or the wrong contract.

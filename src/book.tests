@@ -83,3 +83,25 @@ test "a paused contract is worth nothing until it resumes" {
   expect revenue(lines, ["01-31", "02-01", "02-28", "03-01", "06-30", "12-31"])
     == "20.00 0.00 0.00 20.00 0.00 0.00"
 }
+
+test "a cancellation ends the contract on its end date, or else with the billing period" {
+  days = ["03-10", "03-11", "03-31", "04-01"]
+  expect revenue([acme, "cancel,,A1,,2026-03-10,,,"], days) == "20.00 0.00 0.00 0.00"
+  expect revenue([acme, "cancel,,A1,2026-01-05,2026-03-10,,,"], days) == "20.00 0.00 0.00 0.00"
+  expect revenue([acme, "cancel,,A1,2026-03-10,,,,"], days) == "20.00 20.00 20.00 0.00"
+}
+
+test "a cancellation never makes a contract longer" {
+  lines = [
+    acme,
+    "cancel,,A1,,2026-03-31,,,",
+    "cancel,,A1,,2027-06-30,,,",
+    "change,,A1,2026-05-01,,,,9",
+  ]
+  expect revenue(lines, ["03-31", "04-01", "05-01"]) == "20.00 0.00 0.00"
+}
+
+test "a contract that's canceled before it begins is left out" {
+  cancellation = each("cancel,,A1,2025-12-31,,,,", "cancel,,A1,,2025-12-31,,,")
+  expect read_accounts("{header}{acme}\n{cancellation}").is_empty()
+}

@@ -1,12 +1,22 @@
 // A subscription contract, and what it's worth in a month.
-import ./calendar { Day, Span }
+import time { Date }
+import ./calendar { Day, Span, forever }
 
 pub type Money = Decimal(2)
 pub type Price = Money where it >= 0
 pub type Seats = Int where it >= 0
 
-// A contract is billed `bills` times in every `months` months.
-pub data Period { bills: Int, months: Int } where 1 <= bills <= 52, months >= 1
+pub type Period = weekly | months(MonthCount)
+pub type MonthCount = Int where it >= 1
+
+// There are `bill_count` bills in every `month_count` months.
+fn Period.bill_count(self) -> Int {
+  if self is :weekly { 52 } else { 1 }
+}
+
+fn Period.month_count(self) -> Int {
+  if self is :months(count) { count } else { 12 }
+}
 
 pub type Percent = Decimal(2)
 pub type PercentOff = Percent where 0 <= it <= 100
@@ -61,11 +71,11 @@ fn per_month(exact_bill: i128, period: Period) -> Price {
   require exact_bill >= 0
 
   // The result is the nearest cent, and half a cent goes up.
-  claim (result.units * 10_000 - 5_000) * period.months <= exact_bill * period.bills
-  claim exact_bill * period.bills < (result.units * 10_000 + 5_000) * period.months
+  claim (result.units * 10_000 - 5_000) * period.month_count() <= exact_bill * period.bill_count()
+  claim exact_bill * period.bill_count() < (result.units * 10_000 + 5_000) * period.month_count()
 
-  divisor = i128(period.months) * parts_per_cent
-  Money.units(Int((exact_bill * period.bills + divisor / 2) / divisor))
+  divisor = i128(period.month_count()) * parts_per_cent
+  Money.units(Int((exact_bill * period.bill_count() + divisor / 2) / divisor))
 }
 
 // Returns the change that's in effect on the day, if there has been one.
@@ -81,10 +91,24 @@ fn latest<T: Plain>(changes: Map<Day, T>, day: Day) -> T? {
   found
 }
 
+// Returns the last day of the billing period that `day` is in. Periods are counted from the
+// contract's first day, and one that would begin on a day that a month lacks begins on its last.
+pub fn Contract.billing_period_end(self, day: Day) -> Day {
+  require day >= @term.first
+
+  :months(length) = @period else return min(day + 6 - (day - @term.first) % 7, forever)
+  start = Date.from_day_number(@term.first)
+  date = Date.from_day_number(day)
+  var elapsed = start.year_month().months_until(date.year_month())
+  if date.day < min(start.day, date.year_month().last_day().day) { elapsed -= 1 }
+  next = start.plus_months((elapsed / length + 1) * length) else return forever
+  next.day_number() - 1
+}
+
 // Returns an amount that neither a bill nor a monthly value exceeds, or none if it's too large.
 pub fn Contract.upper_bound(self) -> Money? {
   price = max(@price, @price_changes.values().max() else @price)
   seats = max(@seats, @seat_changes.values().max() else @seats)
   bill = try price.units.checked_mul(seats)
-  Money.units(try bill.checked_mul(@period.bills))
+  Money.units(try bill.checked_mul(@period.bill_count()))
 }

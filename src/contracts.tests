@@ -7,14 +7,14 @@ fn value(price: Price, seats: Seats, period: Period) -> Money {
 }
 
 test "a bill is spread over its period" {
-  expect value(25, 4, Period { bills: 1, months: 1 }) == 100
-  expect value(300, 2, Period { bills: 1, months: 3 }) == 200
-  expect value(1200, 3, Period { bills: 1, months: 12 }) == 300
-  expect value(12, 1, Period { bills: 52, months: 12 }) == 52
+  expect value(25, 4, :months(1)) == 100
+  expect value(300, 2, :months(3)) == 200
+  expect value(1200, 3, :months(12)) == 300
+  expect value(12, 1, :weekly) == 52
 }
 
 test "a value is rounded once for the whole contract, with half a cent going up" {
-  yearly = Period { bills: 1, months: 12 }
+  yearly = Period.months(12)
   expect value(100, 1, yearly) == 8.33
   expect value(100, 3, yearly) == 25
   expect value(0.06, 1, yearly) == 0.01
@@ -32,9 +32,7 @@ test "a contract counts from its first day through its last" {
 fn discounted(price: Price, months: Int, sizes: [DiscountSize]) -> Money {
   year = monthly("2026-01-01", "2026-12-31", price)
   discounts = sizes.map(size => Discount { span: span("2026-01-01", "2026-01-31"), size })
-  Contract { ..year, seats: 2, period: Period { bills: 1, months }, discounts }.value_on(
-    day("2026-01-31")
-  )
+  Contract { ..year, seats: 2, period: :months(months), discounts }.value_on(day("2026-01-31"))
 }
 
 test "discounts come off the full bill, before it's spread or rounded" {
@@ -48,6 +46,23 @@ test "discounts come off the full bill, before it's spread or rounded" {
 test "discounts never make a contract worth less than nothing" {
   expect discounted(50, 1, [:amount(100.01)]) == 0
   expect discounted(50, 1, [:percent(60), :percent(60)]) == 0
+}
+
+test "the end of a billing period" {
+  (start, period, date, end) = each(
+    ("2026-01-15", Period.months(1), "2026-01-15", "2026-02-14"),
+    ("2026-01-15", Period.months(1), "2026-03-14", "2026-03-14"),
+    ("2026-01-15", Period.months(1), "2026-03-15", "2026-04-14"),
+    ("2026-01-31", Period.months(1), "2026-02-27", "2026-02-27"),
+    ("2026-01-31", Period.months(1), "2026-02-28", "2026-03-30"),
+    ("2024-02-29", Period.months(12), "2026-07-01", "2027-02-27"),
+    ("2026-01-01", Period.weekly, "2026-01-14", "2026-01-14"),
+    ("2026-01-01", Period.weekly, "2026-01-15", "2026-01-21"),
+    ("9999-12-30", Period.weekly, "9999-12-31", "9999-12-31"),
+    ("2026-01-01", Period.months(Int.max_value()), "2026-01-15", "9999-12-31"),
+  )
+  expect Contract { ..monthly(start, "9999-12-31", 1), period }.billing_period_end(day(date))
+    == day(end)
 }
 
 expect day("9999-12-31") == calendar.forever

@@ -17,34 +17,39 @@ pub fn Amendment.problem(self, about_contract: Str) -> Problem {
   Problem { line: @line, message: "contract \"{@id}\" {about_contract}" }
 }
 
-pub type Event = change(day: Day, price: Price?, seats: Seats?) | discount(Discount) | pause(Span)
+pub type Event =
+  | change(day: Day, price: Price?, seats: Seats?)
+  | discount(Discount)
+  | pause(Span)
+  | cancel(last_day: Day)
+  | notice(Day)  // a cancellation that takes effect when the billing period ends
 
 // There's no place here for one-time fees, so nothing that's worked out later can count one.
 pub data Rows { subscriptions: List<Subscription> = [], amendments: List<Amendment> = [] }
 
-type Kind = subscription | change | discount | pause | fee
+type Kind = subscription | change | discount | pause | cancel | fee
 
 type Column = kind | customer | contract | start | end | period | price | seats | discount | note
 
 // A cell that its row has no use for is refused, since its author must have meant something by it.
 table has_use_for(kind: Kind, column: Column) -> Bool {
-  _               | :kind or :note         => true
-  _               | :customer or :contract => true
-  _               | :start                 => true
-  :subscription   | _                      => true
-  :change or :fee | :price or :seats       => true
-  :pause          | :end                   => true
-  :discount       | :end or :discount      => true
-  _               | _                      => false
+  _                 | :kind or :note         => true
+  _                 | :customer or :contract => true
+  _                 | :start                 => true
+  :subscription     | _                      => true
+  :change or :fee   | :price or :seats       => true
+  :pause or :cancel | :end                   => true
+  :discount         | :end or :discount      => true
+  _                 | _                      => false
 }
 
-table NamedPeriod | bills: Int | months: Int {
-  weekly          | 52         | 12
-  monthly         | 1          | 1
-  quarterly       | 1          | 3
-  semiannual      | 1          | 6
-  annual          | 1          | 12
-  yearly          | 1          | 12
+table NamedPeriod | period: Period {
+  weekly          | :weekly
+  monthly         | :months(1)
+  quarterly       | :months(3)
+  semiannual      | :months(6)
+  annual          | :months(12)
+  yearly          | :months(12)
 }
 
 pub fn decode(input: [u8]) -> Str {
@@ -91,6 +96,7 @@ fn Rows.add(edit self, row: Row, kind: Kind) {
     :change => @amendments.push(row.amendment(row.change()))
     :discount => @amendments.push(row.amendment(:discount(row.discount())))
     :pause => @amendments.push(row.amendment(:pause(row.span())))
+    :cancel => @amendments.push(row.amendment(row.cancellation()))
     :fee => row.check_fee()
   }
 }
@@ -147,6 +153,12 @@ fn read_discount(text: Str) -> DiscountSize? {
   :percent(try PercentOff.of(try Percent.read(number)))
 }
 
+fn Row.cancellation(self) -> Event {
+  notice = if @has(:start) { some(@day(:start)) } else { none }
+  if @has(:end) { return :cancel(@day(:end)) }
+  :notice(notice else fail @problem("a cancellation needs a start or an end"))
+}
+
 fn Row.check_fee(self) {
   _ = @day(:start)
   _ = @price()
@@ -167,11 +179,8 @@ fn Row.day(self, column: Column) -> Day {
 
 fn Row.period(self) -> Period {
   cell = @required(:period).lower_ascii()
-  if NamedPeriod.from_name(cell) is some(named) {
-    return Period { bills: named.bills, months: named.months }
-  }
-
-  if cell.to_int() is some(months) and months >= 1 { return Period { bills: 1, months } }
+  if NamedPeriod.from_name(cell) is some(named) { return named.period }
+  if cell.to_int() is some(months) and months >= 1 { return :months(months) }
   names = NamedPeriod.all.map(named => named.name).join(", ")
   fail @misfit(:period, "{names} or a number of months")
 }

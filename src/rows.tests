@@ -67,6 +67,7 @@ test "a bad row is refused, with its line" {
     ("fee,Acme,,2026-01-01,,,,", "price is missing"),
     ("change,,A1,2026-01-01,,,,", "a change needs a price or seats"),
     ("change,,A1,2026-01-01,2026-02-01,,,5", "end has to be blank in a change row"),
+    ("cancel,,A1,,,,,", "a cancellation needs a start or an end"),
     ("fee,Acme", ""),
   )
   expect refusal("{header}\n{row}\n").starts_with("3: {message}")

@@ -1,7 +1,7 @@
 // Helpers for the tests of several modules.
 import time
 import ./calendar { Day, Span }
-import ./contracts { Contract, Period, Price }
+import ./contracts { Contract, Price }
 
 pub fn day(text: Str) -> Day {
   date = time.Date.parse(text) else panic("a test's date is valid")
@@ -12,5 +12,5 @@ pub fn span(first: Str, last: Str) -> Span { Span { first: day(first), last: day
 
 // Returns a contract for one seat that's billed monthly.
 pub fn monthly(first: Str, last: Str, price: Price) -> Contract {
-  Contract { term: span(first, last), period: Period { bills: 1, months: 1 }, price, seats: 1 }
+  Contract { term: span(first, last), period: :months(1), price, seats: 1 }
 }
