@@ -52,6 +52,8 @@ pub fn Contract.value_on(self, day: Day) -> Price {
   per_month(max(exact(bill) - taken_off, 0), @period)
 }
 
+pub fn Contract.final_value(self) -> Price { @value_on(@term.last) }
+
 // An exact amount is counted in parts of a cent, so that any percentage of a bill is a whole
 // number.
 const parts_per_cent = 10_000

@@ -1,0 +1,121 @@
+// Finds which contracts renew which, so that a gap or an overlap between them moves no revenue.
+import ./calendar { Day, Span }
+import ./contracts { Contract, Price }
+
+// The most days that may lie between a contract and its renewal, or that the two may share.
+pub type Grace = Int where it >= 0
+
+// A part of a contract's value that a renewal takes over on the day that it starts.
+pub data Handover { day: Day, amount: Price }
+
+// A contract, with what its renewals take over. Several may renew one, and one may renew several.
+pub type Holding { pub readonly contract: Contract, handovers: List<Handover>, not_renewed: Price }
+  claim @handovers.sum(handover => handover.amount) + @not_renewed == @contract.final_value()
+
+fn Holding.new(take contract: Contract) -> Holding {
+  not_renewed = contract.final_value()
+  Holding { contract, handovers: [], not_renewed }
+}
+
+// What's renewed counts here until the renewal starts, whether that's early or late, and no longer.
+pub fn Holding.value_on(self, day: Day) -> Price {
+  // Looking through a renewal never makes a contract worth more than it was.
+  claim result <= @contract.value_on(min(day, @contract.term.last))
+
+  if day > @contract.term.last {
+    return @handovers.sum(handover => if day < handover.day { handover.amount } else { 0 })
+  }
+
+  taken_over = @handovers.sum(handover => if day < handover.day { 0 } else { handover.amount })
+  max(@contract.value_on(day) - taken_over, 0)
+}
+
+// Hands over as much as is left, up to `limit`, and returns the amount.
+fn Holding.hand_over(edit self, day: Day, limit: Price) -> Price {
+  amount = min(@not_renewed, limit)
+  @not_renewed -= amount
+  @handovers.push(Handover { day, amount })
+  amount
+}
+
+fn Holding.is_settled(self) -> Bool { not @handovers.is_empty() and @not_renewed == 0 }
+
+// A contract in its role as a possible renewal.
+type Successor {
+  term: Span,
+  room: Price,                     // the part of its value that replaces nothing yet
+  predecessor_start: Day? = none,  // the latest start of a contract that it renews
+}
+
+fn Successor.is_settled(self) -> Bool { @predecessor_start is not none and @room == 0 }
+
+// The contracts that end and start closest together are paired first.
+pub fn pair_up(take contracts: List<Contract>, grace: Grace) -> List<Holding> {
+  var ending = Map<Day, List<Int>>(), starting = Map<Day, List<Int>>()
+  for i, contract in contracts {
+    ending.get_or_insert(contract.term.last, []).push(i)
+    starting.get_or_insert(contract.term.first, []).push(i)
+  }
+
+  var successors = contracts.map(contract => Successor {
+    term: contract.term,
+    room: contract.value_on(contract.term.first),
+  })
+
+  var holdings = List<Holding>()
+  for contract in take contracts { holdings.push(Holding(contract)) }
+
+  for (last_day, first_day) in nearby_days(ending.keys(), starting.keys(), grace) {
+    edit candidates = starting[first_day]
+    for i in ending[last_day] {
+      for j in reverse candidates {
+        if holdings[i].is_settled() { break }
+        if can_renew(holdings[i], successors[j]) { renew(edit holdings[i], edit successors[j]) }
+      }
+
+      // This keeps the work linear when thousands of a customer's contracts renew on one day.
+      while candidates.last() is some(j) and successors[j].is_settled() { _ = candidates.pop() }
+    }
+  }
+
+  holdings
+}
+
+// Returns each last day with each first day that's within the grace period of it, closest first.
+// A gap comes before an overlap of the same length.
+fn nearby_days(last_days: [Day], first_days: [Day], grace: Grace) -> List<(Day, Day)> {
+  starts = first_days.sorted()
+  var pairs = List<(Day, Day)>()
+  for last in last_days {
+    from = starts.partition_point(first => gap(last, first) < -grace)
+    for first in starts[from..] {
+      if gap(last, first) > grace { break }
+      pairs.push((last, first))
+    }
+  }
+
+  pairs.sort_by(((last, first)) => (gap(last, first).abs(), first <= last, last))
+  pairs
+}
+
+// Returns the days between one contract's last day and another's first. An overlap is negative.
+pub fn gap(last_day: Day, first_day: Day) -> Int { first_day - last_day - 1 }
+
+fn can_renew(holding: Holding, successor: Successor) -> Bool {
+  term = holding.contract.term
+  comes_after = term.first < successor.term.first and term.last < successor.term.last
+  comes_after and not successor.is_settled() and not skips_a_renewal(holding, successor)
+}
+
+// In a run of monthly contracts, March's is within the grace period of January's. But it renews
+// February's, which January's has already passed to, so pairing them would hide a cheaper February.
+fn skips_a_renewal(holding: Holding, successor: Successor) -> Bool {
+  start = successor.predecessor_start else return false
+  holding.handovers.any(handover => handover.day <= start)
+}
+
+fn renew(edit holding: Holding, edit successor: Successor) {
+  successor.room -= holding.hand_over(successor.term.first, successor.room)
+  start = holding.contract.term.first
+  successor.predecessor_start = max(successor.predecessor_start else start, start)
+}
