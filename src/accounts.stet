@@ -1,13 +1,40 @@
 // A customer's contracts, taken together.
 import ./calendar { Day }
 import ./contracts { Contract, Price }
+import ./renewals { Grace, Holding }
 
-pub data Account { name: Text, contracts: List<Contract> }
-
-pub fn Account.revenue_on(self, day: Day) -> Price {
-  @contracts.sum(contract => contract.value_on(day))
+pub type Account {
+  pub readonly name: Text,
+  pub readonly holdings: List<Holding>,
+  pub readonly grace: Grace,
 }
 
+pub fn Account.new(take name: Text, take contracts: List<Contract>, grace: Grace) -> Account {
+  Account { name, holdings: renewals.pair_up(contracts, grace), grace }
+}
+
+pub fn Account.revenue_on(self, day: Day) -> Price {
+  @holdings.sum(holding => holding.value_on(day))
+}
+
+// Holds if one contract has started by the day, another or the same one hasn't ended before it, and
+// no more than the grace period lies between the two.
+pub spec fn is_covered(account: Account, day: Day) -> Bool {
+  any earlier in account.holdings {
+    any later in account.holdings {
+      earlier.contract.term.first <= day <= later.contract.term.last
+        and later.contract.term.first <= earlier.contract.term.last + 1 + account.grace
+    }
+  }
+}
+
+// This goes by dates alone, so no choice of which contract renews which can lose a customer.
 pub fn Account.is_retained_on(self, day: Day) -> Bool {
-  @contracts.any(contract => contract.term.has(day))
+  claim result == is_covered(self, day)
+
+  if @holdings.any(holding => holding.contract.term.has(day)) { return true }
+  terms = @holdings.map(holding => holding.contract.term)
+  ended = terms.filter(term => term.last < day).max_by(term => term.last) else return false
+  next = terms.filter(term => term.first > day).min_by(term => term.first) else return false
+  renewals.gap(ended.last, next.first) <= @grace
 }

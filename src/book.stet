@@ -3,6 +3,7 @@ import unicode
 import ./accounts { Account }
 import ./calendar { Day, Span }
 import ./contracts { Contract, Money }
+import ./renewals { Grace }
 import ./rows { Amendment, Problem, Subscription }
 
 // A subscription whose other rows are still being applied. Its term stays as it was signed until
@@ -10,7 +11,7 @@ import ./rows { Amendment, Problem, Subscription }
 type Draft { subscription: Subscription, last_day: Int }
 
 // Returns the accounts in the order of their names.
-pub fn read_accounts(text: Str) -> List<Account> {
+pub fn read_accounts(text: Str, grace: Grace) -> List<Account> {
   all = rows.read_all(text)
   var drafts = index_by_id(all.subscriptions)
   for amendment in all.amendments {
@@ -20,7 +21,7 @@ pub fn read_accounts(text: Str) -> List<Account> {
 
   subscriptions = drafts.filter_map((_, draft) => draft.finish())
   check_amounts_fit(subscriptions)
-  group_by_customer(subscriptions)
+  group_by_customer(subscriptions, grace)
 }
 
 fn index_by_id(subscriptions: [Subscription]) -> Map<Text, Draft> {
@@ -108,13 +109,11 @@ fn check_amounts_fit(subscriptions: [Subscription]) {
 }
 
 // If "Acme" and "ACME" were kept apart, a renewal would look like one customer lost and one new.
-fn group_by_customer(subscriptions: [Subscription]) -> List<Account> {
-  var by_key = Map<Text, Account>()
-  for subscription in subscriptions {
-    key = unicode.name_key(subscription.customer)
-    edit account = by_key.get_or_insert(key, Account { name: subscription.customer, contracts: [] })
-    account.contracts.push(subscription.contract)
-  }
-
-  by_key.keys().sorted().map(key => by_key[key])
+fn group_by_customer(subscriptions: [Subscription], grace: Grace) -> List<Account> {
+  groups = subscriptions.group_by(subscription => unicode.name_key(subscription.customer))
+  groups.keys().sorted().map(key => {
+    // The order of the contracts settles ties between renewals, so it mustn't be the file's.
+    group = groups[key].sorted_by(subscription => subscription.id[..])
+    Account(group[0].customer, group.map(subscription => subscription.contract), grace)
+  })
 }

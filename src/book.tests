@@ -3,7 +3,7 @@ import ./samples { day }
 const header = "kind,customer,contract,start,end,period,price,seats\n"
 
 fn refusal(lines: [Str]) -> Text {
-  _ = read_accounts("{header}{lines.join("\n")}") catch problem {
+  _ = read_accounts("{header}{lines.join("\n")}", 30) catch problem {
     return "{problem.line}: {problem.message}"
   }
 
@@ -14,7 +14,7 @@ const acme = "subscription,Acme,A1,2026-01-01,2026-12-31,monthly,10,2"
 
 // Returns the first customer's revenue on each of these days of 2026.
 fn revenue(lines: [Str], days: [Str]) -> Text {
-  account = read_accounts("{header}{lines.join("\n")}")[0]
+  account = read_accounts("{header}{lines.join("\n")}", 30)[0]
   days.map(date => "{account.revenue_on(day("2026-{date}"))}").join(" ")
 }
 
@@ -25,8 +25,8 @@ test "contracts are grouped by customer, whatever the name's case" {
     "subscription,Acme,A1,2026-01-01,,monthly,10,",
     "subscription,ÉMILE ,E2,2026-01-01,,monthly,10,",
   ]
-  customers = read_accounts("{header}{lines.join("\n")}")
-  expect "{customers.map(account => "{account.name} {account.contracts.size}").join(", ")}"
+  customers = read_accounts("{header}{lines.join("\n")}", 30)
+  expect "{customers.map(account => "{account.name} {account.holdings.size}").join(", ")}"
     == "Acme 1, Zeta 1, Émile 2"
 }
 
@@ -72,7 +72,7 @@ test "a discount applies from its first day through its last" {
     subscription,Acme,A1,2026-01-01,,monthly,100,
     discount,,A1,2026-02-01,2026-02-28,,,15%
     """
-  account = read_accounts(text)[0]
+  account = read_accounts(text, 30)[0]
   days = ["2026-01-31", "2026-02-01", "2026-02-28", "2026-03-01"]
   expect days.map(date => "{account.revenue_on(day(date))}").join(" ")
     == "100.00 85.00 85.00 100.00"
@@ -103,5 +103,5 @@ test "a cancellation never makes a contract longer" {
 
 test "a contract that's canceled before it begins is left out" {
   cancellation = each("cancel,,A1,2025-12-31,,,,", "cancel,,A1,,2025-12-31,,,")
-  expect read_accounts("{header}{acme}\n{cancellation}").is_empty()
+  expect read_accounts("{header}{acme}\n{cancellation}", 30).is_empty()
 }

@@ -1,7 +1,7 @@
 import ./contracts { Contract }
 import ./samples { day, monthly }
 
-fn account(take contracts: List<Contract>) -> Account { Account { name: "Acme", contracts } }
+fn account(take contracts: List<Contract>) -> Account { Account("Acme", contracts, 30) }
 
 test "each movement goes in its own column" {
   customers = [

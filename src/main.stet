@@ -4,6 +4,7 @@ import io
 import system
 import time { Date, YearMonth }
 import ./book
+import ./renewals { Grace }
 import ./report { Timeline }
 import ./rows
 
@@ -12,11 +13,16 @@ data Options {
   file: cli.FileOrDash,  // the subscriptions, or - for standard input
   from: YearMonth?,      // the first month to show (default: that of the first contract)
   to: YearMonth?,        // the last month to show (default: last month)
+  grace: Grace = 30,     // the most days between a contract and its renewal
   today: Date?,          // the date of the report (default: today, in UTC)
 }
 
 Options is cli.Cli {
-  file as "FILE", from as "--from YYYY-MM", to as "--to YYYY-MM", today as "--today YYYY-MM-DD"
+  file as "FILE",
+  from as "--from YYYY-MM",
+  to as "--to YYYY-MM",
+  grace as "--grace DAYS",
+  today as "--today YYYY-MM-DD"
 }
 
 // Each case holds the message for the user.
@@ -40,7 +46,7 @@ fn run(options: Options) {
     fail Failure.cannot_start("{e}")
   }
 
-  customers = book.read_accounts(rows.decode(input)) catch problem {
+  customers = book.read_accounts(rows.decode(input), options.grace) catch problem {
     fail Failure.bad_data("line {problem.line}: {problem.message}")
   }
 

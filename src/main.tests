@@ -42,6 +42,20 @@ test "a report that starts late still knows who is returning" with scenarios {
   })
 }
 
+test "a longer grace period keeps a customer who renews late" with scenarios {
+  with_tool(() => {
+    expect run_command("small.csv --from 2026-02 --to 2026-04 --grace 59").stdout.starts_with("""
+      Monthly recurring revenue
+
+      Month     Opening   New  Expanded  Reduced  Lost  Returning   Closing  Customers
+      2026-02  1,249.99  0.00      0.00   -16.66  0.00       0.00  1,233.33          2
+      2026-03  1,233.33  0.00      0.00     0.00  0.00       0.00  1,233.33          2
+      2026-04  1,233.33  0.00      0.00     0.00  0.00       0.00  1,233.33          2
+      """)
+    expect run_command("small.csv --grace -1").exit_code == 2
+  })
+}
+
 test "a month with no contracts yet is a row of zeros" with scenarios {
   with_tool(() => {
     result = run_command("- --to 2025-12", input: each("kind\n", small))

@@ -1,5 +1,5 @@
 // Compares a customer with the month before, and classifies the change.
-import ./accounts { Account }
+import ./accounts { Account, is_covered }
 import ./calendar { Day }
 import ./contracts { Money, Price }
 
@@ -38,8 +38,9 @@ pub fn history(account: Account, month_ends: [Day]) -> List<Step> {
     (step.movement == :new) == (step.closing > 0 and every j in 0..i { result[j].closing == 0 })
   }
 
+  // Nobody is lost while they have a contract, or are between two within the grace period.
   claim every i, step in result {
-    if step.movement == :lost { not account.is_retained_on(month_ends[i]) }
+    if step.movement == :lost { not is_covered(account, month_ends[i]) }
   }
 
   var steps = List<Step>(), standing = Standing.prospect, opening: Price = 0

@@ -4,7 +4,7 @@ import ./samples { day, monthly, span }
 // Describes the customer's months from January to May 2026.
 fn story(take contracts: List<Contract>) -> Text {
   month_ends = ["01-31", "02-28", "03-31", "04-30", "05-31"].map(end => day("2026-{end}"))
-  history(Account { name: "Acme", contracts }, month_ends)
+  history(Account("Acme", contracts, 30), month_ends)
     .map(step => if step.movement is some(movement) {
       "{movement.name} {step.change()}"
     } else {
@@ -41,4 +41,20 @@ test "a pause is a reduction, and not a loss" {
   pause = span("2026-02-10", "2026-04-09")
   expect story([Contract { ..monthly("2026-01-01", "2026-12-31", 30), pauses: [pause] }])
     == "new 30.00, reduced -30.00, -, expanded 30.00, -"
+}
+
+test "a renewal on the grace period's last day is looked through, and a later one is returning" {
+  first = monthly("2026-01-01", "2026-01-31", 100)
+  expect story([first, monthly("2026-03-03", "2026-12-31", 100)]) == "new 100.00, -, -, -, -"
+  expect story([first, monthly("2026-03-04", "2026-12-31", 100)])
+    == "new 100.00, lost -100.00, returning 100.00, -, -"
+}
+
+test "a late renewal that begins with a free month isn't lost" {
+  free = monthly("2026-03-01", "2026-03-31", 0)
+  expect story([
+    monthly("2026-01-01", "2026-02-20", 100),
+    free,
+    monthly("2026-04-01", "2026-12-31", 100),
+  ]) == "new 100.00, reduced -100.00, -, expanded 100.00, -"
 }

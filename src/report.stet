@@ -13,8 +13,8 @@ pub data Timeline { months: List<YearMonth>, month_ends: List<Day>, first_shown:
 pub fn Timeline.new(customers: [Account], from: YearMonth?, to: YearMonth) -> Timeline {
   var first = min(from else to, to)
   for account in customers {
-    for contract in account.contracts {
-      first = min(first, Date.from_day_number(contract.term.first).year_month())
+    for holding in account.holdings {
+      first = min(first, Date.from_day_number(holding.contract.term.first).year_month())
     }
   }
 
