@@ -1,7 +1,7 @@
 // A customer's contracts, taken together.
 import ./calendar { Day }
 import ./contracts { Contract, Price }
-import ./renewals { Grace, Holding }
+import ./renewals { Grace, Holding, Link }
 
 pub type Account {
   pub readonly name: Text,
@@ -9,8 +9,13 @@ pub type Account {
   pub readonly grace: Grace,
 }
 
-pub fn Account.new(take name: Text, take contracts: List<Contract>, grace: Grace) -> Account {
-  Account { name, holdings: renewals.pair_up(contracts, grace), grace }
+pub fn Account.new(
+  take name: Text,
+  take contracts: List<Contract>,
+  grace: Grace,
+  links: [Link] = [],
+) -> Account {
+  Account { name, holdings: renewals.pair_up(contracts, grace, links), grace }
 }
 
 pub fn Account.revenue_on(self, day: Day) -> Price {

@@ -2,8 +2,8 @@ import ./samples { day }
 
 const header = "kind,customer,contract,start,end,period,price,seats\n"
 
-fn refusal(lines: [Str]) -> Text {
-  _ = read_accounts("{header}{lines.join("\n")}", 30) catch problem {
+fn refusal(lines: [Str], head: Str = header) -> Text {
+  _ = read_accounts("{head}{lines.join("\n")}", 30) catch problem {
     return "{problem.line}: {problem.message}"
   }
 
@@ -13,8 +13,8 @@ fn refusal(lines: [Str]) -> Text {
 const acme = "subscription,Acme,A1,2026-01-01,2026-12-31,monthly,10,2"
 
 // Returns the first customer's revenue on each of these days of 2026.
-fn revenue(lines: [Str], days: [Str]) -> Text {
-  account = read_accounts("{header}{lines.join("\n")}", 30)[0]
+fn revenue(lines: [Str], days: [Str], head: Str = header) -> Text {
+  account = read_accounts("{head}{lines.join("\n")}", 30)[0]
   days.map(date => "{account.revenue_on(day("2026-{date}"))}").join(" ")
 }
 
@@ -104,4 +104,44 @@ test "a cancellation never makes a contract longer" {
 test "a contract that's canceled before it begins is left out" {
   cancellation = each("cancel,,A1,2025-12-31,,,,", "cancel,,A1,,2025-12-31,,,")
   expect read_accounts("{header}{acme}\n{cancellation}", 30).is_empty()
+}
+
+const linked = "kind,customer,contract,start,end,period,price,replaces\n"
+
+test "a contract ends when the one that replaces it starts, unless that never does" {
+  first = "subscription,Acme,A1,2026-01-01,,monthly,100,"
+  upgrade = "subscription,Acme,A2,2026-03-15,,monthly,150,A1"
+  expect revenue([upgrade, first], ["03-14", "03-15"], linked) == "100.00 150.00"
+  expect revenue([upgrade, first, "cancel,,A2,2026-03-01,,,,"], ["03-15"], linked) == "100.00"
+}
+
+test "a named renewal is paired before a closer one" {
+  lines = [
+    "subscription,Acme,A1,2026-01-01,2026-01-31,monthly,100,",
+    "subscription,Acme,B1,2026-01-01,2026-02-25,monthly,100,",
+    "subscription,Acme,A2,2026-03-01,,monthly,100,A1",
+    "subscription,Acme,B2,2026-03-25,,monthly,100,B1",
+  ]
+  expect revenue(lines, ["02-28", "03-10", "03-31"], linked) == "200.00 200.00 200.00"
+}
+
+test "naming a renewal doesn't lengthen the grace period" {
+  lines = [
+    "subscription,Acme,A1,2026-01-01,2026-01-31,monthly,100,",
+    "subscription,Acme,A2,2026-03-04,,monthly,100,A1",
+  ]
+  expect revenue(lines, ["02-28"], linked) == "0.00"
+}
+
+test "only an earlier contract of the same customer can be replaced" {
+  (row, message) = each(
+    ("subscription,Acme,A2,2026-02-01,,monthly,1,A0", `"A0" has no subscription row`),
+    ("subscription,Zeta,A2,2026-02-01,,monthly,1,A1", `"A1" belongs to "Acme"`),
+    (
+      "subscription,Acme,A2,2026-02-01,,monthly,1,A2",
+      `"A2" has to start before the one that replaces it`,
+    ),
+  )
+  expect refusal(["subscription,Acme,A1,2026-01-01,,monthly,1,", row], linked)
+    == "3: contract {message}"
 }

@@ -49,8 +49,11 @@ type Successor {
 
 fn Successor.is_settled(self) -> Bool { @predecessor_start is not none and @room == 0 }
 
-// The contracts that end and start closest together are paired first.
-pub fn pair_up(take contracts: List<Contract>, grace: Grace) -> List<Holding> {
+// A renewal that the file names. Both fields are positions in a customer's list of contracts.
+pub data Link { replaced: Int, renewal: Int }
+
+// The named renewals are paired first, and then the contracts that end and start closest together.
+pub fn pair_up(take contracts: List<Contract>, grace: Grace, links: [Link] = []) -> List<Holding> {
   var ending = Map<Day, List<Int>>(), starting = Map<Day, List<Int>>()
   for i, contract in contracts {
     ending.get_or_insert(contract.term.last, []).push(i)
@@ -64,6 +67,14 @@ pub fn pair_up(take contracts: List<Contract>, grace: Grace) -> List<Holding> {
 
   var holdings = List<Holding>()
   for contract in take contracts { holdings.push(Holding(contract)) }
+
+  for link in links {
+    edit holding = holdings[link.replaced]
+    edit successor = successors[link.renewal]
+    if gap(holding.contract.term.last, successor.term.first).abs() <= grace {
+      renew(edit holding, edit successor)
+    }
+  }
 
   for (last_day, first_day) in nearby_days(ending.keys(), starting.keys(), grace) {
     edit candidates = starting[first_day]

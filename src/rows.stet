@@ -8,14 +8,16 @@ import ./contracts { Contract, Discount, DiscountSize, Percent, PercentOff, Peri
 // A mistake in the file.
 pub data Problem { line: Int, message: Text }
 
-pub data Subscription { line: Int, id: Text, customer: Text, contract: Contract }
+pub data Subscription {
+  line: Int,
+  id: Text,
+  customer: Text,
+  contract: Contract,
+  replaces: Text? = none,  // another contract's id
+}
 
 // A row about a contract that has a subscription row of its own, anywhere in the file.
 pub data Amendment { line: Int, id: Text, customer: Text?, event: Event }
-
-pub fn Amendment.problem(self, about_contract: Str) -> Problem {
-  Problem { line: @line, message: "contract \"{@id}\" {about_contract}" }
-}
 
 pub type Event =
   | change(day: Day, price: Price?, seats: Seats?)
@@ -29,7 +31,18 @@ pub data Rows { subscriptions: List<Subscription> = [], amendments: List<Amendme
 
 type Kind = subscription | change | discount | pause | cancel | fee
 
-type Column = kind | customer | contract | start | end | period | price | seats | discount | note
+type Column =
+  | kind
+  | customer
+  | contract
+  | start
+  | end
+  | period
+  | price
+  | seats
+  | discount
+  | replaces
+  | note
 
 // A cell that its row has no use for is refused, since its author must have meant something by it.
 table has_use_for(kind: Kind, column: Column) -> Bool {
@@ -121,6 +134,7 @@ fn Row.subscription(self) -> Subscription {
     line: @reader.line,
     id: @required(:contract),
     customer: @required(:customer),
+    replaces: @optional(:replaces),
     contract: Contract {
       term: @span(),
       period: @period(),
