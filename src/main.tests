@@ -78,3 +78,30 @@ test "a mistake gives an error and no report" with scenarios {
     expect run_command("small.csv --to 2026-13").exit_code == 2
   })
 }
+
+test "retention covers every group, even those that start before --from" with scenarios {
+  input = "{small}\nsubscription,Cedar,C1,2026-03-01,,monthly,10,\nchange,,C1,2026-04-01,,,,3"
+  with_tool(() => {
+    expect run_command("- --from 2026-04 --to 2026-04 --today 2027-01-01", input: input).stdout
+      .ends_with("""
+        Revenue retained, by first month and months since
+
+        Group     Revenue    +1   +2   +3  2026-04
+        2026-01  1,249.99   96%  96%  99%      99%
+        2026-03     10.00  300%               300%
+
+        Paying customers retained, by first month and months since
+
+        Group    Customers    +1   +2    +3  2026-04
+        2026-01          2   50%  50%  100%     100%
+        2026-03          1  100%                100%
+
+        """)
+  })
+}
+
+test "after the first year, retention is shown for each anniversary" with scenarios {
+  with_tool(() => {
+    expect run_command("small.csv --to 2029-03").stdout.contains(" +11  +12  +24  +36  2029-03\n")
+  })
+}

@@ -5,6 +5,7 @@ import ./accounts { Account }
 import ./calendar { Day }
 import ./contracts { Money }
 import ./ledger
+import ./retention { Cohort, Remaining }
 
 // The months that are worked out. They go back to the first contract even if fewer are shown, since
 // it takes a customer's whole past to tell new from returning.
@@ -24,7 +25,16 @@ pub fn Timeline.new(customers: [Account], from: YearMonth?, to: YearMonth) -> Ti
 }
 
 pub fn text(customers: [Account], timeline: Timeline) -> Text {
-  "Monthly recurring revenue\n\n{movements_table(customers, timeline)}"
+  var sections: List<Text> = ["Monthly recurring revenue\n", movements_table(customers, timeline)]
+  cohorts = retention.cohorts(customers, timeline.month_ends)
+  if not cohorts.is_empty() {
+    sections.push("Revenue retained, by first month and months since\n")
+    sections.push(retention_table(cohorts, timeline, :revenue))
+    sections.push("Paying customers retained, by first month and months since\n")
+    sections.push(retention_table(cohorts, timeline, :customers))
+  }
+
+  sections.join("\n")
 }
 
 fn movements_table(customers: [Account], timeline: Timeline) -> Text {
@@ -48,6 +58,56 @@ fn movements_table(customers: [Account], timeline: Timeline) -> Text {
   }
 
   lay_out(rows)
+}
+
+table Measure | heading: Str {
+  revenue     | "Revenue"
+  customers   | "Customers"
+}
+
+fn Measure.amount(self, remaining: Remaining) -> Int {
+  match self {
+    :revenue => remaining.revenue.units
+    :customers => remaining.paying_customers
+  }
+}
+
+fn Measure.describe(self, remaining: Remaining) -> Text {
+  match self {
+    :revenue => money(remaining.revenue)
+    :customers => remaining.paying_customers.with_commas()
+  }
+}
+
+// To fit on a page, this shows each month of the first year, each anniversary, and the last month.
+fn retention_table(cohorts: [Cohort], timeline: Timeline, measure: Measure) -> Text {
+  last = timeline.months.size - 1
+  var ages = List<Int>()
+  for age in 1..=last - cohorts[0].first {
+    if age <= 12 or age % 12 == 0 { ages.push(age) }
+  }
+
+  var heading: List<Text> = ["Group", measure.heading]
+  heading += ages.map(age => "+{age}")
+  heading.push("{timeline.months[last]}")
+  var rows: List<List<Text>> = [heading]
+  for cohort in cohorts {
+    var row: List<Text> = [
+      "{timeline.months[cohort.first]}",
+      measure.describe(cohort.months[cohort.first]),
+    ]
+    row += ages.map(age => retained(cohort, cohort.first + age, measure))
+    row.push(retained(cohort, last, measure))
+    rows.push(row)
+  }
+
+  lay_out(rows)
+}
+
+// The cell is blank for a month after the report's last.
+fn retained(cohort: Cohort, month: Int, measure: Measure) -> Text {
+  remaining = cohort.months.get(month) else return ""
+  "{retention.percent(measure.amount(remaining), measure.amount(cohort.months[cohort.first]))}%"
 }
 
 fn money(amount: Money) -> Text { amount.text().with_commas() }
