@@ -50,7 +50,7 @@ fn run(options: Options) {
     fail Failure.bad_data("line {problem.line}: {problem.message}")
   }
 
-  output = report.text(customers, Timeline(customers, options.from, to))
+  output = report.text(customers, Timeline(customers, options.from, to), options.grace, today)
   io.with_stdout(add => add(output)) catch e {
     fail Failure.output_lost("the report is incomplete: {e}")
   }

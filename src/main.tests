@@ -105,3 +105,12 @@ test "after the first year, retention is shown for each anniversary" with scenar
     expect run_command("small.csv --to 2029-03").stdout.contains(" +11  +12  +24  +36  2029-03\n")
   })
 }
+
+test "a month is provisional for as long as a renewal could change it" with scenarios {
+  note = "\nProvisional from 2026-03: the 30-day grace period for renewals hasn't run out.\n"
+  with_tool(() => {
+    expect run_command("small.csv --to 2026-04 --today 2026-04-30").stdout.contains(note)
+    expect not run_command("small.csv --to 2026-03 --today 2026-05-01").stdout
+      .contains("Provisional")
+  })
+}

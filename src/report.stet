@@ -5,6 +5,7 @@ import ./accounts { Account }
 import ./calendar { Day }
 import ./contracts { Money }
 import ./ledger
+import ./renewals { Grace }
 import ./retention { Cohort, Remaining }
 
 // The months that are worked out. They go back to the first contract even if fewer are shown, since
@@ -24,8 +25,20 @@ pub fn Timeline.new(customers: [Account], from: YearMonth?, to: YearMonth) -> Ti
   Timeline { months, month_ends, first_shown: from else first }
 }
 
-pub fn text(customers: [Account], timeline: Timeline) -> Text {
+// A month can still change while a renewal that starts today would bridge its last day.
+fn Timeline.first_provisional(self, grace: Grace, today: Date) -> YearMonth? {
+  at = try @month_ends.find_where(month_end => today.day_number() - month_end <= grace)
+  max(@months[at], @first_shown)
+}
+
+pub fn text(customers: [Account], timeline: Timeline, grace: Grace, today: Date) -> Text {
   var sections: List<Text> = ["Monthly recurring revenue\n", movements_table(customers, timeline)]
+  if timeline.first_provisional(grace, today) is some(month) {
+    sections.push(
+      "Provisional from {month}: the {grace}-day grace period for renewals hasn't run out.\n"
+    )
+  }
+
   cohorts = retention.cohorts(customers, timeline.month_ends)
   if not cohorts.is_empty() {
     sections.push("Revenue retained, by first month and months since\n")
