@@ -5,8 +5,9 @@ import system
 import time { Date, YearMonth }
 import ./book
 import ./renewals { Grace }
-import ./report { Timeline }
+import ./report
 import ./rows
+import ./timeline { Timeline }
 
 // Reports how monthly recurring revenue changed, from a CSV file of subscriptions.
 data Options {
@@ -50,7 +51,8 @@ fn run(options: Options) {
     fail Failure.bad_data("line {problem.line}: {problem.message}")
   }
 
-  output = report.text(customers, Timeline(customers, options.from, to), options.grace, today)
+  months = Timeline(customers, options.from, to, options.grace, today)
+  output = report.text(customers, months)
   io.with_stdout(add => add(output)) catch e {
     fail Failure.output_lost("the report is incomplete: {e}")
   }

@@ -1,39 +1,16 @@
-// Chooses the months of a report, and lays out its tables.
-import time { Date, YearMonth }
+// Lays out the report for people to read.
 import unicode { Align }
 import ./accounts { Account }
-import ./calendar { Day }
 import ./contracts { Money }
 import ./ledger
-import ./renewals { Grace }
 import ./retention { Cohort, Remaining }
+import ./timeline { Timeline }
 
-// The months that are worked out. They go back to the first contract even if fewer are shown, since
-// it takes a customer's whole past to tell new from returning.
-pub data Timeline { months: List<YearMonth>, month_ends: List<Day>, first_shown: YearMonth }
-
-pub fn Timeline.new(customers: [Account], from: YearMonth?, to: YearMonth) -> Timeline {
-  var first = min(from else to, to)
-  for account in customers {
-    for holding in account.holdings {
-      first = min(first, Date.from_day_number(holding.contract.term.first).year_month())
-    }
-  }
-
-  months = first.through(to)
-  month_ends = months.map(month => month.last_day().day_number())
-  Timeline { months, month_ends, first_shown: from else first }
-}
-
-// A month can still change while a renewal that starts today would bridge its last day.
-fn Timeline.first_provisional(self, grace: Grace, today: Date) -> YearMonth? {
-  at = try @month_ends.find_where(month_end => today.day_number() - month_end <= grace)
-  max(@months[at], @first_shown)
-}
-
-pub fn text(customers: [Account], timeline: Timeline, grace: Grace, today: Date) -> Text {
+pub fn text(customers: [Account], timeline: Timeline) -> Text {
   var sections: List<Text> = ["Monthly recurring revenue\n", movements_table(customers, timeline)]
-  if timeline.first_provisional(grace, today) is some(month) {
+  shown = timeline.months.filter(month => timeline.shows(month))
+  if shown.first_where(month => timeline.is_provisional(month)) is some(month) {
+    grace = timeline.grace
     sections.push(
       "Provisional from {month}: the {grace}-day grace period for renewals hasn't run out.\n"
     )
@@ -55,7 +32,7 @@ fn movements_table(customers: [Account], timeline: Timeline) -> Text {
     ["Month", "Opening", "New", "Expanded", "Reduced", "Lost", "Returning", "Closing", "Customers"],
   ]
   for i, month in ledger.tally(customers, timeline.month_ends) {
-    if timeline.months[i] < timeline.first_shown { continue }
+    if not timeline.shows(timeline.months[i]) { continue }
     amounts = [
       month.opening,
       month.new,
