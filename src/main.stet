@@ -7,6 +7,7 @@ import ./book
 import ./renewals { Grace }
 import ./report
 import ./rows
+import ./sheets { Sheet }
 import ./timeline { Timeline }
 
 // Reports how monthly recurring revenue changed, from a CSV file of subscriptions.
@@ -16,6 +17,7 @@ data Options {
   to: YearMonth?,        // the last month to show (default: last month)
   grace: Grace = 30,     // the most days between a contract and its renewal
   today: Date?,          // the date of the report (default: today, in UTC)
+  csv: Sheet?,           // print one table as CSV, in place of the report
 }
 
 Options is cli.Cli {
@@ -23,7 +25,8 @@ Options is cli.Cli {
   from as "--from YYYY-MM",
   to as "--to YYYY-MM",
   grace as "--grace DAYS",
-  today as "--today YYYY-MM-DD"
+  today as "--today YYYY-MM-DD",
+  csv as "--csv"
 }
 
 // Each case holds the message for the user.
@@ -52,7 +55,11 @@ fn run(options: Options) {
   }
 
   months = Timeline(customers, options.from, to, options.grace, today)
-  output = report.text(customers, months)
+  output = match options.csv {
+    some(sheet) => sheets.text(sheet, customers, months)
+    none => report.text(customers, months)
+  }
+
   io.with_stdout(add => add(output)) catch e {
     fail Failure.output_lost("the report is incomplete: {e}")
   }

@@ -1,0 +1,77 @@
+// Writes one of the report's tables in full, as CSV for a spreadsheet.
+import csv
+import ./accounts { Account }
+import ./ledger
+import ./movements { Movement }
+import ./retention
+import ./timeline { Timeline }
+
+pub type Sheet = movements | customers | retention
+
+pub fn text(sheet: Sheet, customers: [Account], timeline: Timeline) -> Text {
+  // Only customers' names are outside text, which a spreadsheet mustn't run as a formula. The
+  // writer that sees to that also quotes every cell of a row that has a negative amount.
+  var out = match sheet {
+    :customers => csv.Writer.for_people(',', line_ending: :lf)
+    :movements | :retention => csv.Writer.for_programs(',', line_ending: :lf)
+  }
+
+  match sheet {
+    :movements => write_movements(edit out, customers, timeline)
+    :customers => write_customers(edit out, customers, timeline)
+    :retention => write_retention(edit out, customers, timeline)
+  }
+
+  out.take_text()
+}
+
+fn write_movements(edit out: csv.Writer, customers: [Account], timeline: Timeline) {
+  var heading: List<Text> = ["month", "opening"]
+  for movement in Movement.all { heading.push(movement.name) }
+  heading += ["closing", "customers", "provisional"]
+  out.write_row(heading)
+  for i, totals in ledger.tally(customers, timeline.month_ends) {
+    month = timeline.months[i]
+    if not timeline.shows(month) { continue }
+    var row: List<Text> = ["{month}", "{totals.opening}"]
+    for movement in Movement.all { row.push("{totals.total(movement)}") }
+    row += ["{totals.closing}", "{totals.paying_customers}"]
+    row.push(if timeline.is_provisional(month) { "yes" } else { "no" })
+    out.write_row(row)
+  }
+}
+
+// Each customer's rows are together, so that they read as that customer's history.
+fn write_customers(edit out: csv.Writer, customers: [Account], timeline: Timeline) {
+  out.write_row(["customer", "month", "movement", "opening", "change", "closing"])
+  for account in customers {
+    for i, step in movements.history(account, timeline.month_ends) {
+      month = timeline.months[i]
+      if timeline.shows(month) and step.movement is some(movement) {
+        out.write_row([
+          account.name,
+          "{month}",
+          movement.name,
+          "{step.opening}",
+          "{step.change()}",
+          "{step.closing}",
+        ])
+      }
+    }
+  }
+}
+
+fn write_retention(edit out: csv.Writer, customers: [Account], timeline: Timeline) {
+  out.write_row(["group", "month", "months_since", "revenue", "customers"])
+  for cohort in retention.cohorts(customers, timeline.month_ends) {
+    for age, remaining in cohort.months[cohort.first..] {
+      out.write_row([
+        "{timeline.months[cohort.first]}",
+        "{timeline.months[cohort.first + age]}",
+        "{age}",
+        "{remaining.revenue}",
+        "{remaining.paying_customers}",
+      ])
+    }
+  }
+}
