@@ -145,3 +145,16 @@ test "only an earlier contract of the same customer can be replaced" {
   expect refusal(["subscription,Acme,A1,2026-01-01,,monthly,1,", row], linked)
     == "3: contract {message}"
 }
+
+// These dates fit two subscriptions that each renew a day late, and also one that renews early.
+test "short contracts that interleave are separate subscriptions, unless they name each other" {
+  lines = [
+    "subscription,Acme,C0,2026-01-01,2026-01-11,monthly,10,",
+    "subscription,Acme,C1,2026-01-07,2026-01-17,monthly,10,",
+    "subscription,Acme,C2,2026-01-13,2026-01-23,monthly,10,",
+    "subscription,Acme,C3,2026-01-19,2026-01-29,monthly,10,",
+  ]
+  expect revenue(lines, ["01-12", "01-18"], linked) == "20.00 20.00"
+  named = ["{lines[0]}", "{lines[1]}C0", "{lines[2]}C1", "{lines[3]}C2"]
+  expect revenue(named, ["01-12", "01-18"], linked) == "10.00 10.00"
+}

@@ -1,6 +1,7 @@
 // Generates whole files, and checks the rules in NOTES.md on what the program prints for them.
 // The model is written from README.md, and shares no code with the program.
 import csv
+import random
 import time { Date, YearMonth }
 import ./book
 import ./report
@@ -69,8 +70,13 @@ fn file_rows(deals: [Deal]) -> List<Text> {
 }
 
 // Returns that table as CSV, or else the report, for January to August 2026.
-fn output(lines: [Text], grace: GraceDays, sheet: sheets.Sheet?) -> Text {
-  header = "kind,customer,contract,start,end,period,price,seats,discount"
+fn output(
+  lines: [Text],
+  grace: GraceDays,
+  sheet: sheets.Sheet?,
+  last_column: Str = "discount",
+) -> Text {
+  header = "kind,customer,contract,start,end,period,price,seats,{last_column}"
   customers = book.read_accounts("{header}\n{lines.join("\n")}", grace)
   months = Timeline(
     customers,
@@ -189,4 +195,76 @@ test "each customer's changes match a simple model" (deals: [Deal; 7], grace: Gr
   }
 
   expect csv.rows(output(file_rows(deals), grace, :customers), ',') == csv.rows(expected, ',')
+}
+
+// Returns a table's rows without its heading.
+fn sheet_rows(lines: [Text], grace: GraceDays, sheet: sheets.Sheet) -> List<List<Text>> {
+  copy csv.rows(output(lines, grace, sheet), ',')[1..]
+}
+
+fn cents(cell: Str) -> Int {
+  cell.replace(".", "").to_int() else panic("a cell is a number")
+}
+
+test "the printed tables balance, and agree with each other" (deals: [Deal; 7], grace: GraceDays) {
+  lines = file_rows(deals)
+  changes = sheet_rows(lines, grace, :customers)
+  groups = sheet_rows(lines, grace, :retention)
+  var closing = 0
+  for row in sheet_rows(lines, grace, :movements) {
+    expect cents(row[1]) == closing
+    for i, movement in ["new", "expanded", "reduced", "lost", "returning"] {
+      listed = changes.filter(change => change[1] == row[0] and change[2] == movement)
+      expect cents(row[2 + i]) == listed.sum(change => cents(change[4]))
+      closing += cents(row[2 + i])
+    }
+
+    expect cents(row[7]) == closing
+    this_month = groups.filter(group => group[1] == row[0])
+    expect this_month.sum(group => cents(group[3])) == closing
+    expect "{this_month.sum(group => cents(group[4]))}" == row[8]
+    expect this_month.filter(group => group[2] == "0").sum(group => cents(group[3]))
+      == cents(row[2])
+  }
+}
+
+test "fees and the order of the rows change nothing" (
+  deals: [Deal; 7],
+  fees: List<(Customer, Offset, Cents)>,
+  grace: GraceDays,
+  seed: u64,
+) {
+  var lines = file_rows(deals)
+  expected = output(lines, grace, none)
+  for (customer, day, price) in fees {
+    lines.push("fee,{customer.name},0,{date(day)},,,{amount(price)},,")
+  }
+
+  var rng = random.new(seed)
+  rng.shuffle(edit lines)
+  expect output(lines, grace, none) == expected
+}
+
+// Each term is a contract's extra days, and how late its renewal is within the grace period, where
+// half way is on time.
+test "renewals at the same price move nothing" (
+  terms: [(Offset, Percentage); 6],
+  grace: GraceDays,
+  price: Cents,
+  is_named: Bool,
+) {
+  // Below three grace periods, a contract can end closer to the renewal of its renewal than to its
+  // own. Only `replaces` can then tell one run of contracts from two: see book.tests.
+  shortest = if is_named { grace } else { 3 * grace }
+  var lines = List<Text>(), start = 0
+  for id, (days, lateness) in terms {
+    last = start + shortest + days
+    end = if id == terms.size - 1 { "" } else { "{date(last)}" }
+    replaces = if is_named and id > 0 { "{id - 1}" } else { "" }
+    lines.push("subscription,ann,{id},{date(start)},{end},monthly,{amount(price + 1)},,{replaces}")
+    start = last + 1 - grace + grace * lateness / 50
+  }
+
+  changes = csv.rows(output(lines, grace, :customers, last_column: "replaces"), ',')
+  expect changes.map(row => row[2]) == ["movement", "new"]
 }
