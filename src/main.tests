@@ -148,3 +148,13 @@ test "a customer's name can't run as a formula" with scenarios {
     expect result.stdout.contains("'=1+1")
   })
 }
+
+const example: [u8] = embed "../examples/subscriptions.csv"
+const example_report: [u8] = embed "../examples/report.txt"
+
+test "the README's example, which has every kind of row" with scenarios {
+  with_tool(() => {
+    expect run_command("- --to 2026-06 --today 2026-07-06", input: example)
+      == CommandResult { stdout: example_report.utf8_lossy() }
+  })
+}

@@ -1,0 +1,48 @@
+#!/bin/sh
+# Runs the built program on large files, and checks its exit codes.
+set -eu
+
+header=kind,customer,contract,start,end,period,price,seats
+
+# Prints 100,000 contracts worth 10.00 a month, which start over nine years and all renew 16 days
+# late, on one day. They're shared among this many customers.
+contracts() {
+  echo "$header"
+  awk -v customers="$1" 'BEGIN {
+    for (i = 0; i < 100000; i++) {
+      name = "c" (i % customers)
+      printf "subscription,%s,a%d,%d-%02d-01,2025-12-20,annual,60,2\n", name, i, 2016 + i % 9, 1 + i % 12
+      printf "fee,%s,,2025-12-31,,,999,\n", name
+      printf "subscription,%s,b%d,2026-01-06,,monthly,10,\n", name, i
+    }
+  }'
+}
+
+for customers in 100000 1; do
+  contracts "$customers" > large.csv
+  "$PROGRAM" large.csv --from 2025-12 --to 2026-01 --today 2026-06-01 --csv movements > out
+  diff - out <<END
+month,opening,new,expanded,reduced,lost,returning,closing,customers,provisional
+2025-12,1000000.00,0.00,0.00,0.00,0.00,0.00,1000000.00,$customers,no
+2026-01,1000000.00,0.00,0.00,0.00,0.00,0.00,1000000.00,$customers,no
+END
+  "$PROGRAM" - < large.csv > out
+  grep -q '^Paying customers retained' out
+done
+
+# Runs the program, which has to end with this code, print an error, and print no report.
+expect_failure() {
+  expected=$1
+  shift
+  code=0
+  "$PROGRAM" "$@" > out 2> err || code=$?
+  if [ "$code" != "$expected" ] || [ -s out ] || [ ! -s err ]; then
+    echo "$*: expected exit code $expected and only an error, but got $code: $(cat err)"
+    exit 1
+  fi
+}
+
+printf '%s\nsubscription,Acme,A1,yesterday,,monthly,10,\n' "$header" > bad.csv
+expect_failure 1 bad.csv
+expect_failure 2 missing.csv
+expect_failure 2 large.csv --grace soon
