@@ -15,6 +15,10 @@ pub fn Account.new(
   grace: Grace,
   links: [Link] = [],
 ) -> Account {
+  // What's proved of an account's dates is true of the contracts that it was made from.
+  claim result.grace == grace and result.holdings.size == (old contracts).size
+  claim every i, contract in old contracts { result.holdings[i].contract.term == contract.term }
+
   Account { name, holdings: renewals.pair_up(contracts, grace, links), grace }
 }
 
