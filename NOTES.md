@@ -11,6 +11,9 @@ The spec leaves these open. Each has the answer that the program uses today.
   when the grace period runs out. So a late renewal can change a month that was already reported,
   and the report says which months are still provisional.
 - **When does a cancellation count?** When the service ends, and not when notice is given.
+- **How is a renewal recognized?** By `replaces`, or else by its dates. Dates alone can't always tell
+  a renewal from an add-on, so rule 4 needs `replaces` when several of a customer's contracts end or
+  start close together.
 
 ## Rules that must always hold
 1. Opening revenue plus the movements equals closing revenue, to the cent, every month, and each
@@ -19,4 +22,28 @@ The spec leaves these open. Each has the answer that the program uses today.
 3. A customer who renews within the grace period is never reported as lost, and nobody is new twice.
 4. A renewal that merely replaces a contract, at the same monthly value, moves nothing.
 5. The starting groups in the retention table add up to the closing revenue, every month.
-6. A file with a mistake in it gives an error that names the line, and never a report.
+6. A row that can't be read, or doesn't fit its contract, gives an error that names its line, and
+   never a report.
+
+## Other rules
+- Customers' names match whatever their case. Contracts' ids have to match exactly.
+- An unknown column is refused, and so is a cell that its kind of row has no use for.
+- A change, discount or pause that lies wholly outside its contract's signed term is refused. So are
+  two changes of the same thing on one day.
+- Discounts that overlap each come off the full bill, and never take it below zero.
+- Half a cent rounds up. A year has 52 weekly bills.
+- Billing periods count from the contract's start. One that would begin on the 31st of a shorter
+  month begins on its last day.
+- Of several cancellations the earliest counts, and none makes a contract longer. A contract that's
+  canceled before it starts is left out, and replaces nothing.
+- A pause doesn't move a contract's end or its billing dates.
+- Only month ends are looked at, so a contract or a pause that spans none isn't seen.
+- A contract isn't renewed over the head of its own renewal, so a cheaper month in a run of monthly
+  contracts is a real reduction.
+- A gap is paired before an overlap of the same length. Other ties go to the earliest end, then to
+  the old contract that's first by start and id, and then to the new one that's last by id.
+- A returning customer stays in their first group. Retention includes expansion, so it can pass 100%.
+- Customers are counted only while they pay something.
+- The printed retention has each of the first 12 months, each anniversary and the last month, in whole
+  percentages. Its CSV has every month, in exact amounts.
+- `--today` hides no rows. A month after it is a projection, and is marked as provisional.

@@ -1,3 +1,99 @@
 # mrr
 
-Turns subscription contracts into a monthly account of recurring revenue. SPEC.md describes it.
+Turns subscription contracts into a monthly account of new, expanded, reduced, lost and returning
+revenue, with retention for each starting group of customers.
+
+Build it with `stet build`, which writes tmp/main, and run it on a CSV file:
+
+    tmp/main examples/subscriptions.csv --to 2026-06 --today 2026-07-06
+
+```text
+Monthly recurring revenue
+
+Month     Opening       New  Expanded  Reduced    Lost  Returning   Closing  Customers
+2026-01      0.00  1,400.00      0.00     0.00    0.00       0.00  1,400.00          2
+2026-02  1,400.00    304.00      0.00     0.00    0.00       0.00  1,704.00          4
+2026-03  1,704.00      0.00    220.00     0.00    0.00       0.00  1,924.00          4
+2026-04  1,924.00      0.00      0.00  -225.00  -99.00       0.00  1,600.00          2
+2026-05  1,600.00      0.00    225.00     0.00    0.00       0.00  1,825.00          3
+2026-06  1,825.00      0.00      0.00     0.00    0.00     149.00  1,974.00          4
+
+Provisional from 2026-06: the 30-day grace period for renewals hasn't run out.
+
+Revenue retained, by first month and months since
+
+Group     Revenue    +1    +2    +3    +4    +5  2026-06
+2026-01  1,400.00  100%  114%  114%  114%  114%     114%
+2026-02    304.00  107%    0%   74%  123%           123%
+
+Paying customers retained, by first month and months since
+
+Group    Customers    +1    +2    +3    +4    +5  2026-06
+2026-01          2  100%  100%  100%  100%  100%     100%
+2026-02          2  100%    0%   50%  100%           100%
+```
+
+| Option | Meaning |
+|-|-|
+| `--from YYYY-MM` | The first month of movements to show. Retention always covers every group. |
+| `--to YYYY-MM` | The last month. By default it's last month. |
+| `--grace DAYS` | The most days between a contract and its renewal. By default it's 30. |
+| `--today YYYY-MM-DD` | The report's date, which decides what's provisional. By default it's today, in UTC. |
+| `--csv TABLE` | Prints one table in full, as CSV: `movements`, `retention`, or `customers` for who moved and by how much. |
+
+The file `-` is standard input. The exit code is 1 for a mistake in the file, whose line is named,
+2 for a bad option or a file that can't be read, and 3 if the report couldn't be written.
+
+## The file
+[examples/subscriptions.csv](examples/subscriptions.csv) has every kind of row. Rows and columns can
+be in any order, and columns that you don't use can be left out. Dates are written as 2026-01-31,
+`end` is the last day that's included, and a blank `end` means no end. Amounts are in one currency.
+
+| `kind` | Needs | May have | Meaning |
+|-|-|-|-|
+| `subscription` | `customer`, `contract`, `start`, `period`, `price` | `end`, `seats`, `discount`, `replaces` | A contract, with an id of its own. It has one seat by default. |
+| `change` | `contract`, `start`, and `price` or `seats` | both | The price or the seats from that day on. |
+| `discount` | `contract`, `start`, `discount` | `end` | A discount on those days. |
+| `pause` | `contract`, `start` | `end` | The contract is worth nothing on those days. |
+| `cancel` | `contract`, and `start` or `end` | both | Service stops after `end`. With only `start`, the day of notice, it stops when that billing period ends. |
+| `fee` | `start`, `price` | `contract`, `seats` | A one-time fee, which is checked and then left out. |
+
+Any row may have a `customer` and a `note`.
+
+- `period` is `weekly`, `monthly`, `quarterly`, `semiannual`, `annual`, `yearly` or a number of months.
+- `price` is for one seat for one period, with up to two decimal places.
+- `discount` is a percentage such as `15%`, or an amount such as `20.00` off each bill.
+- `replaces` names an earlier contract, which then ends when this one starts, if it hasn't already.
+
+## How it counts
+- A month's revenue is what the contracts are worth on its last day: price times seats, less
+  discounts, spread over the period, and rounded to the cent for each contract.
+- A customer is **new** in the first month that they pay, **lost** when they no longer have a
+  contract, and **returning** if they pay again after that. Any other change is **expanded** or
+  **reduced**, including a pause.
+- A contract renews another of the customer's if it starts later, ends later, and the gap or the
+  overlap between them is within the grace period. In a gap the smaller of the two counts, and in an
+  overlap the larger, so only a difference in value is a movement.
+- If several could renew a contract, the closest in date goes first, and takes as much of its value
+  as it can. That's a guess, and a wrong one shows as a reduction and an expansion. Use `replaces`
+  to settle it, and for an upgrade in the middle of a term.
+
+## What's proved and what's tested
+These are proved for any contracts:
+
+- Opening revenue plus the movements equals closing revenue to the cent. Closing revenue is the sum
+  over all customers, and the next month opens with it.
+- A customer is never lost in a month that ends during one of their contracts, or between two that
+  are within the grace period. They're new in the first month that they pay, and in no other.
+- A row that's read as a fee adds nothing to what the report is worked out from.
+- Looking through a renewal never makes a contract count for more than its own value, or after its
+  end, for more than its last value.
+- The starting groups' revenue adds up to the closing revenue.
+
+The rest is only tested: reading the file, applying its changes, discounts and cancellations, which
+contract renews which, that a renewal at the same value moves nothing, that a customer who has left
+is reported as lost, who is in which group, and the printing. Generated files are compared with a
+simple model, and their printed tables are added up again. Amounts that are too large to add up are
+refused as the file is read.
+
+A file of 1.3 million rows, for 250,000 customers over ten years, takes about 4 seconds and 1.2 GB.
