@@ -4,87 +4,18 @@ import csv
 import random
 import time { Date, YearMonth }
 import ./book
+import ./deals {
+  Billing, Cents, Company, Customer, Deal, Event, GraceDays, Line, Off, Offset, amount, date, file,
+  file_lines,
+}
 import ./report
 import ./sheets
 import ./timeline { Timeline }
 
-// Days are counted from 1 January 2026. The ranges are small, so that contracts often meet.
-type Offset = Int where 0 <= it <= 150
-type GraceDays = Int where 0 <= it <= 70
-type Cents = Int where 0 <= it <= 5000
-type SeatCount = Int where 0 <= it <= 4
-type Percentage = Int where 0 <= it <= 100
-type Months = Int where 1 <= it <= 12
-type Customer = ann | bob
-
-data Deal {
-  customer: Customer,
-  start: Offset,
-  length: Offset,
-  months: Months,
-  price: Cents,
-  seats: SeatCount,
-  // The days in these are counted from `start`.
-  new_seats: (Offset, SeatCount)?,
-  discount: (Offset, Offset, Percentage)?,
-  pause: (Offset, Offset)?,
-  canceled_after: Offset?,
-}
-
-const month_ends = [30, 58, 89, 119, 150, 180, 211, 242]
-
-fn date(offset: Int) -> Date { Date.from_day_number(20_454 + offset) }
-expect "{date(0)} {date(242)}" == "2026-01-01 2026-08-31"
-
-fn amount(cents: Int) -> Text {
-  "{if cents < 0 { "-" } else { "" }}{cents.abs() / 100}.{(cents.abs() % 100).zero_pad(2)}"
-}
-
-fn file_rows(deals: [Deal]) -> List<Text> {
-  var lines = List<Text>()
-  for id, deal in deals {
-    term = "{date(deal.start)},{date(deal.start + deal.length)}"
-    lines.push(
-      "subscription,{deal.customer.name},{id},{term},{deal.months},{amount(deal.price)},{deal.seats},"
-    )
-    if deal.new_seats is some((from, seats)) and from <= deal.length {
-      lines.push("change,,{id},{date(deal.start + from)},,,,{seats},")
-    }
-
-    if deal.discount is some((from, days, percent)) and from <= deal.length {
-      lines.push(
-        "discount,,{id},{date(deal.start + from)},{date(deal.start + from + days)},,,,{percent}%"
-      )
-    }
-
-    if deal.pause is some((from, days)) and from <= deal.length {
-      lines.push("pause,,{id},{date(deal.start + from)},{date(deal.start + from + days)},,,,")
-    }
-
-    if deal.canceled_after is some(days) {
-      lines.push("cancel,,{id},,{date(deal.start + days)},,,,")
-    }
-  }
-
-  lines
-}
-
-// Returns that table as CSV, or else the report, for January to August 2026.
-fn output(
-  lines: [Text],
-  grace: GraceDays,
-  sheet: sheets.Sheet?,
-  last_column: Str = "discount",
-) -> Text {
-  header = "kind,customer,contract,start,end,period,price,seats,{last_column}"
-  customers = book.read_accounts("{header}\n{lines.join("\n")}", grace)
-  months = Timeline(
-    customers,
-    YearMonth { year: 2026, month: 1 },
-    YearMonth { year: 2026, month: 8 },
-    grace,
-    date(999),
-  )
+// Returns that table as CSV, or else the report.
+fn output(lines: [Line], company: Company, sheet: sheets.Sheet?) -> Text {
+  customers = book.read_accounts(file(lines), company.grace)
+  months = Timeline(customers, company.from(), company.to(), company.grace, date(99_999))
   if sheet is some(chosen) {
     sheets.text(chosen, customers, months)
   } else {
@@ -92,57 +23,104 @@ fn output(
   }
 }
 
-fn Deal.last(self) -> Int { @start + min(@length, @canceled_after else @length) }
+// A contract that began, with its last day once it has been canceled or replaced.
+data Served { deal: Deal, start: Int, last: Int }
 
-fn Deal.worth(self, day: Int) -> Int {
-  age = day - @start
-  if age < 0 or day > @last() { return 0 }
-  if @pause is some((from, days)) and from <= age <= from + days { return 0 }
-  seats = if @new_seats is some((from, count)) and from <= age { count } else { @seats }
-  off = if @discount is some((from, days, percent)) and from <= age <= from + days {
-    percent
-  } else {
-    0
-  }
+const no_end = 99_999
 
-  (2 * @price * seats * (100 - off) + 100 * @months) / (200 * @months)
+// Returns the contracts that began, in the order of their starts.
+fn served(all: [Deal]) -> List<Served> {
+  begun = all.filter(deal => deal.last_paid_day() >= deal.start)
+  begun.sorted_by(deal => deal.start).map(deal => {
+    cuts = begun.filter(other => other.replaces == deal.id).map(other => other.start - 1)
+    Served { deal, start: deal.start, last: min(deal.last_paid_day(), cuts.min() else no_end) }
+  })
 }
 
-// Returns (old, new, cents) for each renewal, by trying every pair at every distance.
-fn renewals(deals: [Deal], grace: Int) -> List<(Int, Int, Int)> {
-  var pairs = List<(Int, Int, Int)>()
+fn Deal.last_paid_day(self) -> Int {
+  var last = @end else no_end
+  for (day, event) in @events {
+    if event is :cancel { last = min(last, day) }
+    if event is :notice { last = min(last, @next_bill_after(day) - 1) }
+  }
+
+  last
+}
+
+// Goes through the bills one at a time.
+fn Deal.next_bill_after(self, day: Int) -> Int {
+  var count = 0
+  while @bill_day(count) <= day { count += 1 }
+  @bill_day(count)
+}
+
+fn Deal.bill_day(self, count: Int) -> Int {
+  :every_few_months(length) = @billing else return @start + 7 * count
+  first = date(@start)
+  months = first.year * 12 + first.month - 1 + count * length
+  month = YearMonth { year: months / 12, month: months % 12 + 1 }
+  min(month.first_day().day_number() + first.day - 1, month.last_day().day_number())
+}
+
+// Plays the contract's events up to the day.
+fn Served.worth(self, day: Int) -> Int {
+  if day < @start or day > @last { return 0 }
+  var price = @deal.price, seats = @deal.seats, discounts = List<Off>()
+  if @deal.discount is some(off) { discounts.push(off) }
+  for (from, event) in @deal.events.sorted_by(dated => dated.0) {
+    if from > day { break }
+    price = event.new_price() else price
+    seats = event.new_seats() else seats
+    if event is :pause(days) and day <= from + (days else no_end) { return 0 }
+    if event is :discount(off, days) and day <= from + (days else no_end) { discounts.push(off) }
+  }
+
+  // The bill is in ten-thousandths of a cent.
+  bill = price * seats * 10_000 - discounts.sum(off => match off {
+    :percent(hundredths) => price * seats * hundredths
+    :amount(cents) => cents * 10_000
+  })
+
+  (bills, months) = if @deal.billing is :every_few_months(count) { (1, count) } else { (52, 12) }
+  (2 * max(bill, 0) * bills + 10_000 * months) / (20_000 * months)
+}
+
+// Returns (old, new, cents) for each renewal, by trying every pair at every distance. Those that
+// the file names go first, whatever else holds.
+fn renewals(deals: [Served], grace: Int) -> List<(Int, Int, Int)> {
+  var named = List<(Int, Int, Int)>(), pairs = List<(Int, Int, Int)>()
   for i, a in deals {
     for j, b in deals {
-      gap = b.start - a.last() - 1
-      if gap.abs() <= grace and a.start < b.start and a.last() < b.last() {
-        pairs.push((i, j, gap))
+      gap = b.start - a.last - 1
+      if gap.abs() <= grace and a.start < b.start and a.last < b.last {
+        if b.deal.replaces == a.deal.id { named.push((i, j, gap)) } else { pairs.push((i, j, gap)) }
       }
     }
   }
 
   // Ties go to the earliest end, then to the first old contract, and then to the last new one.
-  pairs.sort_by(((i, j, gap)) => (gap.abs(), gap < 0, deals[i].last(), i, -j))
+  pairs.sort_by(((i, j, gap)) => (gap.abs(), gap < 0, deals[i].last, i, -j))
   var found = List<(Int, Int, Int)>()
-  for (i, j, _) in pairs {
+  for at, (i, j, _) in named + pairs {
     given = found.filter(renewal => renewal.0 == i)
     taken = found.filter(renewal => renewal.1 == j)
-    left = deals[i].worth(deals[i].last()) - given.sum(renewal => renewal.2)
+    left = deals[i].worth(deals[i].last) - given.sum(renewal => renewal.2)
     room = deals[j].worth(deals[j].start) - taken.sum(renewal => renewal.2)
     is_used_up = (left == 0 and given.size > 0) or (room == 0 and taken.size > 0)
     skips_one = given.any(a => taken.any(b => deals[a.1].start <= deals[b.0].start))
-    if not is_used_up and not skips_one { found.push((i, j, min(left, room))) }
+    if at < named.size or (not is_used_up and not skips_one) { found.push((i, j, min(left, room))) }
   }
 
   found
 }
 
-fn revenue(deals: [Deal], renewed: [(Int, Int, Int)], day: Int) -> Int {
+fn revenue(deals: [Served], renewed: [(Int, Int, Int)], day: Int) -> Int {
   var total = 0
   for i, deal in deals {
     var worth = deal.worth(day)
     for (from, to, cents) in renewed {
-      if from == i and deal.last() < day < deals[to].start { worth += cents }
-      if from == i and deals[to].start <= day <= deal.last() { worth -= cents }
+      if from == i and deal.last < day < deals[to].start { worth += cents }
+      if from == i and deals[to].start <= day <= deal.last { worth -= cents }
     }
 
     total += max(worth, 0)
@@ -151,67 +129,84 @@ fn revenue(deals: [Deal], renewed: [(Int, Int, Int)], day: Int) -> Int {
   total
 }
 
-// Counts the days without a contract on each side of `day`.
-fn is_kept(deals: [Deal], grace: Int, day: Int) -> Bool {
+// Counts the days without a contract on each side of `day`, as far as it takes to tell.
+fn is_kept(deals: [Served], grace: Int, day: Int) -> Bool {
   var before = day, after = day
-  while before > -999 and not deals.any(deal => deal.start <= before <= deal.last()) { before -= 1 }
-  while after < 999 and not deals.any(deal => deal.start <= after <= deal.last()) { after += 1 }
+  while before > day - 99 and not deals.any(deal => deal.start <= before <= deal.last) {
+    before -= 1
+  }
+
+  while after < day + 99 and not deals.any(deal => deal.start <= after <= deal.last) { after += 1 }
   after - before - 1 <= grace
 }
 
-fn expected_changes(name: Str, deals: [Deal], grace: Int) -> Text {
-  renewed = renewals(deals, grace)
-  var text = "", before = 0, has_paid = false, is_gone = true
-  for day in month_ends {
-    now = revenue(deals, renewed, day)
-    var movement: Str = ""
-    if is_gone {
-      if now > 0 {
-        movement = if has_paid { "returning" } else { "new" }
-      }
-    } else if not is_kept(deals, grace, day) {
-      movement = "lost"
-    } else if now != before {
-      movement = if now > before { "expanded" } else { "reduced" }
-    }
+// One customer's month. Its movement is blank if there was none.
+data Change { customer: Customer, month: YearMonth, movement: Text, before: Int, now: Int }
 
-    if movement != "" {
-      text += "{name},{date(day).year_month()},{movement},{amount(before)},{amount(now - before)},{amount(now)}\n"
-      has_paid = true
-      is_gone = movement == "lost"
-    }
-
-    before = now
-  }
-
-  text
-}
-
-test "each customer's changes match a simple model" (deals: [Deal; 7], grace: GraceDays) {
-  var expected = "customer,month,movement,opening,change,closing\n"
+// Returns each customer's months, from the one in which the company opened.
+fn expected_changes(company: Company) -> List<Change> {
+  var changes = List<Change>()
   for customer in Customer.all {
-    own = deals.filter(deal => deal.customer == customer).sorted_by(deal => deal.start)
-    expected += expected_changes(customer.name, own, grace)
+    own = served(company.deals().filter(deal => deal.customer == customer))
+    renewed = renewals(own, company.grace)
+    var before = 0, has_paid = false, is_gone = true
+    for month in date(company.first_day()).year_month().through(company.to()) {
+      day = month.last_day().day_number()
+      now = revenue(own, renewed, day)
+      var movement: Str = ""
+      if is_gone {
+        if now > 0 {
+          movement = if has_paid { "returning" } else { "new" }
+        }
+      } else if not is_kept(own, company.grace, day) {
+        movement = "lost"
+      } else if now != before {
+        movement = if now > before { "expanded" } else { "reduced" }
+      }
+
+      if movement != "" {
+        has_paid = true
+        is_gone = movement == "lost"
+      }
+
+      changes.push(Change { customer, month, movement, before, now })
+      before = now
+    }
   }
 
-  expect csv.rows(output(file_rows(deals), grace, :customers), ',') == csv.rows(expected, ',')
+  changes
 }
 
 // Returns a table's rows without its heading.
-fn sheet_rows(lines: [Text], grace: GraceDays, sheet: sheets.Sheet) -> List<List<Text>> {
-  copy csv.rows(output(lines, grace, sheet), ',')[1..]
+fn sheet_rows(lines: [Line], company: Company, sheet: sheets.Sheet) -> List<List<Text>> {
+  copy csv.rows(output(lines, company, sheet), ',')[1..]
+}
+
+test "each customer's changes match a simple model" (company: Company) {
+  var expected = "customer,month,movement,opening,change,closing\n"
+  for change in expected_changes(company) {
+    if change.movement == "" or change.month < company.from() { continue }
+    amounts = [change.before, change.now - change.before, change.now].map(amount).join(",")
+    expected += "{change.customer.name},{change.month},{change.movement},{amounts}\n"
+  }
+
+  expect csv.rows(output(file_lines(company.deals()), company, :customers), ',')
+    == csv.rows(expected, ',')
 }
 
 fn cents(cell: Str) -> Int {
   cell.replace(".", "").to_int() else panic("a cell is a number")
 }
 
-test "the printed tables balance, and agree with each other" (deals: [Deal; 7], grace: GraceDays) {
-  lines = file_rows(deals)
-  changes = sheet_rows(lines, grace, :customers)
-  groups = sheet_rows(lines, grace, :retention)
-  var closing = 0
-  for row in sheet_rows(lines, grace, :movements) {
+test "the printed tables balance, and agree with each other" (company: Company) {
+  lines = file_lines(company.deals())
+  changes = sheet_rows(lines, company, :customers)
+  groups = sheet_rows(lines, company, :retention)
+
+  // The retention table has the months before --from too.
+  month_before = "{date(company.from().first_day().day_number() - 1).year_month()}"
+  var closing = groups.filter(group => group[1] == month_before).sum(group => cents(group[3]))
+  for row in sheet_rows(lines, company, :movements) {
     expect cents(row[1]) == closing
     for i, movement in ["new", "expanded", "reduced", "lost", "returning"] {
       listed = changes.filter(change => change[1] == row[0] and change[2] == movement)
@@ -229,42 +224,60 @@ test "the printed tables balance, and agree with each other" (deals: [Deal; 7], 
 }
 
 test "fees and the order of the rows change nothing" (
-  deals: [Deal; 7],
+  company: Company,
   fees: List<(Customer, Offset, Cents)>,
-  grace: GraceDays,
   seed: u64,
 ) {
-  var lines = file_rows(deals)
-  expected = output(lines, grace, none)
-  for (customer, day, price) in fees {
-    lines.push("fee,{customer.name},0,{date(day)},,,{amount(price)},,")
+  var lines = file_lines(company.deals())
+  expected = output(lines, company, none)
+  for (customer, days, price) in fees {
+    start = "{date(company.first_day() + days)}"
+    lines.push(Line {
+      kind: "fee",
+      customer: customer.name,
+      contract: "0",
+      start,
+      price: amount(price),
+      seats: "2",
+    })
   }
 
   var rng = random.new(seed)
   rng.shuffle(edit lines)
-  expect output(lines, grace, none) == expected
+  expect output(lines, company, none) == expected
 }
+
+type Percentage = Int where 0 <= it <= 100
 
 // Each term is a contract's extra days, and how late its renewal is within the grace period, where
 // half way is on time.
 test "renewals at the same price move nothing" (
+  company: Company,
   terms: [(Offset, Percentage); 6],
-  grace: GraceDays,
   price: Cents,
   is_named: Bool,
 ) {
   // Below three grace periods, a contract can end closer to the renewal of its renewal than to its
   // own. Only `replaces` can then tell one run of contracts from two: see book.tests.
+  grace = company.grace
   shortest = if is_named { grace } else { 3 * grace }
-  var lines = List<Text>(), start = 0
+  var lines = List<Line>(), start = company.first_day()
   for id, (days, lateness) in terms {
     last = start + shortest + days
-    end = if id == terms.size - 1 { "" } else { "{date(last)}" }
-    replaces = if is_named and id > 0 { "{id - 1}" } else { "" }
-    lines.push("subscription,ann,{id},{date(start)},{end},monthly,{amount(price + 1)},,{replaces}")
+    lines.push(Line {
+      kind: "subscription",
+      customer: "ann",
+      contract: "{id}",
+      start: "{date(start)}",
+      end: if id == terms.size - 1 { "" } else { "{date(last)}" },
+      period: "monthly",
+      price: amount(price + 1),
+      replaces: if is_named and id > 0 { "{id - 1}" } else { "" },
+    })
+
     start = last + 1 - grace + grace * lateness / 50
   }
 
-  changes = csv.rows(output(lines, grace, :customers, last_column: "replaces"), ',')
-  expect changes.map(row => row[2]) == ["movement", "new"]
+  every_month = Company { ..company, months_hidden: 0, months_shown: 30 }
+  expect sheet_rows(lines, every_month, :customers).map(row => row[2]) == ["new"]
 }
