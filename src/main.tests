@@ -1,5 +1,8 @@
 // These tests run the real main on a simulated machine.
+import csv
 import server/scenarios { CommandResult, run_command }
+import ./deals { Company, amount, file, file_lines }
+import ./model { Group }
 
 const small = """
   kind,customer,contract,start,end,period,price,seats
@@ -156,5 +159,52 @@ test "the README's example, which has every kind of row" with scenarios {
   with_tool(() => {
     expect run_command("- --to 2026-06 --today 2026-07-06", input: example)
       == CommandResult { stdout: example_report.utf8_lossy() }
+  })
+}
+
+// Runs the command on a drawn company's file, and returns what it printed.
+fn printed(company: Company, options: Str) -> Text {
+  months = "--from {company.from()} --to {company.to()} --grace {company.grace}"
+  result = run_command("- {months} {options}", input: file(file_lines(company.deals())))
+  expect result.exit_code == 0 and result.stderr == ""
+  result.stdout
+}
+
+test "the exported movements and retention match the model" (company: Company) with scenarios {
+  var retention = "group,month,months_since,revenue,customers\n"
+  for group in model.expected_groups(company) {
+    for age, month in group.first.through(company.to()) {
+      retention += "{group.first},{month},{age},{amount(group.revenue[age])},{group.customers[age]}\n"
+    }
+  }
+
+  with_tool(() => {
+    movements = csv.rows(printed(company, "--csv movements"), ',')
+    expect movements[1..].map(row => copy row[..9]) == model.expected_movements(company)
+    expect printed(company, "--csv retention") == retention
+  })
+}
+
+// Returns the words of a retention table's row. A month after the report's last has none.
+fn retention_row(group: Group, amounts: [Int], start: Str) -> Text {
+  var words: List<Text> = ["{group.first}", start]
+  shares = amounts.map(now => "{now.mul_div(100, amounts[0], :half_up) else 0}%")
+  for age, share in shares {
+    if age is 1..=12 | 24 | 36 { words.push(share) }
+  }
+
+  words.push(shares[shares.size - 1])
+  words.join(" ")
+}
+
+test "the report's tables match the model" (company: Company) with scenarios {
+  groups = model.expected_groups(company)
+  expected = model.expected_movements(company).map(row => row.join(" "))
+    + groups.map(group => retention_row(group, group.revenue, amount(group.revenue[0])))
+    + groups.map(group => retention_row(group, group.customers, "{group.customers[0]}"))
+  with_tool(() => {
+    report = printed(company, "").replace(",", "")
+    rows = report.lines().filter(line => line.starts_with("20"))
+    expect rows.map(row => row.words().list().join(" ")) == expected
   })
 }

@@ -194,6 +194,41 @@ test "each customer's changes match a simple model" (company: Company) {
     == csv.rows(expected, ',')
 }
 
+// Returns the rows that `--csv movements` should have, up to the column of customers.
+pub fn expected_movements(company: Company) -> List<List<Text>> {
+  all = expected_changes(company)
+  company.from().through(company.to()).map(month => {
+    changes = all.filter(change => change.month == month)
+    var row: List<Text> = ["{month}", amount(changes.sum(change => change.before))]
+    for movement in ["new", "expanded", "reduced", "lost", "returning"] {
+      moved = changes.filter(change => change.movement == movement)
+      row.push(amount(moved.sum(change => change.now - change.before)))
+    }
+
+    row + [amount(changes.sum(change => change.now)), "{changes.count(change => change.now > 0)}"]
+  })
+}
+
+// A starting group, with its cents and its paying customers in each month from its first.
+pub data Group { first: YearMonth, revenue: List<Int>, customers: List<Int> }
+
+pub fn expected_groups(company: Company) -> List<Group> {
+  all = expected_changes(company)
+  firsts = all.filter(change => change.movement == "new")
+  Set.of(firsts.map(change => change.month)).keys().sorted().map(first => {
+    members = firsts.filter(change => change.month == first).map(change => change.customer)
+    months = first.through(company.to()).map(month => {
+      all.filter(change => change.month == month and members.has(change.customer))
+    })
+
+    Group {
+      first,
+      revenue: months.map(changes => changes.sum(change => change.now)),
+      customers: months.map(changes => changes.count(change => change.now > 0)),
+    }
+  })
+}
+
 fn cents(cell: Str) -> Int {
   cell.replace(".", "").to_int() else panic("a cell is a number")
 }
