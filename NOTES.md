@@ -40,6 +40,9 @@ The spec leaves these open. Each has the answer that the program uses today.
 - Only month ends are looked at, so a contract or a pause that spans none isn't seen.
 - A contract isn't renewed over the head of its own renewal, so a cheaper month in a run of monthly
   contracts is a real reduction.
+- A gap counts the smaller of the old contract's last day and its renewal's first. An overlap counts
+  whichever is larger on that day, even if one of them is paused or changed during it.
+- Renewals that `replaces` names are paired before any others.
 - A gap is paired before an overlap of the same length. Other ties go to the earliest end, then to
   the old contract that's first by start and id, and then to the new one that's last by id.
 - A returning customer stays in their first group. Retention includes expansion, so it can pass 100%.

@@ -106,6 +106,19 @@ test "a contract that's canceled before it begins is left out" {
   expect read_accounts("{header}{acme}\n{cancellation}", 30).is_empty()
 }
 
+test "the larger contract counts in an overlap, even if a value changes during it" {
+  both = [
+    "subscription,Acme,A1,2026-01-01,2026-03-05,monthly,100,",
+    "subscription,Acme,A2,2026-02-20,,monthly,100,",
+  ]
+  days = ["02-19", "02-28", "03-06"]
+  expect revenue(both + ["pause,,A1,2026-03-01,,,,"], days) == "100.00 100.00 100.00"
+  expect revenue(both + ["pause,,A2,2026-02-20,2026-02-25,,,"], days) == "100.00 100.00 100.00"
+  expect revenue(both + ["pause,,A2,2026-02-25,2026-03-05,,,"], days) == "100.00 100.00 100.00"
+  expect revenue(both + ["change,,A1,2026-02-25,,,120,", "change,,A2,2026-02-25,,,120,"], days)
+    == "100.00 120.00 120.00"
+}
+
 const linked = "kind,customer,contract,start,end,period,price,replaces\n"
 
 test "a contract ends when the one that replaces it starts, unless that never does" {

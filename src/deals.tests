@@ -5,7 +5,7 @@ import time { Date, YearMonth }
 pub type Offset = Int where 0 <= it <= 150
 pub type GraceDays = Int where 0 <= it <= 70
 pub type Cents = Int where 0 <= it <= 5000
-type Lateness = Int where -72 <= it <= 72
+pub type Lateness = Int where -72 <= it <= 72
 type SeatCount = Int where 0 <= it <= 4
 type Hundredths = Int where 0 <= it <= 10_000
 type Months = Int where 1 <= it <= 12

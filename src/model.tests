@@ -5,8 +5,8 @@ import random
 import time { Date, YearMonth }
 import ./book
 import ./deals {
-  Billing, Cents, Company, Customer, Deal, Event, GraceDays, Line, Off, Offset, amount, date, file,
-  file_lines,
+  Billing, Cents, Company, Customer, Deal, Event, GraceDays, Lateness, Line, Off, Offset, Sketch,
+  amount, date, file, file_lines,
 }
 import ./report
 import ./sheets
@@ -117,13 +117,20 @@ fn renewals(deals: [Served], grace: Int) -> List<(Int, Int, Int)> {
 fn revenue(deals: [Served], renewed: [(Int, Int, Int)], day: Int) -> Int {
   var total = 0
   for i, deal in deals {
-    var worth = deal.worth(day)
-    for (from, to, cents) in renewed {
-      if from == i and deal.last < day < deals[to].start { worth += cents }
-      if from == i and deals[to].start <= day <= deal.last { worth -= cents }
+    var waiting = 0, replaced = 0
+    for at, (from, to, cents) in renewed {
+      if from != i { continue }
+      if day < deals[to].start { waiting += cents }
+      spent = renewed[..at].filter(renewal => renewal.1 == to).sum(renewal => renewal.2)
+      replaced += max(deals[to].worth(day) - spent, 0)
     }
 
-    total += max(worth, 0)
+    worth = deal.worth(day)
+    total += if day > deal.last {
+      waiting
+    } else {
+      (worth - replaced).clamp(min(waiting, worth), worth)
+    }
   }
 
   total
@@ -280,6 +287,32 @@ test "fees and the order of the rows change nothing" (
   var rng = random.new(seed)
   rng.shuffle(edit lines)
   expect output(lines, company, none) == expected
+}
+
+// This is what README.md promises of a renewal, and has none of the steps that pair contracts.
+test "the smaller of two contracts counts in a gap, and the larger in an overlap" (
+  sketches: [Sketch; 2],
+  lateness: Lateness,
+  is_named: Bool,
+  grace: GraceDays,
+) {
+  first = sketches[0].deal(0, :ann, 19_700)
+  start = max(min(first.last_paid_day(), 21_000) + 1 + lateness, first.start + 1)
+  second = Deal { ..sketches[1].deal(1, :ann, start), replaces: if is_named { 0 } else { none } }
+  [earlier, later] = served([first, second]) else return
+  account = book.read_accounts(file(file_lines([first, second])), grace)[0]
+  is_renewal = earlier.last < later.last and (start - earlier.last - 1).abs() <= grace
+  for day in start - 75..start + 75 {
+    expected = if is_renewal and earlier.last < day < start {
+      min(earlier.worth(earlier.last), later.worth(start))
+    } else if is_renewal {
+      max(earlier.worth(day), later.worth(day))
+    } else {
+      earlier.worth(day) + later.worth(day)
+    }
+
+    expect account.revenue_on(day).units == expected
+  }
 }
 
 type Percentage = Int where 0 <= it <= 100

@@ -1,20 +1,34 @@
 // Finds which contracts renew which, so that a gap or an overlap between them moves no revenue.
-import ./calendar { Day, Span }
+import ./calendar { Day }
 import ./contracts { Contract, Price }
 
 // The most days that may lie between a contract and its renewal, or that the two may share.
 pub type Grace = Int where it >= 0
 
 // A part of a contract's value that a renewal takes over on the day that it starts.
-pub data Handover { day: Day, amount: Price }
+pub data Handover {
+  renewal: Frozen<Contract>,
+  amount: Price,
+  taken_elsewhere: Price,  // what the renewal had already taken over from other contracts
+}
+
+fn Handover.day(self) -> Day { @renewal.term.first }
+
+// Returns how much of the old contract the renewal stands in for. Either's value may change while
+// they overlap, so that isn't always `amount`.
+fn Handover.cover_on(self, day: Day) -> Price { max(@renewal.value_on(day) - @taken_elsewhere, 0) }
 
 // A contract, with what its renewals take over. Several may renew one, and one may renew several.
-pub type Holding { pub readonly contract: Contract, handovers: List<Handover>, not_renewed: Price }
+pub type Holding {
+  pub readonly contract: Frozen<Contract>,
+  handovers: List<Handover>,
+  not_renewed: Price,
+}
   claim @handovers.sum(handover => handover.amount) + @not_renewed == @contract.final_value()
 
 fn Holding.new(take contract: Contract) -> Holding {
   not_renewed = contract.final_value()
-  Holding { contract, handovers: [], not_renewed }
+  Holding { contract: Frozen.of(contract), handovers: [], not_renewed }
 }
 
 // What's renewed counts here until the renewal starts, whether that's early or late, and no longer.
@@ -22,19 +36,25 @@ pub fn Holding.value_on(self, day: Day) -> Price {
   // Looking through a renewal never makes a contract worth more than it was.
   claim result <= @contract.value_on(min(day, @contract.term.last))
 
-  if day > @contract.term.last {
-    return @handovers.sum(handover => if day < handover.day { handover.amount } else { 0 })
-  }
+  if day < @contract.term.first { return 0 }
+  awaited = @handovers.sum(handover => if day < handover.day() { handover.amount } else { 0 })
+  if day > @contract.term.last { return awaited }
 
-  taken_over = @handovers.sum(handover => if day < handover.day { 0 } else { handover.amount })
-  max(@contract.value_on(day) - taken_over, 0)
+  // An early renewal doesn't stand in for the part that's waiting for a later one.
+  own = @contract.value_on(day)
+  max(own - @handovers.sum(handover => handover.cover_on(day)), min(own, awaited))
 }
 
-// Hands over as much as is left, up to `limit`, and returns the amount.
-fn Holding.hand_over(edit self, day: Day, limit: Price) -> Price {
-  amount = min(@not_renewed, limit)
+// Hands over as much as is left and the successor has room for, and returns the amount.
+fn Holding.hand_over(edit self, successor: Successor) -> Price {
+  amount = min(@not_renewed, successor.room)
   @not_renewed -= amount
-  @handovers.push(Handover { day, amount })
+  @handovers.push(Handover {
+    renewal: successor.contract,
+    amount,
+    taken_elsewhere: successor.taken,
+  })
+
   amount
 }
 
@@ -42,9 +62,15 @@ fn Holding.is_settled(self) -> Bool { not @handovers.is_empty() and @not_renewed
 
 // A contract in its role as a possible renewal.
 type Successor {
-  term: Span,
+  contract: Frozen<Contract>,
+  taken: Price = 0,                // the part of its value that replaces other contracts
   room: Price,                     // the part of its value that replaces nothing yet
   predecessor_start: Day? = none,  // the latest start of a contract that it renews
+}
+
+fn Successor.new(take contract: Frozen<Contract>) -> Successor {
+  room = contract.value_on(contract.term.first)
+  Successor { contract, room }
 }
 
 fn Successor.is_settled(self) -> Bool { @predecessor_start is not none and @room == 0 }
@@ -60,18 +86,14 @@ pub fn pair_up(take contracts: List<Contract>, grace: Grace, links: [Link] = [])
     starting.get_or_insert(contract.term.first, []).push(i)
   }
 
-  var successors = contracts.map(contract => Successor {
-    term: contract.term,
-    room: contract.value_on(contract.term.first),
-  })
-
   var holdings = List<Holding>()
   for contract in take contracts { holdings.push(Holding(contract)) }
+  var successors = holdings.map(holding => Successor(holding.contract))
 
   for link in links {
     edit holding = holdings[link.replaced]
     edit successor = successors[link.renewal]
-    if gap(holding.contract.term.last, successor.term.first).abs() <= grace {
+    if gap(holding.contract.term.last, successor.contract.term.first).abs() <= grace {
       renew(edit holding, edit successor)
     }
   }
@@ -114,7 +136,8 @@ pub fn gap(last_day: Day, first_day: Day) -> Int { first_day - last_day - 1 }
 
 fn can_renew(holding: Holding, successor: Successor) -> Bool {
   term = holding.contract.term
-  comes_after = term.first < successor.term.first and term.last < successor.term.last
+  comes_after =
+    term.first < successor.contract.term.first and term.last < successor.contract.term.last
   comes_after and not successor.is_settled() and not skips_a_renewal(holding, successor)
 }
 
@@ -122,11 +145,13 @@ fn can_renew(holding: Holding, successor: Successor) -> Bool {
 // February's, which January's has already passed to, so pairing them would hide a cheaper February.
 fn skips_a_renewal(holding: Holding, successor: Successor) -> Bool {
   start = successor.predecessor_start else return false
-  holding.handovers.any(handover => handover.day <= start)
+  holding.handovers.any(handover => handover.day() <= start)
 }
 
 fn renew(edit holding: Holding, edit successor: Successor) {
-  successor.room -= holding.hand_over(successor.term.first, successor.room)
+  amount = holding.hand_over(successor)
+  successor.room -= amount
+  successor.taken += amount
   start = holding.contract.term.first
   successor.predecessor_start = max(successor.predecessor_start else start, start)
 }

@@ -45,6 +45,13 @@ test "contracts can be merged or split" {
     == "100 100 100"
 }
 
+test "an early renewal only stands in for its own share" {
+  expect revenue([("01-01", "03-05", 100), ("03-06", "12-31", 60), ("02-20", "12-31", 70)])
+    == "100 130 130"
+  expect revenue([("01-01", "03-05", 60), ("01-01", "03-10", 70), ("02-20", "12-31", 100)])
+    == "130 130 100"
+}
+
 test "one renewal doesn't keep a second contract alive" {
   expect revenue([("01-01", "02-20", 100), ("01-01", "02-10", 50), ("03-05", "12-31", 100)])
     == "150 100 100"
