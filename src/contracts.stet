@@ -40,16 +40,50 @@ fn Contract.is_paused_on(self, day: Day) -> Bool { @pauses.any(pause => pause.ha
 
 // Returns the contract's monthly value on the day.
 pub fn Contract.value_on(self, day: Day) -> Price {
-  claim if not @term.has(day) or @is_paused_on(day) { result == 0 }
+  claim if @is_billed_on(day) {
+    is_monthly_share(result.units, @net_bill_on(day), @period)
+  } else {
+    result == 0
+  }
 
   if not @term.has(day) or @is_paused_on(day) { return 0 }
-  bill = (latest(@price_changes, day) else @price) * (latest(@seat_changes, day) else @seats)
+  bill = latest(@price, @price_changes, day) * latest(@seats, @seat_changes, day)
   var taken_off: i128 = 0
   for discount in @discounts {
     if discount.span.has(day) { taken_off += discount.size.taken_from(bill) }
   }
 
   per_month(max(exact(bill) - taken_off, 0), @period)
+}
+
+spec fn Contract.is_billed_on(self, day: Day) -> Bool {
+  @term.first <= day <= @term.last
+    and every pause in @pauses { day < pause.first or pause.last < day }
+}
+
+// Returns price times seats, less that day's discounts, in ten-thousandths of a cent.
+spec fn Contract.net_bill_on(self, day: Day) -> Int {
+  cents =
+    latest<Price>(@price, @price_changes, day).units * latest<Seats>(@seats, @seat_changes, day)
+  max(cents * 10_000 - @discounts.sum(discount => discount.worth_on(day, cents)), 0)
+}
+
+spec fn Discount.worth_on(self, day: Day, bill_cents: Int) -> Int {
+  if day < @span.first or @span.last < day { return 0 }
+  match @size {
+    :percent(percent) => bill_cents * percent.units
+    :amount(amount) => amount.units * 10_000
+  }
+}
+
+// Holds if `cents` is the nearest cent to a month's share of the bill, where half a cent goes up.
+spec fn is_monthly_share(cents: Int, bill: Int, period: Period) -> Bool {
+  low = cents * 10_000 - 5_000
+  high = cents * 10_000 + 5_000
+  match period {
+    :weekly => low * 12 <= bill * 52 < high * 12
+    :months(count) => low * count <= bill < high * count
+  }
 }
 
 pub fn Contract.final_value(self) -> Price { @value_on(@term.last) }
@@ -72,18 +106,29 @@ fn DiscountSize.taken_from(self, bill: Price) -> i128 {
 fn per_month(exact_bill: i128, period: Period) -> Price {
   require exact_bill >= 0
 
-  // The result is the nearest cent, and half a cent goes up.
-  claim (result.units * 10_000 - 5_000) * period.month_count() <= exact_bill * period.bill_count()
-  claim exact_bill * period.bill_count() < (result.units * 10_000 + 5_000) * period.month_count()
+  claim is_monthly_share(result.units, exact_bill, period)
 
   divisor = i128(period.month_count()) * parts_per_cent
   Money.units(Int((exact_bill * period.bill_count() + divisor / 2) / divisor))
 }
 
-// Returns the change that's in effect on the day, if there has been one.
-fn latest<T: Plain>(changes: Map<Day, T>, day: Day) -> T? {
-  var found: T? = none, found_day = Int.min_value()
+// Returns what the last change by the day set, or the signed value if there has been none.
+fn latest<T: Plain>(signed: T, changes: Map<Day, T>, day: Day) -> T {
+  claim if every changed, _ in changes { day < changed } { identical(result, signed) }
+  claim every changed, value in changes {
+    if changed <= day and every other, _ in changes { not (changed < other <= day) } {
+      identical(result, value)
+    }
+  }
+
+  var found = signed, found_day = Int.min_value()
   for changed_day, value in changes {
+    invariant every changed, _ in changes { _rest.has(changed) or not (found_day < changed <= day) }
+    invariant (found_day == Int.min_value() and identical(found, signed))
+      or any changed, set in changes {
+        changed == found_day and changed <= day and identical(found, set)
+      }
+
     if found_day < changed_day <= day {
       found = value
       found_day = changed_day
