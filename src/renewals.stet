@@ -36,13 +36,58 @@ pub fn Holding.value_on(self, day: Day) -> Price {
   // Looking through a renewal never makes a contract worth more than it was.
   claim result <= @contract.value_on(min(day, @contract.term.last))
 
+  // It counts in full until it ends or a renewal starts. After its end, what's renewed still does.
+  claim if day <= @contract.term.last
+      and every handover in @handovers { day < handover.renewal.term.first } {
+    result == @contract.value_on(day)
+  }
+
+  claim if day > @contract.term.last {
+    result
+      == @contract.final_value()
+        - @not_renewed
+        - @handovers.sum(handover => if handover.renewal.term.first <= day {
+          handover.amount
+        } else {
+          0
+        })
+  }
+
+  // Of a contract and its only renewal, the smaller counts in a gap, and otherwise the larger.
+  claim every renewal: Contract {
+    if @is_renewed_only_by(renewal) {
+      result + renewal.value_on(day)
+        == if @contract.term.last < day < renewal.term.first {
+          min(@contract.final_value(), renewal.value_on(renewal.term.first))
+        } else {
+          max(@contract.value_on(day), renewal.value_on(day))
+        }
+    }
+  }
+
   if day < @contract.term.first { return 0 }
   awaited = @handovers.sum(handover => if day < handover.day() { handover.amount } else { 0 })
   if day > @contract.term.last { return awaited }
 
   // An early renewal doesn't stand in for the part that's waiting for a later one.
   own = @contract.value_on(day)
-  max(own - @handovers.sum(handover => handover.cover_on(day)), min(own, awaited))
+  var covered: Price = 0
+  for at, handover in @handovers {
+    invariant if every waiting in @handovers { day < waiting.renewal.term.first } { covered == 0 }
+    invariant if at == 0 { covered == 0 } else if at == 1 { covered == @handovers[0].cover_on(day) }
+
+    covered += handover.cover_on(day)
+  }
+
+  max(own - covered, min(own, awaited))
+}
+
+// Holds if the renewal has taken over all that it can of this contract, and no other has any of it.
+pub spec fn Holding.is_renewed_only_by(self, renewal: Contract) -> Bool {
+  @handovers is [only]
+    and identical(only.renewal.value, renewal)
+    and only.taken_elsewhere == 0
+    and only.amount == min(@contract.final_value(), renewal.value_on(renewal.term.first))
 }
 
 // Hands over as much as is left and the successor has room for, and returns the amount.
