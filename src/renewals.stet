@@ -1,5 +1,5 @@
 // Finds which contracts renew which, so that a gap or an overlap between them moves no revenue.
-import ./calendar { Day }
+import ./calendar { Day, Span }
 import ./contracts { Contract, Price }
 
 // The most days that may lie between a contract and its renewal, or that the two may share.
@@ -123,45 +123,149 @@ fn Successor.is_settled(self) -> Bool { @predecessor_start is not none and @room
 // A renewal that the file names. Both fields are positions in a customer's list of contracts.
 pub data Link { replaced: Int, renewal: Int }
 
+// Holds if a contract with the later term could renew one with the earlier.
+pub spec fn may_renew(earlier: Span, later: Span, grace: Grace) -> Bool {
+  earlier.first < later.first
+    and earlier.last < later.last
+    and -grace <= later.first - (earlier.last + 1) <= grace
+}
+
+// Holds if each of the contract's renewals has one of these terms, and one that could renew it.
+pub spec fn Holding.is_renewed_within(self, terms: [Span], grace: Grace) -> Bool {
+  every handover in @handovers {
+    terms.has(handover.renewal.term) and may_renew(@contract.term, handover.renewal.term, grace)
+  }
+}
+
 // The named renewals are paired first, and then the contracts that end and start closest together.
 pub fn pair_up(take contracts: List<Contract>, grace: Grace, links: [Link] = []) -> List<Holding> {
-  var ending = Map<Day, List<Int>>(), starting = Map<Day, List<Int>>()
-  for i, contract in contracts {
-    ending.get_or_insert(contract.term.last, []).push(i)
-    starting.get_or_insert(contract.term.first, []).push(i)
+  spec terms = (old contracts).map(contract => contract.term)
+  claim result.size == (old contracts).size
+  claim every i, contract in old contracts { identical(result[i].contract.value, contract) }
+
+  // Nothing is bridged for longer than the grace period, or to a contract that isn't there.
+  claim every holding in result { holding.is_renewed_within(terms, grace) }
+
+  var pairing = Pairing(contracts, grace)
+  for link in links { pairing.follow(link) }
+  pairing.pair_by_date()
+  take pairing.holdings
+}
+
+// A customer's contracts while they're being paired. Each has the same position in all three lists.
+type Pairing {
+  terms: List<Span>,
+  holdings: List<Holding>,
+  successors: List<Successor>,
+  grace: Grace,
+}
+  claim @holdings.size == @terms.size and @successors.size == @terms.size
+  claim every i, term in @terms {
+    @holdings[i].contract.term == term
+      and identical(@successors[i].contract.value, @holdings[i].contract.value)
   }
-
-  var holdings = List<Holding>()
-  for contract in take contracts { holdings.push(Holding(contract)) }
-  var successors = holdings.map(holding => Successor(holding.contract))
-
-  for link in links {
-    edit holding = holdings[link.replaced]
-    edit successor = successors[link.renewal]
-    if gap(holding.contract.term.last, successor.contract.term.first).abs() <= grace {
-      renew(edit holding, edit successor)
+  claim every holding in @holdings { holding.is_renewed_within(@terms, @grace) }
+  claim every method {
+    @terms == old @terms and @grace == old @grace and every i, holding in @holdings {
+      identical(holding.contract.value, (old @holdings)[i].contract.value)
     }
   }
 
-  for (last_day, first_day) in nearby_days(ending.keys(), starting.keys(), grace) {
-    edit candidates = starting[first_day]
-    for i in ending[last_day] {
-      for j in reverse candidates {
-        if holdings[i].is_settled() { break }
-        if can_renew(holdings[i], successors[j]) { renew(edit holdings[i], edit successors[j]) }
-      }
-
-      // This keeps the work linear when thousands of a customer's contracts renew on one day.
-      while candidates.last() is some(j) and successors[j].is_settled() { _ = candidates.pop() }
-    }
+fn Pairing.new(take contracts: List<Contract>, grace: Grace) -> Pairing {
+  claim result.grace == grace and result.terms == (old contracts).map(contract => contract.term)
+  claim every i, contract in old contracts {
+    identical(result.holdings[i].contract.value, contract)
   }
 
-  holdings
+  terms = contracts.map(contract => contract.term)
+  var holdings = List<Holding>(), successors = List<Successor>()
+  for contract in take contracts {
+    holding = Holding(contract)
+    successors.push(Successor(holding.contract))
+    holdings.push(holding)
+  }
+
+  Pairing { terms, holdings, successors, grace }
+}
+
+fn Pairing.follow(edit self, link: Link) {
+  require comes_after(@terms[link.replaced], @terms[link.renewal])
+
+  if gap(@terms[link.replaced].last, @terms[link.renewal].first).abs() <= @grace {
+    @renew(link.replaced, link.renewal)
+  }
+}
+
+fn Pairing.pair_by_date(edit self) {
+  ending = positions_by_day(@terms.map(term => term.last))
+  var starting = positions_by_day(@terms.map(term => term.first))
+  for (last_day, first_day) in nearby_days(ending.keys(), starting.keys(), @grace) {
+    invariant every day, positions in starting {
+      every j in positions { @terms.get(j)?.first == day }
+    }
+
+    @pair_groups(ending[last_day], edit starting[first_day])
+  }
+}
+
+// Pairs the contracts that end on one day with the candidates that start on another.
+fn Pairing.pair_groups(edit self, ending: [Int], edit candidates: List<Int>) {
+  proved require every i in ending { @are_near(i, candidates) }
+  claim candidates.is_prefix_of(old candidates)
+
+  for i in ending {
+    invariant candidates.is_prefix_of(old candidates)
+
+    @offer(i, candidates)
+
+    // This keeps the work linear when thousands of a customer's contracts renew on one day.
+    while candidates.last() is some(j) and @successors[j].is_settled() { _ = candidates.pop() }
+  }
+}
+
+spec fn Pairing.are_near(self, i: Int, candidates: [Int]) -> Bool {
+  0 <= i < @terms.size and every j in candidates {
+    0 <= j < @terms.size and gap(@terms[i].last, @terms[j].first).abs() <= @grace
+  }
+}
+
+// Offers a contract to each candidate, from the last, until all of it is renewed.
+fn Pairing.offer(edit self, i: Int, candidates: [Int]) {
+  proved require @are_near(i, candidates)
+
+  for j in reverse candidates {
+    if @holdings[i].is_settled() { break }
+    if can_renew(@holdings[i], @successors[j]) { @renew(i, j) }
+  }
+}
+
+fn Pairing.renew(edit self, i: Int, j: Int) {
+  proved require 0 <= i < @terms.size and 0 <= j < @terms.size
+  proved require may_renew(@terms[i], @terms[j], @grace)
+
+  edit successor = @successors[j]
+  amount = @holdings[i].hand_over(successor)
+  successor.room -= amount
+  successor.taken += amount
+  start = @terms[i].first
+  successor.predecessor_start = max(successor.predecessor_start else start, start)
+}
+
+fn positions_by_day(days: [Day]) -> Map<Day, List<Int>> {
+  claim every day, positions in result {
+    every i in positions { days.get(i) == day }
+  }
+
+  var positions = Map<Day, List<Int>>()
+  for i, day in days { positions.get_or_insert(day, []).push(i) }
+  positions
 }
 
 // Returns each last day with each first day that's within the grace period of it, closest first.
 // A gap comes before an overlap of the same length.
 fn nearby_days(last_days: [Day], first_days: [Day], grace: Grace) -> List<(Day, Day)> {
+  claim every (last, first) in result { gap(last, first).abs() <= grace }
+
   starts = first_days.sorted()
   var pairs = List<(Day, Day)>()
   for last in last_days {
@@ -179,11 +283,14 @@ fn nearby_days(last_days: [Day], first_days: [Day], grace: Grace) -> List<(Day, 
 // Returns the days between one contract's last day and another's first. An overlap is negative.
 pub fn gap(last_day: Day, first_day: Day) -> Int { first_day - last_day - 1 }
 
+fn comes_after(earlier: Span, later: Span) -> Bool {
+  earlier.first < later.first and earlier.last < later.last
+}
+
 fn can_renew(holding: Holding, successor: Successor) -> Bool {
-  term = holding.contract.term
-  comes_after =
-    term.first < successor.contract.term.first and term.last < successor.contract.term.last
-  comes_after and not successor.is_settled() and not skips_a_renewal(holding, successor)
+  comes_after(holding.contract.term, successor.contract.term)
+    and not successor.is_settled()
+    and not skips_a_renewal(holding, successor)
 }
 
 // In a run of monthly contracts, March's is within the grace period of January's. But it renews
@@ -191,12 +298,4 @@ fn can_renew(holding: Holding, successor: Successor) -> Bool {
 fn skips_a_renewal(holding: Holding, successor: Successor) -> Bool {
   start = successor.predecessor_start else return false
   holding.handovers.any(handover => handover.day() <= start)
-}
-
-fn renew(edit holding: Holding, edit successor: Successor) {
-  amount = holding.hand_over(successor)
-  successor.room -= amount
-  successor.taken += amount
-  start = holding.contract.term.first
-  successor.predecessor_start = max(successor.predecessor_start else start, start)
 }
