@@ -8,6 +8,9 @@ pub type Account {
   pub readonly holdings: List<Holding>,
   pub readonly grace: Grace,
 }
+  claim every holding in @holdings {
+    holding.is_renewed_within(@holdings.map(each => each.contract.term), @grace)
+  }
 
 pub fn Account.new(
   take name: Text,
@@ -23,6 +26,9 @@ pub fn Account.new(
 }
 
 pub fn Account.revenue_on(self, day: Day) -> Price {
+  // A customer who has left brings in nothing.
+  claim if not is_covered(self, day) { result == 0 }
+
   @holdings.sum(holding => holding.value_on(day))
 }
 

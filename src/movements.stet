@@ -43,9 +43,22 @@ pub fn history(account: Account, month_ends: [Day]) -> List<Step> {
     if step.movement == :lost { not is_covered(account, month_ends[i]) }
   }
 
+  // A customer who has paid is lost at the first month end after they leave, and just once.
+  claim every i, step in result {
+    (step.movement == :lost)
+      == (not is_covered(account, month_ends[i]) and has_stayed(account, month_ends, result, i))
+  }
+
+  // A customer is returning when they first pay after being lost, and at no other time.
+  claim every i, step in result {
+    (step.movement == :returning) == (step.closing > 0 and is_away(result, i))
+  }
+
   var steps = List<Step>(), standing = Standing.prospect, opening: Price = 0
-  for day in month_ends {
+  for at, day in month_ends {
     invariant (standing == :prospect) == every step in steps { step.closing == 0 }
+    invariant (standing == :current) == has_stayed(account, month_ends, steps, at)
+    invariant (standing == :former) == is_away(steps, at)
 
     closing = account.revenue_on(day)
     movement = classify(standing, opening, closing, account.is_retained_on(day))
@@ -55,6 +68,24 @@ pub fn history(account: Account, month_ends: [Day]) -> List<Step> {
   }
 
   steps
+}
+
+// Holds if the customer paid in a month before this one, and had left by no month end between.
+pub spec fn has_stayed(account: Account, month_ends: [Day], steps: [Step], month: Int) -> Bool {
+  any paid, step in steps {
+    paid < month and step.closing > 0 and every i, day in month_ends {
+      if paid < i < month { is_covered(account, day) }
+    }
+  }
+}
+
+// Holds if the customer was lost in a month before this one, and paid in none between.
+pub spec fn is_away(steps: [Step], month: Int) -> Bool {
+  any lost, step in steps {
+    lost < month and step.movement == :lost and every i, later in steps {
+      if lost < i < month { later.closing == 0 }
+    }
+  }
 }
 
 fn classify(standing: Standing, opening: Price, closing: Price, is_retained: Bool) -> Movement? {
