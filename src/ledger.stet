@@ -31,6 +31,7 @@ pub fn Month.total(self, movement: Movement) -> Money {
 // The closing revenue is added up by itself, and isn't worked out from the movements.
 fn Month.add(edit self, step: Step) {
   claim @opening == old @opening + step.opening and @closing == old @closing + step.closing
+  claim @paying_customers == old @paying_customers + if step.closing > 0 { 1 } else { 0 }
   claim every movement: Movement {
     @total(movement)
       == (old self).total(movement) + if step.movement == movement { step.change() } else { 0 }
@@ -59,10 +60,33 @@ pub fn tally(accounts: [Account], month_ends: [Day]) -> List<Month> {
     month.opening == if i == 0 { 0 } else { result[i - 1].closing }
   }
 
+  claim every i, month in result {
+    month.paying_customers == accounts.count(account => account.revenue_on(month_ends[i]) > 0)
+  }
+
+  // Each column is the sum of the customers' changes of that kind.
+  claim every i, month in result {
+    month.new == moved(accounts, month_ends, i, :new)
+      and month.expanded == moved(accounts, month_ends, i, :expanded)
+      and month.reduced == moved(accounts, month_ends, i, :reduced)
+      and month.lost == moved(accounts, month_ends, i, :lost)
+      and month.returning == moved(accounts, month_ends, i, :returning)
+  }
+
   var months = List.filled(month_ends.size, Month {})
   for account in accounts {
     for i, step in movements.history(account, month_ends) { months[i].add(step) }
   }
 
   months
+}
+
+pub spec fn moved(accounts: [Account], month_ends: [Day], month: Int, movement: Movement) -> Money {
+  accounts.sum(
+    account => change_of_kind(movements.history(account, month_ends).get(month), movement)
+  )
+}
+
+spec fn change_of_kind(step: Step?, movement: Movement) -> Money {
+  if step is some(found) and found.movement == movement { found.closing - found.opening } else { 0 }
 }
