@@ -32,9 +32,33 @@ pub fn cohorts(accounts: [Account], month_ends: [Day]) -> List<Cohort> {
     result.sum(cohort => cohort.revenue_in(i)) == accounts.sum(account => account.revenue_on(day))
   }
 
+  // A month has at most one group, whose revenue is that of the customers who first paid in it.
+  claim every a, one in result {
+    every b, other in result { a == b or one.first != other.first }
+  }
+
+  claim every first: Int {
+    every i, day in month_ends {
+      group_revenue(result, first, i) == starters_revenue(accounts, month_ends, first, day)
+    }
+  }
+
   var groups = List<Cohort>()
-  for account in accounts {
+  for done, account in accounts {
+    invariant every i, day in month_ends {
+      groups.sum(cohort => cohort.revenue_in(i))
+        == accounts[..done].sum(each => each.revenue_on(day))
+    }
+
+    invariant every start: Int {
+      every i, day in month_ends {
+        group_revenue(groups, start, i)
+          == starters_revenue(accounts[..done], month_ends, start, day)
+      }
+    }
+
     steps = movements.history(account, month_ends)
+    prove steps.find_where(step => step.closing > 0) == first_paid(account, month_ends)
     first = steps.find_where(step => step.closing > 0) else continue
     if groups.find_where(cohort => cohort.first == first) is some(at) {
       groups[at].add(steps)
@@ -47,6 +71,22 @@ pub fn cohorts(accounts: [Account], month_ends: [Day]) -> List<Cohort> {
 
   groups.sort_by(cohort => cohort.first)
   groups
+}
+
+spec fn first_paid(account: Account, month_ends: [Day]) -> Int? {
+  month_ends.find_where(day => account.revenue_on(day) > 0)
+}
+
+spec fn starters_revenue(accounts: [Account], month_ends: [Day], first: Int, day: Day) -> Money {
+  accounts.sum(account => if first_paid(account, month_ends) == first {
+    account.revenue_on(day)
+  } else {
+    0
+  })
+}
+
+spec fn group_revenue(groups: [Cohort], first: Int, month: Int) -> Money {
+  groups.sum(cohort => if cohort.first == first { cohort.revenue_in(month) } else { 0 })
 }
 
 spec fn Cohort.revenue_in(self, month: Int) -> Money { @months.get(month)?.revenue else 0 }
