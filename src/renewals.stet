@@ -112,13 +112,24 @@ type Successor {
   room: Price,                     // the part of its value that replaces nothing yet
   predecessor_start: Day? = none,  // the latest start of a contract that it renews
 }
+  claim if @predecessor_start is none {
+    @taken == 0 and @room == @contract.value_on(@contract.term.first)
+  }
 
 fn Successor.new(take contract: Frozen<Contract>) -> Successor {
   room = contract.value_on(contract.term.first)
   Successor { contract, room }
 }
 
-fn Successor.is_settled(self) -> Bool { @predecessor_start is not none and @room == 0 }
+fn Successor.is_free(self) -> Bool { @predecessor_start is none }
+
+fn Successor.is_settled(self) -> Bool { not @is_free() and @room == 0 }
+
+fn Successor.take_over(edit self, amount: Price, start: Day) {
+  @room -= amount
+  @taken += amount
+  @predecessor_start = max(@predecessor_start else start, start)
+}
 
 // A renewal that the file names. Both fields are positions in a customer's list of contracts.
 pub data Link { replaced: Int, renewal: Int }
@@ -137,6 +148,13 @@ pub spec fn Holding.is_renewed_within(self, terms: [Span], grace: Grace) -> Bool
   }
 }
 
+// Holds if contract j may renew contract i, and neither has another contract to choose from.
+pub spec fn is_only_match(terms: [Span], grace: Grace, i: Int, j: Int) -> Bool {
+  0 <= i < terms.size and 0 <= j < terms.size and every k, term in terms {
+    may_renew(terms[i], term, grace) == (k == j) and may_renew(term, terms[j], grace) == (k == i)
+  }
+}
+
 // The named renewals are paired first, and then the contracts that end and start closest together.
 pub fn pair_up(take contracts: List<Contract>, grace: Grace, links: [Link] = []) -> List<Holding> {
   spec terms = (old contracts).map(contract => contract.term)
@@ -145,6 +163,13 @@ pub fn pair_up(take contracts: List<Contract>, grace: Grace, links: [Link] = [])
 
   // Nothing is bridged for longer than the grace period, or to a contract that isn't there.
   claim every holding in result { holding.is_renewed_within(terms, grace) }
+
+  // A renewal that has no rival is always found.
+  claim every i, holding in result {
+    every j, renewal in old contracts {
+      if is_only_match(terms, grace, i, j) { holding.is_renewed_only_by(renewal) }
+    }
+  }
 
   var pairing = Pairing(contracts, grace)
   for link in links { pairing.follow(link) }
@@ -165,11 +190,39 @@ type Pairing {
       and identical(@successors[i].contract.value, @holdings[i].contract.value)
   }
   claim every holding in @holdings { holding.is_renewed_within(@terms, @grace) }
+  claim every i, holding in @holdings {
+    every j, successor in @successors {
+      if is_only_match(@terms, @grace, i, j) { is_all_or_nothing(holding, successor) }
+    }
+  }
+
+  // A pairing is never undone.
+  claim every method {
+    every i, holding in old @holdings { holding.handovers.is_prefix_of(@holdings[i].handovers) }
+      and every j, successor in old @successors {
+        successor.is_free() or not @successors[j].is_free()
+      }
+  }
   claim every method {
     @terms == old @terms and @grace == old @grace and every i, holding in @holdings {
       identical(holding.contract.value, (old @holdings)[i].contract.value)
     }
   }
+
+spec fn is_all_or_nothing(holding: Holding, successor: Successor) -> Bool {
+  if successor.is_free() { return holding.handovers.is_empty() }
+  holding.is_renewed_only_by(successor.contract.value)
+    and (holding.not_renewed == 0 or successor.room == 0)
+}
+
+// Holds if contract j may renew contract i, and yet neither has been paired with anything.
+spec fn Pairing.has_missed(self, i: Int, j: Int) -> Bool {
+  0 <= i < @terms.size
+    and 0 <= j < @terms.size
+    and may_renew(@terms[i], @terms[j], @grace)
+    and @holdings[i].handovers.is_empty()
+    and @successors[j].is_free()
+}
 
 fn Pairing.new(take contracts: List<Contract>, grace: Grace) -> Pairing {
   claim result.grace == grace and result.terms == (old contracts).map(contract => contract.term)
@@ -190,6 +243,7 @@ fn Pairing.new(take contracts: List<Contract>, grace: Grace) -> Pairing {
 
 fn Pairing.follow(edit self, link: Link) {
   require comes_after(@terms[link.replaced], @terms[link.renewal])
+  require @successors[link.renewal].is_free()  // A contract names at most one that it replaces.
 
   if gap(@terms[link.replaced].last, @terms[link.renewal].first).abs() <= @grace {
     @renew(link.replaced, link.renewal)
@@ -197,9 +251,24 @@ fn Pairing.follow(edit self, link: Link) {
 }
 
 fn Pairing.pair_by_date(edit self) {
+  claim every i in 0..@terms.size {
+    every j in 0..@terms.size { not @has_missed(i, j) }
+  }
+
   ending = positions_by_day(@terms.map(term => term.last))
   var starting = positions_by_day(@terms.map(term => term.first))
-  for (last_day, first_day) in nearby_days(ending.keys(), starting.keys(), @grace) {
+  pairs = nearby_days(ending.keys(), starting.keys(), @grace)
+  for done, (last_day, first_day) in pairs {
+    invariant every j, term in @terms {
+      if @successors[j].is_free() { starting.get(term.first) is some(left) and left.has(j) }
+    }
+
+    invariant every i, earlier in @terms {
+      every j, later in @terms {
+        if @has_missed(i, j) { pairs[done..].has((earlier.last, later.first)) }
+      }
+    }
+
     invariant every day, positions in starting {
       every j in positions { @terms.get(j)?.first == day }
     }
@@ -212,9 +281,17 @@ fn Pairing.pair_by_date(edit self) {
 fn Pairing.pair_groups(edit self, ending: [Int], edit candidates: List<Int>) {
   proved require every i in ending { @are_near(i, candidates) }
   claim candidates.is_prefix_of(old candidates)
+  claim every j in old candidates { candidates.has(j) or not @successors[j].is_free() }
+  claim every i in ending {
+    every j in old candidates { not @has_missed(i, j) }
+  }
 
-  for i in ending {
+  for done, i in ending {
     invariant candidates.is_prefix_of(old candidates)
+    invariant every j in old candidates { candidates.has(j) or not @successors[j].is_free() }
+    invariant every k in ending[..done] {
+      every j in old candidates { not @has_missed(k, j) }
+    }
 
     @offer(i, candidates)
 
@@ -232,6 +309,7 @@ spec fn Pairing.are_near(self, i: Int, candidates: [Int]) -> Bool {
 // Offers a contract to each candidate, from the last, until all of it is renewed.
 fn Pairing.offer(edit self, i: Int, candidates: [Int]) {
   proved require @are_near(i, candidates)
+  claim every j in candidates { not @has_missed(i, j) }
 
   for j in reverse candidates {
     if @holdings[i].is_settled() { break }
@@ -242,19 +320,20 @@ fn Pairing.offer(edit self, i: Int, candidates: [Int]) {
 fn Pairing.renew(edit self, i: Int, j: Int) {
   proved require 0 <= i < @terms.size and 0 <= j < @terms.size
   proved require may_renew(@terms[i], @terms[j], @grace)
+  proved require @successors[j].is_free()
+    or not (@holdings[i].is_settled() or @successors[j].is_settled())
+  claim not @successors[j].is_free()
 
-  edit successor = @successors[j]
-  amount = @holdings[i].hand_over(successor)
-  successor.room -= amount
-  successor.taken += amount
-  start = @terms[i].first
-  successor.predecessor_start = max(successor.predecessor_start else start, start)
+  amount = @holdings[i].hand_over(@successors[j])
+  @successors[j].take_over(amount, @terms[i].first)
 }
 
 fn positions_by_day(days: [Day]) -> Map<Day, List<Int>> {
   claim every day, positions in result {
     every i in positions { days.get(i) == day }
   }
+
+  claim every i, day in days { result.get(day) is some(found) and found.has(i) }
 
   var positions = Map<Day, List<Int>>()
   for i, day in days { positions.get_or_insert(day, []).push(i) }
@@ -265,19 +344,39 @@ fn positions_by_day(days: [Day]) -> Map<Day, List<Int>> {
 // A gap comes before an overlap of the same length.
 fn nearby_days(last_days: [Day], first_days: [Day], grace: Grace) -> List<(Day, Day)> {
   claim every (last, first) in result { gap(last, first).abs() <= grace }
+  claim every last in last_days {
+    every first in first_days {
+      if gap(last, first).abs() <= grace { result.has((last, first)) }
+    }
+  }
 
   starts = first_days.sorted()
   var pairs = List<(Day, Day)>()
-  for last in last_days {
-    from = starts.partition_point(first => gap(last, first) < -grace)
-    for first in starts[from..] {
-      if gap(last, first) > grace { break }
-      pairs.push((last, first))
+  for done, last in last_days {
+    invariant every day in last_days[..done] {
+      every first in first_days {
+        if gap(day, first).abs() <= grace { pairs.has((day, first)) }
+      }
     }
+
+    for first in near(starts, last, grace) { pairs.push((last, first)) }
   }
 
   pairs.sort_by(((last, first)) => (gap(last, first).abs(), first <= last, last))
   pairs
+}
+
+// Returns the first days that are within the grace period of a last day.
+fn near(starts: [Day], last: Day, grace: Grace) -> [Day] {
+  proved require starts.is_sorted()
+  claim every first in result { gap(last, first).abs() <= grace }
+  claim every first in starts {
+    if gap(last, first).abs() <= grace { result.has(first) }
+  }
+
+  from = starts.partition_point(first => gap(last, first) < -grace)
+  to = starts.partition_point(first => gap(last, first) <= grace)
+  starts[from..to]
 }
 
 // Returns the days between one contract's last day and another's first. An overlap is negative.
