@@ -1,7 +1,7 @@
 // A customer's contracts, taken together.
 import ./calendar { Day }
 import ./contracts { Contract, Price }
-import ./renewals { Grace, Holding, Link }
+import ./renewals { Grace, Holding, Link, may_renew }
 
 pub type Account {
   pub readonly name: Text,
@@ -18,9 +18,11 @@ pub fn Account.new(
   grace: Grace,
   links: [Link] = [],
 ) -> Account {
-  // What's proved of an account's dates is true of the contracts that it was made from.
+  // What's proved of an account is true of the contracts that it was made from.
   claim result.grace == grace and result.holdings.size == (old contracts).size
-  claim every i, contract in old contracts { result.holdings[i].contract.term == contract.term }
+  claim every i, contract in old contracts {
+    identical(result.holdings[i].contract.value, contract)
+  }
 
   Account { name, holdings: renewals.pair_up(contracts, grace, links), grace }
 }
@@ -52,4 +54,22 @@ pub fn Account.is_retained_on(self, day: Day) -> Bool {
   ended = terms.filter(term => term.last < day).max_by(term => term.last) else return false
   next = terms.filter(term => term.first > day).min_by(term => term.first) else return false
   renewals.gap(ended.last, next.first) <= @grace
+}
+
+// For a customer with just a contract and its renewal, the smaller counts in a gap, and otherwise
+// the larger. So if both are worth the same, they count for that on every day that they span.
+// This is only here to be proved.
+pub fn renewal_counts_once(earlier: Contract, later: Contract, grace: Grace, day: Day) -> Bool {
+  proved require may_renew(earlier.term, later.term, grace)
+  claim result
+
+  account = Account("", [earlier, later], grace)
+  prove renewals.is_only_match([earlier.term, later.term], grace, 0, 1)
+  prove account.holdings[0].is_renewed_only_by(later)
+  first = account.holdings[0].value_on(day)
+  second = account.holdings[1].value_on(day)
+  prove second == later.value_on(day)
+  smaller = min(earlier.final_value(), later.value_on(later.term.first))
+  larger = max(earlier.value_on(day), later.value_on(day))
+  first + second == if earlier.term.last < day < later.term.first { smaller } else { larger }
 }

@@ -155,6 +155,22 @@ pub spec fn is_only_match(terms: [Span], grace: Grace, i: Int, j: Int) -> Bool {
   }
 }
 
+// Holds if no other link replaces the same contract as this one, whose renewal is in time and isn't
+// smaller.
+pub spec fn is_full_replacement(
+  contracts: [Contract],
+  grace: Grace,
+  links: [Link],
+  at: Int,
+) -> Bool {
+  link = links.get(at) else return false
+  replaced = contracts.get(link.replaced) else return false
+  renewal = contracts.get(link.renewal) else return false
+  may_renew(replaced.term, renewal.term, grace)
+    and replaced.final_value() <= renewal.value_on(renewal.term.first)
+    and every k, other in links { k == at or other.replaced != link.replaced }
+}
+
 // The named renewals are paired first, and then the contracts that end and start closest together.
 pub fn pair_up(take contracts: List<Contract>, grace: Grace, links: [Link] = []) -> List<Holding> {
   spec terms = (old contracts).map(contract => contract.term)
@@ -171,8 +187,31 @@ pub fn pair_up(take contracts: List<Contract>, grace: Grace, links: [Link] = [])
     }
   }
 
+  // So is a named one, whatever its rivals, if it's worth at least as much as what it replaces.
+  claim every at, link in links {
+    if is_full_replacement(old contracts, grace, links, at) {
+      result[link.replaced].is_renewed_only_by((old contracts)[link.renewal])
+    }
+  }
+
   var pairing = Pairing(contracts, grace)
-  for link in links { pairing.follow(link) }
+  for done, link in links {
+    invariant every i, holding in pairing.holdings {
+      holding.handovers.is_empty() or any followed in links[..done] { followed.replaced == i }
+    }
+
+    invariant every at, followed in links[..done] {
+      if is_full_replacement(old contracts, grace, links, at) {
+        pairing.holdings[followed.replaced].is_settled()
+          and pairing.holdings[followed.replaced].is_renewed_only_by(
+            (old contracts)[followed.renewal]
+          )
+      }
+    }
+
+    pairing.follow(link)
+  }
+
   pairing.pair_by_date()
   take pairing.holdings
 }
@@ -193,6 +232,13 @@ type Pairing {
   claim every i, holding in @holdings {
     every j, successor in @successors {
       if is_only_match(@terms, @grace, i, j) { is_all_or_nothing(holding, successor) }
+    }
+  }
+
+  // Only a link can add to a contract that's been renewed in full.
+  claim every method except [follow, renew] {
+    every i, holding in old @holdings {
+      if holding.is_settled() { identical(@holdings[i], holding) }
     }
   }
 
