@@ -10,6 +10,10 @@ The spec leaves these open. Each has the answer that the program uses today.
 - **When is a customer lost who doesn't renew?** At the first month end without a contract, and not
   when the grace period runs out. So a late renewal can change a month that was already reported,
   and the report says which months are still provisional.
+- **Should months stay provisional for longer?** Today it's for one grace period after their end,
+  which settles who had left. An earlier month's amounts can still change if a renewal arrives and
+  displaces one that was guessed from its dates, such as an add-on just before a contract's end.
+  Two grace periods would cover that case, though not a chain of them.
 - **When does a cancellation count?** When the service ends, and not when notice is given.
 - **How is a renewal recognized?** By `replaces`, or else by its dates. Dates alone can't always tell
   a renewal from an add-on, so rule 4 needs `replaces` when several of a customer's contracts end or

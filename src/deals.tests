@@ -9,7 +9,7 @@ pub type Lateness = Int where -72 <= it <= 72
 type SeatCount = Int where 0 <= it <= 4
 type Hundredths = Int where 0 <= it <= 10_000
 type Months = Int where 1 <= it <= 12
-type Position = Int where 0 <= it <= 6
+pub type Position = Int where 0 <= it <= 6
 type FourYears = Int where 0 <= it <= 1460
 type MonthsShown = Int where 1 <= it <= 30
 
@@ -29,7 +29,7 @@ pub type Event =
 
 // Each event comes with the number of days since the contract's start.
 type Events = List<(Offset, Event)> where it.size <= 4
-type Length = open | days(Offset) | fortnights(Months) | weeks(Offset)
+pub type Length = open | days(Offset) | fortnights(Months) | weeks(Offset)
 
 pub data Sketch {
   length: Length,

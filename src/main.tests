@@ -1,7 +1,9 @@
 // These tests run the real main on a simulated machine.
 import csv
 import server/scenarios { CommandResult, run_command }
-import ./deals { Company, amount, file, file_lines }
+import ./deals {
+  Company, Deal, GraceDays, Lateness, Offset, Position, Sketch, amount, date, file, file_lines,
+}
 import ./model { Group }
 
 const small = """
@@ -206,5 +208,92 @@ test "the report's tables match the model" (company: Company) with scenarios {
     report = printed(company, "").replace(",", "")
     rows = report.lines().filter(line => line.starts_with("20"))
     expect rows.map(row => row.words().list().join(" ")) == expected
+  })
+}
+
+// Returns the rows of `--csv movements` for these contracts, as of that day.
+fn movements_on(today: Int, deals: [Deal], company: Company) -> List<List<Text>> {
+  options =
+    "--from {company.from()} --to {company.to()} --grace {company.grace} --today {date(today)}"
+  copy csv.rows(
+    run_command("- {options} --csv movements", input: file(file_lines(deals))).stdout,
+    ',',
+  )[1..]
+}
+
+const plain = Sketch {
+  length: :open,
+  billing: :every_few_months(1),
+  price: 100,
+  seats: 1,
+  discount: none,
+  events: [],
+}
+
+test "a past month is provisional just when a renewal that starts today would save it" (
+  company: Company,
+  lateness: Lateness,
+) with scenarios {
+  month_end = company.from().last_day().day_number()
+  today = month_end + max(company.grace + lateness / 8, 1)
+  ended = Deal { ..plain.deal(0, :ann, month_end - 99), end: month_end - 1 }
+  with_tool(() => {
+    before = movements_on(today, [ended], company)[0]
+    after = movements_on(today, [ended, plain.deal(1, :ann, today)], company)[0]
+    expect before[9] == if after == before { "no" } else { "yes" }
+  })
+}
+
+test "the report names the first month that the export marks as provisional" (
+  company: Company,
+  days: Offset,
+) with scenarios {
+  today = company.first_day() + 5 * days
+  with_tool(() => {
+    rows = movements_on(today, company.deals(), company)
+    marked = company.from()
+      .through(company.to())
+      .filter(month => today <= month.last_day().day_number() + company.grace)
+    expect rows.filter(row => row[9] == "yes").map(row => row[0]) == marked.map(month => "{month}")
+    notes = printed(company, "--today {date(today)}")
+      .lines()
+      .filter(line => line.starts_with("Provisional"))
+    expect notes.map(note => copy note.cut(':').0)
+      == marked.first_items(1).map(month => "Provisional from {month}")
+  })
+}
+
+test "a new contract with no rival changes only provisional months" (
+  company: Company,
+  near: Position,
+  lateness: Lateness,
+  sketch: Sketch,
+  wait: GraceDays,
+) with scenarios {
+  all = company.deals()
+  today = (all[near].end else all[near].start) + lateness
+
+  // These started too long ago to renew anything that the new contract could. See the next test.
+  deals = all.filter(deal => deal.start < today - 2 * company.grace)
+  added = sketch.deal(7, all[near].customer, today + wait / 10)
+  with_tool(() => {
+    settled = movements_on(today, deals, company).filter(row => row[9] == "no")
+    expect movements_on(today, deals + [added], company).filter(row => row[9] == "no") == settled
+  })
+}
+
+// This is an open question in NOTES.md. The add-on passes for an early renewal until the real one
+// comes.
+test "a renewal that displaces a guessed one can change an earlier month" with scenarios {
+  known = """
+    kind,customer,contract,start,end,period,price
+    subscription,Acme,A1,2026-01-01,2026-03-25,monthly,100
+    subscription,Acme,extra,2026-02-26,,monthly,10
+    """
+  renewed = "{known}\nsubscription,Acme,A2,2026-04-10,,monthly,100"
+  options = "- --from 2026-02 --to 2026-02 --today 2026-04-10 --csv movements"
+  with_tool(() => {
+    expect run_command(options, input: known).stdout.ends_with(",100.00,1,no\n")
+    expect run_command(options, input: renewed).stdout.ends_with(",110.00,1,no\n")
   })
 }

@@ -1,7 +1,7 @@
 // Chooses the months of a report.
 import time { Date, YearMonth }
-import ./accounts { Account }
-import ./calendar { Day }
+import ./accounts { Account, is_covered }
+import ./calendar { Day, Span }
 import ./renewals { Grace }
 
 // The months that are worked out. They go back to the first contract even if fewer are shown, since
@@ -37,5 +37,31 @@ pub fn Timeline.shows(self, month: YearMonth) -> Bool { month >= @first_shown }
 
 // A month can still change while a renewal that starts today would bridge its last day.
 pub fn Timeline.is_provisional(self, month: YearMonth) -> Bool {
+  claim result == (@today.day_number() <= month.last_day().day_number() + @grace)
+
   time.days_between(month.last_day(), @today) <= @grace
+}
+
+// Once a month isn't provisional, no contract that starts today or later changes who had left by
+// its end.
+pub proof fn leavers_are_final(
+  timeline: Timeline,
+  month: YearMonth,
+  earlier: Account,
+  later: Account,
+) {
+  require not timeline.is_provisional(month)
+  require earlier.grace == timeline.grace and later.grace == timeline.grace
+  require every holding in earlier.holdings { has_term(later, holding.contract.term) }
+  require every holding in later.holdings {
+    has_term(earlier, holding.contract.term)
+      or holding.contract.term.first >= timeline.today.day_number()
+  }
+
+  spec month_end = month.last_day().day_number()
+  claim is_covered(earlier, month_end) == is_covered(later, month_end)
+}
+
+spec fn has_term(account: Account, term: Span) -> Bool {
+  any holding in account.holdings { holding.contract.term == term }
 }
