@@ -32,6 +32,8 @@ The spec leaves these open. Each has the answer that the program uses today.
 ## Other rules
 - Customers' names match whatever their case. Contracts' ids have to match exactly.
 - An unknown column is refused, and so is a cell that its kind of row has no use for.
+- An amount may be written with an exponent, as in `1e3`, if it comes to whole cents.
+- A fee's `contract` and `customer` aren't checked against the subscriptions.
 - A change, discount or pause that lies wholly outside its contract's signed term is refused. So are
   two changes of the same thing on one day.
 - Discounts that overlap each come off the full bill, and never take it below zero.

@@ -4,6 +4,7 @@ import server/scenarios { CommandResult, run_command }
 import ./deals {
   Company, Deal, GraceDays, Lateness, Offset, Position, Sketch, amount, date, file, file_lines,
 }
+import ./mistakes { bad_rows, place_in }
 import ./model { Group }
 
 const small = """
@@ -295,5 +296,26 @@ test "a renewal that displaces a guessed one can change an earlier month" with s
   with_tool(() => {
     expect run_command(options, input: known).stdout.ends_with(",100.00,1,no\n")
     expect run_command(options, input: renewed).stdout.ends_with(",110.00,1,no\n")
+  })
+}
+
+test "a bad row anywhere gives its line, and no table" (
+  company: Company,
+  seed: u64,
+  is_garbled: Bool,
+) with scenarios {
+  place = place_in(company, seed)
+  row: List<u8> = if is_garbled {
+    concat(["fee,", [u8(0xc3)], ",,2026-03-01,,,5,,,,"])
+  } else {
+    copy bad_rows[Int(seed % u64(bad_rows.size))].bytes
+  }
+
+  with_tool(() => {
+    for options in ["", "--csv movements", "--csv customers", "--csv retention"] {
+      result = run_command("- {options}", input: concat([place.before, row, place.after]))
+      expect result.exit_code == 1 and result.stdout == ""
+      expect result.stderr.starts_with("mrr: line {place.line()}: ")
+    }
   })
 }

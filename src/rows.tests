@@ -73,6 +73,11 @@ test "a bad row is refused, with its line" {
   expect refusal("{header}\n{row}\n").starts_with("3: {message}")
 }
 
+test "an amount may have an exponent, but is never rounded" {
+  expect read_price("1e3") == 1000
+  expect read_price("1e-3") is none
+}
+
 test "a discount is a percentage or an amount" {
   expect read_discount("12.5%") == :percent(12.5)
   expect read_discount("12.5") == :amount(12.5)
