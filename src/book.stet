@@ -12,6 +12,15 @@ type Draft { subscription: Subscription, last_day: Int }
 
 // Returns the accounts in the order of their names.
 pub fn read_accounts(text: Str, grace: Grace) -> List<Account> {
+  // No mistake that's found is passed over.
+  claim if succeeds {
+    rows.read_all never failed
+      and index_by_id never failed
+      and Draft.amend never failed
+      and end_replaced never failed
+      and check_amounts_fit never failed
+  }
+
   all = rows.read_all(text)
   var drafts = index_by_id(all.subscriptions)
   for amendment in all.amendments {

@@ -70,6 +70,10 @@ fn report_error(exit_code: u8, message: Str) -> u8 {
 }
 
 fn main() -> u8 {
+  // A mistake in the file ends with exit code 1, and a report is only written once it's been read.
+  claim if book.read_accounts failed _ or rows.decode failed _ { result == 1 }
+  claim before io.with_stdout(_) { book.read_accounts returned _ }
+
   options = cli.read<Options>("mrr", reject_repeats: true) catch e { return cli.report(e) }
   run(options) catch failure {
     return match failure {

@@ -73,6 +73,11 @@ pub fn decode(input: [u8]) -> Str {
 }
 
 pub fn read_all(text: Str) -> Rows {
+  // A row that can't be read is never skipped.
+  claim if succeeds {
+    csv.Reader.next never failed and Row.kind never failed and Rows.add never failed
+  }
+
   {
     var reader = csv.named_reader(text, ','), rows = Rows {}
     reader.rename_columns(name => name.trim().lower_ascii())

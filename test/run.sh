@@ -46,3 +46,13 @@ printf '%s\nsubscription,Acme,A1,yesterday,,monthly,10,\n' "$header" > bad.csv
 expect_failure 1 bad.csv
 expect_failure 2 missing.csv
 expect_failure 2 large.csv --grace soon
+
+# A report that can't be written mustn't pass for a whole one.
+if [ -w /dev/full ]; then
+  code=0
+  "$PROGRAM" large.csv > /dev/full 2> err || code=$?
+  if [ "$code" != 3 ] || ! grep -q 'the report is incomplete' err; then
+    echo "a full disk: expected exit code 3, but got $code: $(cat err)"
+    exit 1
+  fi
+fi
