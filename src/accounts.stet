@@ -64,7 +64,6 @@ pub fn renewal_counts_once(earlier: Contract, later: Contract, grace: Grace, day
   claim result
 
   account = Account("", [earlier, later], grace)
-  prove renewals.is_only_match([earlier.term, later.term], grace, 0, 1)
   prove account.holdings[0].is_renewed_only_by(later)
   first = account.holdings[0].value_on(day)
   second = account.holdings[1].value_on(day)

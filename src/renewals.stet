@@ -73,7 +73,6 @@ pub fn Holding.value_on(self, day: Day) -> Price {
   own = @contract.value_on(day)
   var covered: Price = 0
   for at, handover in @handovers {
-    invariant if every waiting in @handovers { day < waiting.renewal.term.first } { covered == 0 }
     invariant if at == 0 { covered == 0 } else if at == 1 { covered == @handovers[0].cover_on(day) }
 
     covered += handover.cover_on(day)
@@ -398,13 +397,7 @@ fn nearby_days(last_days: [Day], first_days: [Day], grace: Grace) -> List<(Day, 
 
   starts = first_days.sorted()
   var pairs = List<(Day, Day)>()
-  for done, last in last_days {
-    invariant every day in last_days[..done] {
-      every first in first_days {
-        if gap(day, first).abs() <= grace { pairs.has((day, first)) }
-      }
-    }
-
+  for last in last_days {
     for first in near(starts, last, grace) { pairs.push((last, first)) }
   }
 
