@@ -28,6 +28,8 @@ pub fn Account.new(
 }
 
 pub fn Account.revenue_on(self, day: Day) -> Price {
+  claim result == @holdings.sum(holding => holding.value_on(day))
+
   // A customer who has left brings in nothing.
   claim if not is_covered(self, day) { result == 0 }
 
@@ -65,10 +67,10 @@ pub fn renewal_counts_once(earlier: Contract, later: Contract, grace: Grace, day
 
   account = Account("", [earlier, later], grace)
   prove account.holdings[0].is_renewed_only_by(later)
-  first = account.holdings[0].value_on(day)
-  second = account.holdings[1].value_on(day)
-  prove second == later.value_on(day)
+  shares = (account.holdings[0].value_on(day), account.holdings[1].value_on(day))
+  prove shares.1 == later.value_on(day)
   smaller = min(earlier.final_value(), later.value_on(later.term.first))
   larger = max(earlier.value_on(day), later.value_on(day))
-  first + second == if earlier.term.last < day < later.term.first { smaller } else { larger }
+  account.revenue_on(day)
+    == if earlier.term.last < day < later.term.first { smaller } else { larger }
 }

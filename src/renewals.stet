@@ -1,6 +1,6 @@
 // Finds which contracts renew which, so that a gap or an overlap between them moves no revenue.
 import ./calendar { Day, Span }
-import ./contracts { Contract, Price }
+import ./contracts { Contract, Money, Price }
 
 // The most days that may lie between a contract and its renewal, or that the two may share.
 pub type Grace = Int where it >= 0
@@ -32,9 +32,9 @@ fn Holding.new(take contract: Contract) -> Holding {
 }
 
 // What's renewed counts here until the renewal starts, whether that's early or late, and no longer.
-pub fn Holding.value_on(self, day: Day) -> Price {
+pub fn Holding.value_on(self, day: Day) -> Money {
   // Looking through a renewal never makes a contract worth more than it was.
-  claim result <= @contract.value_on(min(day, @contract.term.last))
+  claim 0 <= result <= @contract.value_on(min(day, @contract.term.last))
 
   // It counts in full until it ends or a renewal starts. After its end, what's renewed still does.
   claim if day <= @contract.term.last
