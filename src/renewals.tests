@@ -62,6 +62,13 @@ test "an add-on beside a punctual renewal counts at once" {
     == "100 110 110"
 }
 
+test "a gap is paired before an overlap of the same length, but not before a shorter one" {
+  expect revenue([("01-01", "03-05", 100), ("03-16", "12-31", 100), ("02-24", "12-31", 100)])
+    == "100 200 200"
+  expect revenue([("01-01", "03-05", 100), ("03-17", "12-31", 100), ("02-24", "12-31", 100)])
+    == "100 100 200"
+}
+
 test "a contract that ends with the old one doesn't renew it" {
   expect revenue([("01-01", "03-05", 100), ("02-20", "03-05", 10)]) == "100 110 0"
 }
