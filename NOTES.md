@@ -48,6 +48,8 @@ The spec leaves these open. Each has the answer that the program uses today.
   contracts is a real reduction.
 - A gap counts the smaller of the old contract's last day and its renewal's first. An overlap counts
   whichever is larger on that day, even if one of them is paused or changed during it.
+- A renewal of several contracts is shared among them by their values on their last days. If those
+  change during an overlap, the total can be above or below the larger side's until they end.
 - Renewals that `replaces` names are paired before any others.
 - A gap is paired before an overlap of the same length. Other ties go to the earliest end, then to
   the old contract that's first by start and id, and then to the new one that's last by id.

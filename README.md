@@ -79,21 +79,59 @@ Any row may have a `customer` and a `note`.
   to settle it, and for an upgrade in the middle of a term.
 
 ## What's proved and what's tested
-These are proved for any contracts:
+The proofs start from contracts that have been read, and end before the tables are laid out. They
+cover every run that doesn't stop on an overflow. Amounts that are too large to add up are refused
+as the file is read, which is only tested.
+
+**Proved of a contract and its renewals**
+
+- On any day, a contract is worth its latest price times its latest seats, less that day's discounts,
+  spread over its period, to the nearest cent. Outside its term and in a pause it's worth nothing.
+- It counts in full until it ends or a renewal starts. It never counts for more than its own value,
+  or after its end, for more than its last value. A customer's revenue is the sum of their contracts.
+- It's only ever renewed by one of the customer's contracts that starts later, ends later, and is
+  within the grace period.
+- If only one contract could renew it, and that one could renew no other, they're paired. So is a
+  named renewal that's within the grace period and isn't smaller, if no other names the same contract.
+- Of two that are paired in those ways, the smaller counts in a gap and the larger in an overlap.
+
+**Proved of the months**
 
 - Opening revenue plus the movements equals closing revenue to the cent. Closing revenue is the sum
   over all customers, and the next month opens with it.
-- A customer is never lost in a month that ends during one of their contracts, or between two that
-  are within the grace period. They're new in the first month that they pay, and in no other.
-- A row that's read as a fee adds nothing to what the report is worked out from.
-- Looking through a renewal never makes a contract count for more than its own value, or after its
-  end, for more than its last value.
-- The starting groups' revenue adds up to the closing revenue.
+- Each of the five columns is the sum of the customers' changes of that kind, and the count of
+  customers is of those who pay something.
+- A customer is new in the first month that they pay, and in no other.
+- A customer has left if a month ends outside their contracts, and not between two that are within
+  the grace period. One who has paid is lost in the first such month, and never otherwise. They bring
+  in nothing while they're gone.
+- A customer is returning when they first pay after being lost, and at no other time.
+- A starting group's revenue is that of the customers who first paid in its month, and the groups add
+  up to the closing revenue.
+- A month is provisional until the grace period after its last day is over. After that, adding
+  contracts that start today or later doesn't change who had left by its end, if the other contracts
+  keep their dates. Its amounts can still change in one case, which is in NOTES.md.
 
-The rest is only tested: reading the file, applying its changes, discounts and cancellations, which
-contract renews which, that a renewal at the same value moves nothing, that a customer who has left
-is reported as lost, who is in which group, and the printing. Generated files are compared with a
-simple model, and their printed tables are added up again. Amounts that are too large to add up are
-refused as the file is read.
+**Proved of the file**
+
+- A row that's read as a fee adds nothing to what the report is worked out from.
+- A row that's refused is never skipped. The command then exits with 1, and the report is only
+  written once the whole file has been accepted.
+
+**Only tested**
+
+- Reading the rows, putting each with its contract and customer, and ending a contract by `cancel`
+  or `replaces`. Choosing the months, a group's count of customers, the percentages and the printing.
+  For these, generated files with every kind of row are compared with a simple model, in the report
+  and in all three CSV tables.
+- Which contract renews which when there are rivals, and what they then count for in an overlap. The
+  model follows the same rules for that as the code, so it would catch a slip, but not a bad rule.
+- That a longer run of renewals at the same value moves nothing.
+- Which rows are refused, and that the error names the right line. Each kind of bad row is put at
+  random places in generated files.
+- That the provisional mark is printed on the right months, and that a new contract with no rival
+  changes no other month.
+
+That a contract names at most one that it replaces, and comes after it, is checked on every run.
 
 A file of 1.3 million rows, for 250,000 customers over ten years, takes about 4 seconds and 1.2 GB.
