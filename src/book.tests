@@ -138,6 +138,33 @@ test "a named renewal is paired before a closer one" {
   expect revenue(lines, ["02-28", "03-10", "03-31"], linked) == "200.00 200.00 200.00"
 }
 
+test "a named downgrade is a reduction, whatever else starts near it" {
+  downgrade = [
+    "subscription,Acme,A1,2026-01-01,,monthly,100,",
+    "subscription,Acme,A2,2026-03-15,,monthly,60,A1",
+  ]
+  days = ["02-28", "03-31", "04-30"]
+  expect revenue(downgrade + ["subscription,Acme,extra,2026-04-10,,monthly,40,"], days, linked)
+    == "100.00 60.00 100.00"
+  expect revenue(downgrade + ["subscription,Acme,extra,2026-02-20,,monthly,40,"], days, linked)
+    == "140.00 100.00 100.00"
+
+  upgrade = [
+    "subscription,Acme,B1,2026-01-01,,monthly,100,",
+    "subscription,Acme,B2,2026-04-10,,monthly,140,B1",
+  ]
+  expect revenue(downgrade[..] + upgrade, days, linked) == "200.00 160.00 200.00"
+}
+
+test "a contract is split among all that name it" {
+  lines = [
+    "subscription,Acme,A1,2026-01-01,,monthly,100,",
+    "subscription,Acme,A2,2026-03-15,,monthly,60,A1",
+    "subscription,Acme,A3,2026-04-10,,monthly,40,A1",
+  ]
+  expect revenue(lines, ["02-28", "03-31", "04-30"], linked) == "100.00 100.00 100.00"
+}
+
 test "naming a renewal doesn't lengthen the grace period" {
   lines = [
     "subscription,Acme,A1,2026-01-01,2026-01-31,monthly,100,",
