@@ -3,6 +3,7 @@
 import csv
 import random
 import time { Date, YearMonth }
+import ./accounts { Account }
 import ./book
 import ./deals {
   Billing, Cents, Company, Customer, Deal, Event, GraceDays, Lateness, Line, Off, Offset, Sketch,
@@ -289,6 +290,10 @@ test "fees and the order of the rows change nothing" (
   expect output(lines, company, none) == expected
 }
 
+fn account_of(deals: [Deal], grace: GraceDays) -> Account {
+  book.read_accounts(file(file_lines(deals)), grace)[0]
+}
+
 // This is what README.md promises of a renewal, and has none of the steps that pair contracts.
 test "the smaller of two contracts counts in a gap, and the larger in an overlap" (
   sketches: [Sketch; 2],
@@ -300,7 +305,7 @@ test "the smaller of two contracts counts in a gap, and the larger in an overlap
   start = max(min(first.last_paid_day(), 21_000) + 1 + lateness, first.start + 1)
   second = Deal { ..sketches[1].deal(1, :ann, start), replaces: if is_named { 0 } else { none } }
   [earlier, later] = served([first, second]) else return
-  account = book.read_accounts(file(file_lines([first, second])), grace)[0]
+  account = account_of([first, second], grace)
   is_renewal = earlier.last < later.last and (start - earlier.last - 1).abs() <= grace
   for day in start - 75..start + 75 {
     expected = if is_renewal and earlier.last < day < start {
@@ -312,6 +317,34 @@ test "the smaller of two contracts counts in a gap, and the larger in an overlap
     }
 
     expect account.revenue_on(day).units == expected
+  }
+}
+
+// However their dates cross, subscriptions that name their renewals leave nothing to guess.
+test "subscriptions with named renewals count for the same together as apart" (
+  subscriptions: [(Sketch, Offset, Sketch, Lateness); 3],
+  grace: GraceDays,
+) {
+  var all = List<Deal>(), apart = List<Account>()
+  for i, (first, days, second, lateness) in subscriptions {
+    // All the old contracts start on one day, and no renewal ends, so neither renews its own kind.
+    end = 19_800 + days / 3
+    earlier = Deal { ..first.deal(2 * i, :ann, 19_700), end, events: [] }
+    start = end + 1 + lateness % (grace + 1)
+    later = Deal {
+      ..second.deal(2 * i + 1, :ann, start),
+      end: none,
+      events: [],
+      replaces: earlier.id,
+    }
+
+    apart.push(account_of([earlier, later], grace))
+    all += [earlier, later]
+  }
+
+  together = account_of(all, grace)
+  for day in 19_700..19_930 {
+    expect together.revenue_on(day) == apart.sum(account => account.revenue_on(day))
   }
 }
 

@@ -154,19 +154,12 @@ pub spec fn is_only_match(terms: [Span], grace: Grace, i: Int, j: Int) -> Bool {
   }
 }
 
-// Holds if no other link replaces the same contract as this one, whose renewal is in time and isn't
-// smaller.
-pub spec fn is_full_replacement(
-  contracts: [Contract],
-  grace: Grace,
-  links: [Link],
-  at: Int,
-) -> Bool {
+// Holds if no other link replaces the same contract as this one, whose renewal is in time.
+pub spec fn is_only_replacement(terms: [Span], grace: Grace, links: [Link], at: Int) -> Bool {
   link = links.get(at) else return false
-  replaced = contracts.get(link.replaced) else return false
-  renewal = contracts.get(link.renewal) else return false
-  may_renew(replaced.term, renewal.term, grace)
-    and replaced.final_value() <= renewal.value_on(renewal.term.first)
+  replaced = terms.get(link.replaced) else return false
+  renewal = terms.get(link.renewal) else return false
+  may_renew(replaced, renewal, grace)
     and every k, other in links { k == at or other.replaced != link.replaced }
 }
 
@@ -186,9 +179,9 @@ pub fn pair_up(take contracts: List<Contract>, grace: Grace, links: [Link] = [])
     }
   }
 
-  // So is a named one, whatever its rivals, if it's worth at least as much as what it replaces.
+  // So is a named one, whatever it's worth, and its rivals get none of what it replaces.
   claim every at, link in links {
-    if is_full_replacement(old contracts, grace, links, at) {
+    if is_only_replacement(terms, grace, links, at) {
       result[link.replaced].is_renewed_only_by((old contracts)[link.renewal])
     }
   }
@@ -200,7 +193,7 @@ pub fn pair_up(take contracts: List<Contract>, grace: Grace, links: [Link] = [])
     }
 
     invariant every at, followed in links[..done] {
-      if is_full_replacement(old contracts, grace, links, at) {
+      if is_only_replacement(terms, grace, links, at) {
         pairing.holdings[followed.replaced].is_settled()
           and pairing.holdings[followed.replaced].is_renewed_only_by(
             (old contracts)[followed.renewal]
