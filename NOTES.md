@@ -50,7 +50,8 @@ The spec leaves these open. Each has the answer that the program uses today.
   whichever is larger on that day, even if one of them is paused or changed during it.
 - A renewal of several contracts is shared among them by their values on their last days. If those
   change during an overlap, the total can be above or below the larger side's until they end.
-- Renewals that `replaces` names are paired before any others.
+- Renewals that `replaces` names are paired before any others. A contract that has one within the
+  grace period gets no other by its dates, so each part of a split has to name it, or none.
 - A gap is paired before an overlap of the same length. Other ties go to the earliest end, then to
   the old contract that's first by start and id, and then to the new one that's last by id.
 - A returning customer stays in their first group. Retention includes expansion, so it can pass 100%.

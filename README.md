@@ -92,7 +92,8 @@ as the file is read, which is only tested.
 - It's only ever renewed by one of the customer's contracts that starts later, ends later, and is
   within the grace period.
 - If only one contract could renew it, and that one could renew no other, they're paired. So is a
-  named renewal that's within the grace period and isn't smaller, if no other names the same contract.
+  named renewal that's within the grace period, if no other names the same contract. Nothing else then
+  renews that contract.
 - Of two that are paired in those ways, the smaller counts in a gap and the larger in an overlap.
 
 **Proved of the months**

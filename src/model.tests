@@ -109,7 +109,10 @@ fn renewals(deals: [Served], grace: Int) -> List<(Int, Int, Int)> {
     room = deals[j].worth(deals[j].start) - taken.sum(renewal => renewal.2)
     is_used_up = (left == 0 and given.size > 0) or (room == 0 and taken.size > 0)
     skips_one = given.any(a => taken.any(b => deals[a.1].start <= deals[b.0].start))
-    if at < named.size or (not is_used_up and not skips_one) { found.push((i, j, min(left, room))) }
+    is_named = named.any(renewal => renewal.0 == i)
+    if at < named.size or not (is_named or is_used_up or skips_one) {
+      found.push((i, j, min(left, room)))
+    }
   }
 
   found

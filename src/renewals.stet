@@ -23,6 +23,7 @@ pub type Holding {
   pub readonly contract: Frozen<Contract>,
   handovers: List<Handover>,
   not_renewed: Price,
+  has_named_renewal: Bool = false,
 }
   claim @handovers.sum(handover => handover.amount) + @not_renewed == @contract.final_value()
 
@@ -102,7 +103,10 @@ fn Holding.hand_over(edit self, successor: Successor) -> Price {
   amount
 }
 
-fn Holding.is_settled(self) -> Bool { not @handovers.is_empty() and @not_renewed == 0 }
+// What a named renewal leaves over is a reduction, so no other is looked for.
+fn Holding.is_settled(self) -> Bool {
+  not @handovers.is_empty() and (@not_renewed == 0 or @has_named_renewal)
+}
 
 // A contract in its role as a possible renewal.
 type Successor {
@@ -227,7 +231,7 @@ type Pairing {
     }
   }
 
-  // Only a link can add to a contract that's been renewed in full.
+  // Only a link can add to a contract that's settled.
   claim every method except [follow, renew] {
     every i, holding in old @holdings {
       if holding.is_settled() { identical(@holdings[i], holding) }
@@ -285,6 +289,7 @@ fn Pairing.follow(edit self, link: Link) {
 
   if gap(@terms[link.replaced].last, @terms[link.renewal].first).abs() <= @grace {
     @renew(link.replaced, link.renewal)
+    @holdings[link.replaced].has_named_renewal = true
   }
 }
 
