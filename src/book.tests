@@ -119,6 +119,26 @@ test "the larger contract counts in an overlap, even if a value changes during i
     == "100.00 120.00 120.00"
 }
 
+test "a renewal of two contracts stands in for no more than it's worth" {
+  lines = [
+    "subscription,Acme,A1,2026-01-01,2026-03-03,monthly,100,",
+    "subscription,Acme,B1,2026-01-01,2026-03-05,monthly,100,",
+    "subscription,Acme,B2,2026-02-20,,monthly,100,",
+    "pause,,A1,2026-03-01,,,,",
+  ]
+  expect revenue(lines, ["01-31", "02-28", "03-31"]) == "200.00 200.00 100.00"
+}
+
+test "a change in March to one of two merged contracts doesn't move February" {
+  lines = [
+    "subscription,Acme,A1,2026-01-01,2026-03-05,monthly,60,",
+    "subscription,Acme,B1,2026-01-01,2026-03-05,monthly,40,",
+    "subscription,Acme,both,2026-02-20,,monthly,100,",
+    "change,,A1,2026-03-01,,,80,",
+  ]
+  expect revenue(lines, ["01-31", "02-28", "03-31"]) == "100.00 100.00 100.00"
+}
+
 const linked = "kind,customer,contract,start,end,period,price,replaces\n"
 
 test "a contract ends when the one that replaces it starts, unless that never does" {
