@@ -323,6 +323,63 @@ test "the smaller of two contracts counts in a gap, and the larger in an overlap
   }
 }
 
+type Prices = [Cents; 4]
+
+// Returns a contract of 40 days, with a new price for every ten.
+fn changing(id: Int, start: Int, prices: Prices) -> Deal {
+  Deal {
+    id,
+    customer: :ann,
+    start,
+    end: start + 39,
+    billing: :every_few_months(1),
+    price: 0,
+    seats: 1,
+    discount: none,
+    events: List.filled_by(prices.size, i => (start + 10 * i, Event.price(prices[i]))),
+  }
+}
+
+test "the larger side counts in the overlap of a merge or a split" (
+  whole_prices: Prices,
+  part_prices: [Prices; 3],
+  is_merge: Bool,
+) {
+  (whole_start, parts_start) = if is_merge { (19_720, 19_700) } else { (19_700, 19_720) }
+  whole = Deal { ..changing(3, whole_start, whole_prices), seats: 3 }
+  parts = List.filled_by(3, id => changing(id, parts_start, part_prices[id]))
+
+  // If two parts could use the whole up, the third might be no part of it: see book.tests.
+  shares = part_prices.map(prices => prices[if is_merge { 3 } else { 0 }]).sorted()
+  if 3 * whole_prices[if is_merge { 0 } else { 3 }] <= shares[1] + shares[2] { return }
+
+  account = account_of(parts + [whole], 30)
+  for day in 19_700..19_760 {
+    one = served([whole])[0].worth(day)
+    several = served(parts).sum(part => part.worth(day))
+    expect account.revenue_on(day).units == max(one, several)
+  }
+}
+
+// These limits hold whichever contract renews which.
+test "renewals neither make up revenue nor hide it" (company: Company) {
+  own = company.deals().map(deal => Deal { ..deal, customer: :ann })
+  all = served(own)
+  if all.is_empty() { return }
+  account = account_of(own, company.grace)
+  for day in company.first_day()..company.first_day() + 400 {
+    billed = all.sum(deal => deal.worth(day))
+    ended = all.filter(deal => 0 < day - deal.last <= company.grace)
+    awaited = all.filter(deal => 0 < deal.start - day <= company.grace)
+    ending = all.filter(deal => 0 <= deal.last - day < company.grace)
+    started = all.filter(deal => 0 <= day - deal.start < company.grace)
+    bridged =
+      min(ended.sum(deal => deal.worth(deal.last)), awaited.sum(deal => deal.worth(deal.start)))
+    doubled = min(ending.sum(deal => deal.worth(day)), started.sum(deal => deal.worth(day)))
+    expect billed - doubled <= account.revenue_on(day).units <= billed + bridged
+  }
+}
+
 // However their dates cross, subscriptions that name their renewals leave nothing to guess.
 test "subscriptions with named renewals count for the same together as apart" (
   subscriptions: [(Sketch, Offset, Sketch, Lateness); 3],
