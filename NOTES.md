@@ -48,8 +48,8 @@ The spec leaves these open. Each has the answer that the program uses today.
   contracts is a real reduction.
 - A gap counts the smaller of the old contract's last day and its renewal's first. An overlap counts
   whichever is larger on that day, even if one of them is paused or changed during it.
-- A renewal of several contracts is shared among them by their values on their last days. If those
-  change during an overlap, the total can be above or below the larger side's until they end.
+- Contracts are paired by the old one's value on its last day and the new one's on its first. While a
+  merge or a split overlaps, the side that's larger on that day counts.
 - Renewals that `replaces` names are paired before any others. A contract that has one within the
   grace period gets no other by its dates, so each part of a split has to name it, or none.
 - A gap is paired before an overlap of the same length. Other ties go to the earliest end, then to

@@ -88,13 +88,15 @@ as the file is read, which is only tested.
 - On any day, a contract is worth its latest price times its latest seats, less that day's discounts,
   spread over its period, to the nearest cent. Outside its term and in a pause it's worth nothing.
 - It counts in full until it ends or a renewal starts. It never counts for more than its own value,
-  or after its end, for more than its last value. A customer's revenue is the sum of their contracts.
+  or after its end, for more than its last value. A customer's revenue is the sum of their contracts,
+  less what an overlap would count twice.
 - It's only ever renewed by one of the customer's contracts that starts later, ends later, and is
   within the grace period.
 - If only one contract could renew it, and that one could renew no other, they're paired. So is a
   named renewal that's within the grace period, if no other names the same contract. Nothing else then
   renews that contract.
-- Of two that are paired in those ways, the smaller counts in a gap and the larger in an overlap.
+- Of two that are paired in those ways, the smaller counts in a gap. Of two with no rival, the larger
+  counts in an overlap.
 
 **Proved of the months**
 
@@ -125,8 +127,10 @@ as the file is read, which is only tested.
   or `replaces`. Choosing the months, a group's count of customers, the percentages and the printing.
   For these, generated files with every kind of row are compared with a simple model, in the report
   and in all three CSV tables.
-- Which contract renews which when there are rivals, and what they then count for in an overlap. The
-  model follows the same rules for that as the code, so it would catch a slip, but not a bad rule.
+- Which contract renews which when there are rivals, and what they then count for. The model follows
+  the same rules for that as the code, so it would catch a slip, but not a bad rule. Apart from the
+  model, generated files check that a renewal stands in for no more than it's worth, that the larger
+  side of a merge or a split counts, and that subscriptions with named renewals don't affect each other.
 - That a longer run of renewals at the same value moves nothing.
 - Which rows are refused, and that the error names the right line. Each kind of bad row is put at
   random places in generated files.

@@ -1,16 +1,25 @@
 // A customer's contracts, taken together.
-import ./calendar { Day }
-import ./contracts { Contract, Price }
-import ./renewals { Grace, Holding, Link, may_renew }
+import ./calendar { Day, Span }
+import ./contracts { Contract, Money }
+import ./renewals { Grace, Holding, Link, Pair, Paired, are_pairs_of, is_only_match, may_renew }
 
 pub type Account {
   pub readonly name: Text,
   pub readonly holdings: List<Holding>,
   pub readonly grace: Grace,
+  pairs: List<Pair>,
 }
-  claim every holding in @holdings {
-    holding.is_renewed_within(@holdings.map(each => each.contract.term), @grace)
+  claim every holding in @holdings { holding.is_renewed_within(terms_of(@holdings), @grace) }
+  claim are_pairs_of(@pairs, @holdings, terms_of(@holdings), @grace)
+  claim every i, earlier in @holdings {
+    every j, later in @holdings {
+      if is_only_match(terms_of(@holdings), @grace, i, j) {
+        earlier.is_renewed_only_by(later.contract.value)
+      }
+    }
   }
+
+spec fn terms_of(holdings: [Holding]) -> [Span] { holdings.map(holding => holding.contract.term) }
 
 pub fn Account.new(
   take name: Text,
@@ -24,16 +33,105 @@ pub fn Account.new(
     identical(result.holdings[i].contract.value, contract)
   }
 
-  Account { name, holdings: renewals.pair_up(contracts, grace, links), grace }
+  Paired { holdings, pairs } = renewals.pair_up(contracts, grace, links)
+  Account { name, holdings, grace, pairs }
 }
 
-pub fn Account.revenue_on(self, day: Day) -> Price {
-  claim result == @holdings.sum(holding => holding.value_on(day))
+pub fn Account.revenue_on(self, day: Day) -> Money {
+  claim result >= 0
+  claim if @doubled_on(day) returns doubled {
+    result == @holdings.sum(holding => holding.value_on(day)) - doubled.sum()
+  }
 
   // A customer who has left brings in nothing.
   claim if not is_covered(self, day) { result == 0 }
 
-  @holdings.sum(holding => holding.value_on(day))
+  total = @holdings.sum(holding => holding.value_on(day))
+
+  // Most days have no overlap, and need no lists.
+  if not @pairs.any(pair => @overlaps_on(pair, day)) { return total }
+  total - @doubled_on(day).sum()
+}
+
+fn Account.overlaps_on(self, pair: Pair, day: Day) -> Bool {
+  @holdings[pair.renewal].contract.term.first <= day <= @holdings[pair.replaced].contract.term.last
+}
+
+// Returns how much of each contract its early renewals stand in for. Values can change during an
+// overlap, so those renewals are shared out again by what each contract is worth on the day.
+fn Account.doubled_on(self, day: Day) -> List<Money> {
+  spec terms = terms_of(@holdings)
+  claim result.size == @holdings.size
+  claim every i, holding in @holdings { 0 <= result[i] <= holding.contract.value_on(day) }
+
+  // A contract counts in full unless a renewal overlaps it.
+  claim every i, amount in result {
+    amount == 0 or any pair in @pairs { pair.replaced == i and @overlaps_on(pair, day) }
+  }
+
+  // Of two contracts that have no rival, only the larger counts.
+  claim every i, amount in result {
+    every j in 0..terms.size {
+      if is_only_match(terms, @grace, i, j) { amount == @smaller_on(i, j, day) }
+    }
+  }
+
+  // What waits for a later renewal, or renews a contract that has ended, is no part of an overlap.
+  zeros = List.filled(@holdings.size, Money.units(0))
+  var waiting = copy zeros, taken = copy zeros, doubled = zeros
+  for pair in @pairs {
+    invariant every i, amount in waiting {
+      amount >= 0
+        and (amount == 0
+          or any other in @pairs { other.replaced == i and not @overlaps_on(other, day) })
+    }
+
+    invariant every j, amount in taken {
+      amount == 0 or any other in @pairs { other.renewal == j and not @overlaps_on(other, day) }
+    }
+
+    if @overlaps_on(pair, day) { continue }
+    waiting[pair.replaced] += pair.amount
+    taken[pair.renewal] += pair.amount
+  }
+
+  for done, pair in @pairs {
+    invariant every i, holding in @holdings { 0 <= doubled[i] <= holding.contract.value_on(day) }
+    invariant every i, amount in doubled {
+      amount == 0 or any other in @pairs { other.replaced == i and @overlaps_on(other, day) }
+    }
+
+    invariant every at, only in @pairs {
+      if @overlaps_on(only, day) and is_only_match(terms, @grace, only.replaced, only.renewal) {
+        waiting[only.replaced] == 0
+          and taken[only.renewal] == doubled[only.replaced]
+          and doubled[only.replaced] <= @smaller_on(only.replaced, only.renewal, day)
+          and (at >= done
+            or doubled[only.replaced] == @smaller_on(only.replaced, only.renewal, day))
+      }
+    }
+
+    if not @overlaps_on(pair, day) { continue }
+    (i, j) = (pair.replaced, pair.renewal)
+    left = @holdings[i].contract.value_on(day) - waiting[i] - doubled[i]
+    room = @holdings[j].contract.value_on(day) - taken[j]
+    amount = max(min(left, room), 0)
+    prove if is_only_match(terms, @grace, i, j) { doubled[i] + amount == @smaller_on(i, j, day) }
+    prove every only in @pairs {
+      if is_only_match(terms, @grace, only.replaced, only.renewal) {
+        (only.replaced == i) == (only.renewal == j)
+      }
+    }
+
+    doubled[i] += amount
+    taken[j] += amount
+  }
+
+  doubled
+}
+
+spec fn Account.smaller_on(self, i: Int, j: Int, day: Day) -> Money {
+  min(@holdings[i].contract.value_on(day), @holdings[j].contract.value_on(day))
 }
 
 // Holds if one contract has started by the day, another or the same one hasn't ended before it, and
@@ -66,9 +164,12 @@ pub fn renewal_counts_once(earlier: Contract, later: Contract, grace: Grace, day
   claim result
 
   account = Account("", [earlier, later], grace)
+  prove is_only_match(terms_of(account.holdings), grace, 0, 1)
   prove account.holdings[0].is_renewed_only_by(later)
   shares = (account.holdings[0].value_on(day), account.holdings[1].value_on(day))
   prove shares.1 == later.value_on(day)
+  doubled = account.doubled_on(day)
+  prove doubled[1] == 0
   smaller = min(earlier.final_value(), later.value_on(later.term.first))
   larger = max(earlier.value_on(day), later.value_on(day))
   account.revenue_on(day)

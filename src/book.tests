@@ -139,6 +139,17 @@ test "a change in March to one of two merged contracts doesn't move February" {
   expect revenue(lines, ["01-31", "02-28", "03-31"]) == "100.00 100.00 100.00"
 }
 
+// This is an open question in NOTES.md.
+test "a renewal takes over no contract that it had no room for on its first day" {
+  lines = [
+    "subscription,Acme,A1,2026-01-01,2026-03-05,monthly,60,",
+    "subscription,Acme,B1,2026-01-01,2026-03-05,monthly,40,",
+    "subscription,Acme,A2,2026-02-20,,monthly,60,",
+    "change,,A2,2026-02-25,,,100,",
+  ]
+  expect revenue(lines, ["01-31", "02-28", "03-31"]) == "100.00 140.00 100.00"
+}
+
 const linked = "kind,customer,contract,start,end,period,price,replaces\n"
 
 test "a contract ends when the one that replaces it starts, unless that never does" {

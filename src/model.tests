@@ -118,23 +118,18 @@ fn renewals(deals: [Served], grace: Int) -> List<(Int, Int, Int)> {
   found
 }
 
+// Adds what's in a gap to what's billed, and takes off what an overlap would count twice.
 fn revenue(deals: [Served], renewed: [(Int, Int, Int)], day: Int) -> Int {
-  var total = 0
-  for i, deal in deals {
-    var waiting = 0, replaced = 0
-    for at, (from, to, cents) in renewed {
-      if from != i { continue }
-      if day < deals[to].start { waiting += cents }
-      spent = renewed[..at].filter(renewal => renewal.1 == to).sum(renewal => renewal.2)
-      replaced += max(deals[to].worth(day) - spent, 0)
-    }
-
-    worth = deal.worth(day)
-    total += if day > deal.last {
-      waiting
-    } else {
-      (worth - replaced).clamp(min(waiting, worth), worth)
-    }
+  gaps = renewed.filter(((from, to, _)) => deals[from].last < day < deals[to].start)
+  overlaps = renewed.filter(((from, to, _)) => deals[to].start <= day <= deals[from].last)
+  var total = deals.sum(deal => deal.worth(day)) + gaps.sum(renewal => renewal.2)
+  var shares = renewed.filter(renewal => not overlaps.has(renewal))
+  for (from, to, _) in overlaps {
+    given = shares.filter(share => share.0 == from).sum(share => share.2)
+    taken = shares.filter(share => share.1 == to).sum(share => share.2)
+    doubled = max(min(deals[from].worth(day) - given, deals[to].worth(day) - taken), 0)
+    shares.push((from, to, doubled))
+    total -= doubled
   }
 
   total

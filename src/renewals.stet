@@ -6,17 +6,9 @@ import ./contracts { Contract, Money, Price }
 pub type Grace = Int where it >= 0
 
 // A part of a contract's value that a renewal takes over on the day that it starts.
-pub data Handover {
-  renewal: Frozen<Contract>,
-  amount: Price,
-  taken_elsewhere: Price,  // what the renewal had already taken over from other contracts
-}
+pub data Handover { renewal: Frozen<Contract>, amount: Price }
 
 fn Handover.day(self) -> Day { @renewal.term.first }
-
-// Returns how much of the old contract the renewal stands in for. Either's value may change while
-// they overlap, so that isn't always `amount`.
-fn Handover.cover_on(self, day: Day) -> Price { max(@renewal.value_on(day) - @taken_elsewhere, 0) }
 
 // A contract, with what its renewals take over. Several may renew one, and one may renew several.
 pub type Holding {
@@ -32,17 +24,13 @@ fn Holding.new(take contract: Contract) -> Holding {
   Holding { contract: Frozen.of(contract), handovers: [], not_renewed }
 }
 
-// What's renewed counts here until the renewal starts, whether that's early or late, and no longer.
+// What's renewed late still counts here until the renewal starts. Account takes off any overlap.
 pub fn Holding.value_on(self, day: Day) -> Money {
   // Looking through a renewal never makes a contract worth more than it was.
   claim 0 <= result <= @contract.value_on(min(day, @contract.term.last))
 
-  // It counts in full until it ends or a renewal starts. After its end, what's renewed still does.
-  claim if day <= @contract.term.last
-      and every handover in @handovers { day < handover.renewal.term.first } {
-    result == @contract.value_on(day)
-  }
-
+  // It counts in full until it ends. After that, what's renewed still does.
+  claim if day <= @contract.term.last { result == @contract.value_on(day) }
   claim if day > @contract.term.last {
     result
       == @contract.final_value()
@@ -54,39 +42,26 @@ pub fn Holding.value_on(self, day: Day) -> Money {
         })
   }
 
-  // Of a contract and its only renewal, the smaller counts in a gap, and otherwise the larger.
+  // Of a contract and its only renewal, the smaller counts in a gap.
   claim every renewal: Contract {
     if @is_renewed_only_by(renewal) {
-      result + renewal.value_on(day)
+      result
         == if @contract.term.last < day < renewal.term.first {
           min(@contract.final_value(), renewal.value_on(renewal.term.first))
         } else {
-          max(@contract.value_on(day), renewal.value_on(day))
+          @contract.value_on(day)
         }
     }
   }
 
-  if day < @contract.term.first { return 0 }
-  awaited = @handovers.sum(handover => if day < handover.day() { handover.amount } else { 0 })
-  if day > @contract.term.last { return awaited }
-
-  // An early renewal doesn't stand in for the part that's waiting for a later one.
-  own = @contract.value_on(day)
-  var covered: Price = 0
-  for at, handover in @handovers {
-    invariant if at == 0 { covered == 0 } else if at == 1 { covered == @handovers[0].cover_on(day) }
-
-    covered += handover.cover_on(day)
-  }
-
-  max(own - covered, min(own, awaited))
+  if day <= @contract.term.last { return @contract.value_on(day) }
+  @handovers.sum(handover => if day < handover.day() { handover.amount } else { 0 })
 }
 
 // Holds if the renewal has taken over all that it can of this contract, and no other has any of it.
 pub spec fn Holding.is_renewed_only_by(self, renewal: Contract) -> Bool {
   @handovers is [only]
     and identical(only.renewal.value, renewal)
-    and only.taken_elsewhere == 0
     and only.amount == min(@contract.final_value(), renewal.value_on(renewal.term.first))
 }
 
@@ -94,12 +69,7 @@ pub spec fn Holding.is_renewed_only_by(self, renewal: Contract) -> Bool {
 fn Holding.hand_over(edit self, successor: Successor) -> Price {
   amount = min(@not_renewed, successor.room)
   @not_renewed -= amount
-  @handovers.push(Handover {
-    renewal: successor.contract,
-    amount,
-    taken_elsewhere: successor.taken,
-  })
-
+  @handovers.push(Handover { renewal: successor.contract, amount })
   amount
 }
 
@@ -111,13 +81,10 @@ fn Holding.is_settled(self) -> Bool {
 // A contract in its role as a possible renewal.
 type Successor {
   contract: Frozen<Contract>,
-  taken: Price = 0,                // the part of its value that replaces other contracts
   room: Price,                     // the part of its value that replaces nothing yet
   predecessor_start: Day? = none,  // the latest start of a contract that it renews
 }
-  claim if @predecessor_start is none {
-    @taken == 0 and @room == @contract.value_on(@contract.term.first)
-  }
+  claim if @predecessor_start is none { @room == @contract.value_on(@contract.term.first) }
 
 fn Successor.new(take contract: Frozen<Contract>) -> Successor {
   room = contract.value_on(contract.term.first)
@@ -130,12 +97,29 @@ fn Successor.is_settled(self) -> Bool { not @is_free() and @room == 0 }
 
 fn Successor.take_over(edit self, amount: Price, start: Day) {
   @room -= amount
-  @taken += amount
   @predecessor_start = max(@predecessor_start else start, start)
 }
 
 // A renewal that the file names. Both fields are positions in a customer's list of contracts.
 pub data Link { replaced: Int, renewal: Int }
+
+// A renewal that's been found, with the amount that it takes over. The positions are as in a Link.
+pub data Pair { replaced: Int, renewal: Int, amount: Price }
+
+// The holdings are in the order of the contracts, and the pairs in the order that they were made.
+pub data Paired { holdings: List<Holding>, pairs: List<Pair> }
+
+// Holds if each pair is of two contracts that could be one, and each renewed contract is in a pair.
+pub spec fn are_pairs_of(pairs: [Pair], holdings: [Holding], terms: [Span], grace: Grace) -> Bool {
+  every pair in pairs {
+    0 <= pair.replaced < terms.size
+      and 0 <= pair.renewal < terms.size
+      and may_renew(terms[pair.replaced], terms[pair.renewal], grace)
+  }
+    and every i, holding in holdings {
+      holding.handovers.is_empty() or any pair in pairs { pair.replaced == i }
+    }
+}
 
 // Holds if a contract with the later term could renew one with the earlier.
 pub spec fn may_renew(earlier: Span, later: Span, grace: Grace) -> Bool {
@@ -168,16 +152,19 @@ pub spec fn is_only_replacement(terms: [Span], grace: Grace, links: [Link], at: 
 }
 
 // The named renewals are paired first, and then the contracts that end and start closest together.
-pub fn pair_up(take contracts: List<Contract>, grace: Grace, links: [Link] = []) -> List<Holding> {
+pub fn pair_up(take contracts: List<Contract>, grace: Grace, links: [Link]) -> Paired {
   spec terms = (old contracts).map(contract => contract.term)
-  claim result.size == (old contracts).size
-  claim every i, contract in old contracts { identical(result[i].contract.value, contract) }
+  claim result.holdings.size == (old contracts).size
+  claim every i, contract in old contracts {
+    identical(result.holdings[i].contract.value, contract)
+  }
 
   // Nothing is bridged for longer than the grace period, or to a contract that isn't there.
-  claim every holding in result { holding.is_renewed_within(terms, grace) }
+  claim every holding in result.holdings { holding.is_renewed_within(terms, grace) }
+  claim are_pairs_of(result.pairs, result.holdings, terms, grace)
 
   // A renewal that has no rival is always found.
-  claim every i, holding in result {
+  claim every i, holding in result.holdings {
     every j, renewal in old contracts {
       if is_only_match(terms, grace, i, j) { holding.is_renewed_only_by(renewal) }
     }
@@ -186,7 +173,7 @@ pub fn pair_up(take contracts: List<Contract>, grace: Grace, links: [Link] = [])
   // So is a named one, whatever it's worth, and its rivals get none of what it replaces.
   claim every at, link in links {
     if is_only_replacement(terms, grace, links, at) {
-      result[link.replaced].is_renewed_only_by((old contracts)[link.renewal])
+      result.holdings[link.replaced].is_renewed_only_by((old contracts)[link.renewal])
     }
   }
 
@@ -209,14 +196,17 @@ pub fn pair_up(take contracts: List<Contract>, grace: Grace, links: [Link] = [])
   }
 
   pairing.pair_by_date()
-  take pairing.holdings
+  Pairing { holdings, pairs, .. } = take pairing
+  Paired { holdings, pairs }
 }
 
-// A customer's contracts while they're being paired. Each has the same position in all three lists.
+// A customer's contracts while they're being paired. Each has the same position in the first three
+// lists.
 type Pairing {
   terms: List<Span>,
   holdings: List<Holding>,
   successors: List<Successor>,
+  pairs: List<Pair> = [],
   grace: Grace,
 }
   claim @holdings.size == @terms.size and @successors.size == @terms.size
@@ -225,6 +215,7 @@ type Pairing {
       and identical(@successors[i].contract.value, @holdings[i].contract.value)
   }
   claim every holding in @holdings { holding.is_renewed_within(@terms, @grace) }
+  claim are_pairs_of(@pairs, @holdings, @terms, @grace)
   claim every i, holding in @holdings {
     every j, successor in @successors {
       if is_only_match(@terms, @grace, i, j) { is_all_or_nothing(holding, successor) }
@@ -369,6 +360,7 @@ fn Pairing.renew(edit self, i: Int, j: Int) {
 
   amount = @holdings[i].hand_over(@successors[j])
   @successors[j].take_over(amount, @terms[i].first)
+  @pairs.push(Pair { replaced: i, renewal: j, amount })
 }
 
 fn positions_by_day(days: [Day]) -> Map<Day, List<Int>> {

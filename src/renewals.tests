@@ -1,16 +1,13 @@
+import ./accounts { Account }
 import ./samples { day, monthly }
 
 // Takes contracts as their first and last days in 2026 and their price, and returns what they
 // count for together at the end of January, February and March.
 fn revenue(terms: [(Str, Str, Price)], grace: Grace = 30) -> Text {
-  holdings = pair_up(
-    terms.map(((first, last, price)) => monthly("2026-{first}", "2026-{last}", price)),
-    grace,
-  )
+  all = terms.map(((first, last, price)) => monthly("2026-{first}", "2026-{last}", price))
+  account = Account("Acme", all, grace)
   ["2026-01-31", "2026-02-28", "2026-03-31"]
-    .map(
-      date => holdings.sum(holding => holding.value_on(day(date))).text().without_trailing_zeros()
-    )
+    .map(date => account.revenue_on(day(date)).text().without_trailing_zeros())
     .join(" ")
 }
 
