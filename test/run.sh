@@ -30,6 +30,14 @@ END
   grep -q '^Paying customers retained' out
 done
 
+# One customer has 200,000 contracts for April alone. It takes under a second.
+{
+  echo "$header"
+  awk 'BEGIN { for (i = 0; i < 200000; i++) print "subscription,c,a" i ",2026-04-01,2026-04-30,1,1," }'
+} > large.csv
+timeout 30 "$PROGRAM" large.csv --to 2026-04 --csv customers > out
+grep -qx 'c,2026-04,new,0.00,200000.00,200000.00' out
+
 # Runs the program, which has to end with this code, print an error, and print no report.
 expect_failure() {
   expected=$1
