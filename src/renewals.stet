@@ -16,6 +16,7 @@ pub type Holding {
   handovers: List<Handover>,
   not_renewed: Price,
   has_named_renewal: Bool = false,
+  renewal_start: Day? = none,  // the earliest start of a contract that renews it
 }
   claim @handovers.sum(handover => handover.amount) + @not_renewed == @contract.final_value()
 
@@ -68,6 +69,8 @@ pub spec fn Holding.is_renewed_only_by(self, renewal: Contract) -> Bool {
 // Hands over as much as is left and the successor has room for, and returns the amount.
 fn Holding.hand_over(edit self, successor: Successor) -> Price {
   amount = min(@not_renewed, successor.room)
+  start = successor.contract.term.first
+  @renewal_start = min(@renewal_start else start, start)
   @not_renewed -= amount
   @handovers.push(Handover { renewal: successor.contract, amount })
   amount
@@ -290,32 +293,25 @@ fn Pairing.pair_by_date(edit self) {
   }
 
   ending = positions_by_day(@terms.map(term => term.last))
-  var starting = positions_by_day(@terms.map(term => term.first))
-  pairs = nearby_days(ending.keys(), starting.keys(), @grace)
-  for done, (last_day, first_day) in pairs {
-    invariant every j, term in @terms {
-      if @successors[j].is_free() { starting.get(term.first) is some(left) and left.has(j) }
-    }
-
+  starting = positions_by_day(@terms.map(term => term.first))
+  days = nearby_days(ending.keys(), starting.keys(), @grace)
+  for done, (last_day, first_day) in days {
     invariant every i, earlier in @terms {
       every j, later in @terms {
-        if @has_missed(i, j) { pairs[done..].has((earlier.last, later.first)) }
+        if @has_missed(i, j) { days[done..].has((earlier.last, later.first)) }
       }
     }
 
-    invariant every day, positions in starting {
-      every j in positions { @terms.get(j)?.first == day }
-    }
-
-    @pair_groups(ending[last_day], edit starting[first_day])
+    // A short contract starts near its own end, so this saves offering thousands to one another.
+    older = ending[last_day].filter(i => @terms[i].first < first_day)
+    newer = starting[first_day].filter(j => @terms[j].last > last_day)
+    @pair_groups(older, newer)
   }
 }
 
 // Pairs the contracts that end on one day with the candidates that start on another.
-fn Pairing.pair_groups(edit self, ending: [Int], edit candidates: List<Int>) {
+fn Pairing.pair_groups(edit self, ending: [Int], take candidates: List<Int>) {
   proved require every i in ending { @are_near(i, candidates) }
-  claim candidates.is_prefix_of(old candidates)
-  claim every j in old candidates { candidates.has(j) or not @successors[j].is_free() }
   claim every i in ending {
     every j in old candidates { not @has_missed(i, j) }
   }
@@ -425,5 +421,5 @@ fn can_renew(holding: Holding, successor: Successor) -> Bool {
 // February's, which January's has already passed to, so pairing them would hide a cheaper February.
 fn skips_a_renewal(holding: Holding, successor: Successor) -> Bool {
   start = successor.predecessor_start else return false
-  holding.handovers.any(handover => handover.day() <= start)
+  holding.renewal_start is some(renewed) and renewed <= start
 }
