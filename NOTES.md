@@ -17,7 +17,19 @@ The spec leaves these open. Each has the answer that the program uses today.
 - **When does a cancellation count?** When the service ends, and not when notice is given.
 - **How is a renewal recognized?** By `replaces`, or else by its dates. Dates alone can't always tell
   a renewal from an add-on, so rule 4 needs `replaces` when several of a customer's contracts end or
-  start close together.
+  start close together. Should the report list the renewals that it guessed? Without `replaces`:
+  - A short add-on in a renewal's gap passes for the renewal, so the month shows a large reduction.
+  - A cheaper month between two contracts is hidden if it overlaps one of them, or if several
+    subscriptions get cheaper at once and one seems to skip the month.
+  - An early renewal that's canceled or replaced by the old contract's end counts as an add-on.
+- **Should `replaces` name several contracts?** It names one, so the rest of a merge is guessed. A named
+  upgrade's extra value is taken to renew any other contract that ends near it, which can hide a
+  reduction and an expansion. And a contract that a renewal had no room for on its first day counts
+  beside it until it ends, even if the renewal grows.
+- **What if a contract replaces one that never began?** It ends nothing. So if A2 was to replace A1 but
+  was canceled, and A3 names A2, both A1 and A3 count. It could end A1, or be refused.
+- **May a cancellation end before its own notice?** Yes, as one that's backdated. So a wrong year in its
+  `end` can take the whole contract out of the report, with no error. It could be refused.
 
 ## Rules that must always hold
 1. Opening revenue plus the movements equals closing revenue, to the cent, every month, and each
@@ -44,14 +56,14 @@ The spec leaves these open. Each has the answer that the program uses today.
   canceled before it starts is left out, and replaces nothing.
 - A pause doesn't move a contract's end or its billing dates.
 - Only month ends are looked at, so a contract or a pause that spans none isn't seen.
-- A contract isn't renewed over the head of its own renewal, so a cheaper month in a run of monthly
-  contracts is a real reduction.
+- A contract isn't renewed over the head of a renewal that's been paired on both sides, so a cheaper
+  month in one unbroken run of monthly contracts is a real reduction.
 - A gap counts the smaller of the old contract's last day and its renewal's first. An overlap counts
   whichever is larger on that day, even if one of them is paused or changed during it.
 - Contracts are paired by the old one's value on its last day and the new one's on its first. While a
   merge or a split overlaps, the side that's larger on that day counts.
 - Renewals that `replaces` names are paired before any others. A contract that has one within the
-  grace period gets no other by its dates, so each part of a split has to name it, or none.
+  grace period gets no other by its dates.
 - A gap is paired before an overlap of the same length. Other ties go to the earliest end, then to
   the old contract that's first by start and id, and then to the new one that's last by id.
 - A returning customer stays in their first group. Retention includes expansion, so it can pass 100%.

@@ -42,7 +42,8 @@ Group    Customers    +1    +2    +3    +4    +5  2026-06
 | `--csv TABLE` | Prints one table in full, as CSV: `movements`, `retention`, or `customers` for who moved and by how much. |
 
 The file `-` is standard input. The exit code is 1 for a mistake in the file, whose line is named,
-2 for a bad option or a file that can't be read, and 3 if the report couldn't be written.
+2 for a bad option or a file that can't be read, and 3 if the report couldn't be written. A closed
+pipe, as after `| head`, ends it quietly with 141.
 
 ## The file
 [examples/subscriptions.csv](examples/subscriptions.csv) has every kind of row. Rows and columns can
@@ -75,8 +76,9 @@ Any row may have a `customer` and a `note`.
   overlap between them is within the grace period. In a gap the smaller of the two counts, and in an
   overlap the larger, so only a difference in value is a movement.
 - If several could renew a contract, the closest in date goes first, and takes as much of its value
-  as it can. That's a guess, and a wrong one shows as a reduction and an expansion. Use `replaces`
-  to settle it, and for an upgrade in the middle of a term.
+  as it can. That's a guess, and a wrong one adds or hides a reduction and an expansion. Use
+  `replaces` to settle it, and for an upgrade in the middle of a term. If one part of a split names
+  the old contract, the others have to as well.
 
 ## What's proved and what's tested
 The proofs start from contracts that have been read, and end before the tables are laid out. They
@@ -113,7 +115,7 @@ as the file is read, which is only tested.
   up to the closing revenue.
 - A month is provisional until the grace period after its last day is over. After that, adding
   contracts that start today or later doesn't change who had left by its end, if the other contracts
-  keep their dates. Its amounts can still change in one case, which is in NOTES.md.
+  keep their dates. Its amounts can still change, as NOTES.md explains.
 
 **Proved of the file**
 

@@ -229,3 +229,31 @@ test "short contracts that interleave are separate subscriptions, unless they na
   named = ["{lines[0]}", "{lines[1]}C0", "{lines[2]}C1", "{lines[3]}C2"]
   expect revenue(named, ["01-12", "01-18"], linked) == "10.00 10.00"
 }
+
+// These are open questions in NOTES.md. A2 is given without its link to A1, and then with it.
+test "`replaces` settles a renewal that dates alone leave in doubt" {
+  (others, renewal, guessed, named) = each(
+    (
+      ["A1,2026-01-01,2026-03-20,1,100,", "extra,2026-03-25,2026-04-03,1,10,"],
+      "A2,2026-04-10,,1,100,",
+      "100.00 10.00 100.00",
+      "100.00 110.00 100.00",
+    ),
+    (
+      ["A1,2026-01-01,2026-03-25,1,100,", "A3,2026-04-05,,1,100,"],
+      "A2,2026-03-26,2026-04-25,1,80,",
+      "100.00 100.00 100.00",
+      "100.00 80.00 100.00",
+    ),
+    (
+      ["A1,2026-01-01,2026-03-20,1,100,", "A3,2026-03-10,,1,100,A2"],
+      "A2,2026-02-25,,1,100,",
+      "200.00 100.00 100.00",
+      "100.00 100.00 100.00",
+    ),
+  )
+  lines = others.map(row => "subscription,Acme,{row}")
+  days = ["02-28", "03-31", "04-30"]
+  expect revenue(lines + ["subscription,Acme,{renewal}"], days, linked) == guessed
+  expect revenue(lines + ["subscription,Acme,{renewal}A1"], days, linked) == named
+}
