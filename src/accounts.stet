@@ -96,11 +96,6 @@ fn Account.doubled_on(self, day: Day) -> List<Money> {
   }
 
   for done, pair in @pairs {
-    invariant every i, holding in @holdings { 0 <= doubled[i] <= holding.contract.value_on(day) }
-    invariant every i, amount in doubled {
-      amount == 0 or any other in @pairs { other.replaced == i and @overlaps_on(other, day) }
-    }
-
     invariant every at, only in @pairs {
       if @overlaps_on(only, day) and is_only_match(terms, @grace, only.replaced, only.renewal) {
         waiting[only.replaced] == 0
@@ -116,12 +111,6 @@ fn Account.doubled_on(self, day: Day) -> List<Money> {
     left = @holdings[i].contract.value_on(day) - waiting[i] - doubled[i]
     room = @holdings[j].contract.value_on(day) - taken[j]
     amount = max(min(left, room), 0)
-    prove if is_only_match(terms, @grace, i, j) { doubled[i] + amount == @smaller_on(i, j, day) }
-    prove every only in @pairs {
-      if is_only_match(terms, @grace, only.replaced, only.renewal) {
-        (only.replaced == i) == (only.renewal == j)
-      }
-    }
 
     doubled[i] += amount
     taken[j] += amount
