@@ -319,3 +319,78 @@ test "a bad row anywhere gives its line, and no table" (
     }
   })
 }
+
+// Runs the command on these rows, long enough after June 2026 that no month is provisional.
+fn run_on(rows: Str, options: Str = "--to 2026-06 --csv customers") -> CommandResult {
+  header = "kind,customer,contract,start,end,period,price,seats,discount,replaces"
+  run_command("- --today 2026-09-01 {options}", input: "{header}\n{rows}")
+}
+
+fn customer_table(rows: [Str]) -> CommandResult {
+  CommandResult { stdout: "customer,month,movement,opening,change,closing\n{rows.join("\n")}\n" }
+}
+
+const signed_again = """
+  subscription,A,A1,2025-01-01,,monthly,100,,,
+  subscription,A,A2,2026-01-01,,monthly,120,,,A1
+  cancel,,A2,2025-12-10,,,,,,
+  subscription,A,A3,2026-02-01,,monthly,110,,,A2
+  """
+
+test "a renewal that was signed again counts once" with scenarios {
+  with_tool(() => {
+    expect run_on(signed_again) == customer_table([
+      "A,2025-01,new,0.00,100.00,100.00", "A,2026-02,expanded,100.00,10.00,110.00",
+    ])
+  })
+}
+
+test "a renewal that was signed three times is still paired before an add-on" with scenarios {
+  rows = """
+    subscription,A,A4,2026-01-10,,annual,1200,,,A3
+    cancel,,A3,,2025-12-27,,,,,
+    subscription,A,A3,2025-12-28,,annual,1320,,,A2
+    cancel,,A2,2025-12-01,2025-12-01,,,,,
+    subscription,A,A2,2025-12-21,,annual,1440,,,A1
+    subscription,A,X,2025-12-22,,monthly,40,,,
+    subscription,A,A1,2024-12-21,2025-12-20,annual,1200,,,
+    """
+  with_tool(() => {
+    expect run_on(rows) == customer_table([
+      "A,2024-12,new,0.00,100.00,100.00", "A,2025-12,expanded,100.00,40.00,140.00",
+    ])
+  })
+}
+
+test "a contract that never began ends nothing, and passes on only what it named" with scenarios {
+  rows = """
+    subscription,A,A1,2025-01-01,,monthly,100,,,
+    subscription,A,A2,2026-01-01,,monthly,30,,,
+    cancel,,A2,2025-12-10,,,,,,
+    subscription,A,A3,2026-02-01,,monthly,25,,,A2
+    subscription,B,B1,2025-03-01,,monthly,70,,,
+    subscription,B,B2,2026-03-01,,monthly,90,,,B1
+    cancel,,B2,2026-02-10,,,,,,
+    """
+  with_tool(() => {
+    expect run_on(rows) == customer_table([
+      "A,2025-01,new,0.00,100.00,100.00",
+      "A,2026-02,expanded,100.00,25.00,125.00",
+      "B,2025-03,new,0.00,70.00,70.00",
+    ])
+  })
+}
+
+test "a bad `replaces` is refused even in or of a contract that never began" with scenarios {
+  too_late = "has to start before the one that replaces it"
+  (good, bad, message) = each(
+    ("120,,,A1", "120,,,A2", "line 3: contract \"A2\" {too_late}"),
+    ("120,,,A1", "120,,,A3", "line 3: contract \"A3\" {too_late}"),
+    ("120,,,A1", "120,,,A0", `line 3: contract "A0" has no subscription row`),
+    ("A,A2,", "B,A2,", `line 3: contract "A1" belongs to "A"`),
+    ("A3,2026-02-01", "A3,2026-01-01", "line 5: contract \"A2\" {too_late}"),
+  )
+  with_tool(() => {
+    expect run_on(signed_again.replace(good, bad)) == failure(1, message)
+  })
+}
