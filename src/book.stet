@@ -17,7 +17,7 @@ pub fn read_accounts(text: Str, grace: Grace) -> List<Account> {
     rows.read_all never failed
       and index_by_id never failed
       and Draft.amend never failed
-      and end_replaced never failed
+      and check_replaces never failed
       and check_amounts_fit never failed
   }
 
@@ -28,7 +28,7 @@ pub fn read_accounts(text: Str, grace: Grace) -> List<Account> {
     draft.amend(amendment)
   }
 
-  for subscription in all.subscriptions { end_replaced(edit drafts, subscription) }
+  apply_replaces(edit drafts)
   subscriptions = drafts.filter_map((_, draft) => draft.finish())
   check_amounts_fit(subscriptions)
   group_by_customer(subscriptions, grace)
@@ -79,33 +79,124 @@ fn Draft.amend(edit self, amendment: Amendment) {
   }
 }
 
+fn Draft.first_day(self) -> Day { @subscription.contract.term.first }
+
+fn Draft.replaces(self) -> Text? { @subscription.replaces }
+
 fn Draft.end_by(edit self, last_day: Int) { @last_day = min(@last_day, last_day) }
 
-fn Draft.is_canceled_before_start(self) -> Bool { @last_day < @subscription.contract.term.first }
+// A contract that's canceled before its first day never begins.
+fn Draft.begins(self) -> Bool { @first_day() <= @last_day }
 
 fn Draft.finish(self) -> Subscription? {
-  if @is_canceled_before_start() { return none }
+  if not @begins() { return none }
   var subscription = @subscription
   subscription.contract.term.last = @last_day
   subscription
 }
 
-// The contract that `renewal` says it replaces ends when `renewal` starts, however early that is.
-fn end_replaced(edit drafts: Map<Text, Draft>, renewal: Subscription) {
-  id = renewal.replaces else return
-  takes_effect = not drafts[renewal.id].is_canceled_before_start()
-  first_day = renewal.contract.term.first
-  edit replaced =
-    drafts.get(id) else fail contract_problem(renewal.line, id, "has no subscription row")
-  if not is_same_customer(renewal.customer, replaced.subscription.customer) {
-    fail contract_problem(renewal.line, id, "belongs to \"{replaced.subscription.customer}\"")
+// Every `replaces` is checked as it was written, before any is followed.
+fn apply_replaces(edit drafts: Map<Text, Draft>) {
+  claim if succeeds {
+    every id, _ in old drafts { replaces_what_it_means(id, old drafts, drafts) }
   }
 
-  if replaced.subscription.contract.term.first >= first_day {
+  claim if succeeds { end_when_replaced(old drafts, drafts) }
+
+  for _, draft in drafts { check_replaces(drafts, draft.subscription) }
+  end_replaced(edit drafts)
+}
+
+// Holds if the contract replaces the one that it names, or if that one never began, whatever that
+// one was to replace. Either way, it's one that began, or none.
+spec fn replaces_what_it_means(
+  id: Text,
+  before: Map<Text, Draft>,
+  after: Map<Text, Draft>,
+) -> Bool {
+  written = before.get(id) else return false
+  draft = after.get(id) else return false
+  name = written.replaces() else return draft.replaces() is none
+  named = after.get(name) else return false
+  if named.begins() { return draft.replaces() == name }
+  earlier = named.replaces() else return draft.replaces() is none
+  draft.replaces() == earlier and after.get(earlier) is some(replaced) and replaced.begins()
+}
+
+// Holds if no contract shares a day with the one that it replaces, and none is cut short by more
+// than that takes.
+spec fn end_when_replaced(before: Map<Text, Draft>, after: Map<Text, Draft>) -> Bool {
+  every _, renewal in after {
+    if renewal.begins() and renewal.replaces() is some(id) {
+      after.get(id) is some(replaced) and replaced.last_day < renewal.first_day()
+    }
+  }
+    and every id, written in before {
+      after.get(id) is some(draft)
+        and draft.last_day <= written.last_day
+        and draft.first_day() == written.first_day()
+        and (draft.last_day == written.last_day or any _, renewal in after {
+          renewal.begins()
+            and renewal.replaces() == id
+            and renewal.first_day() == draft.last_day + 1
+        })
+    }
+}
+
+fn check_replaces(drafts: Map<Text, Draft>, renewal: Subscription) {
+  id = renewal.replaces else return
+  named = drafts.get(id) else fail contract_problem(renewal.line, id, "has no subscription row")
+  if not is_same_customer(renewal.customer, named.subscription.customer) {
+    fail contract_problem(renewal.line, id, "belongs to \"{named.subscription.customer}\"")
+  }
+
+  if named.first_day() >= renewal.contract.term.first {
     fail contract_problem(renewal.line, id, "has to start before the one that replaces it")
   }
+}
 
-  if takes_effect { replaced.end_by(first_day - 1) }
+spec fn all_name_earlier(drafts: Map<Text, Draft>) -> Bool {
+  every _, draft in drafts {
+    if draft.replaces() is some(id) {
+      drafts.get(id) is some(named) and named.first_day() < draft.first_day()
+    }
+  }
+}
+
+// A contract ends when one that replaces it starts, however early that is.
+fn end_replaced(edit drafts: Map<Text, Draft>) {
+  proved require all_name_earlier(drafts)
+  claim have_same_links(old drafts, drafts) and end_when_replaced(old drafts, drafts)
+
+  for at in 0..drafts.size {
+    invariant have_same_links(old drafts, drafts)
+    invariant every done in 0..at {
+      if (old drafts).value_at(done).begins()
+          and (old drafts).value_at(done).replaces() is some(id) {
+        drafts[id].last_day < (old drafts).value_at(done).first_day()
+      }
+    }
+
+    invariant every id, written in old drafts {
+      drafts[id].last_day <= written.last_day
+        and (drafts[id].last_day == written.last_day or any _, other in old drafts {
+          other.begins() and other.replaces() == id and other.first_day() == drafts[id].last_day + 1
+        })
+    }
+
+    renewal = drafts.value_at(at)
+    last_day = renewal.first_day() - 1
+    if renewal.begins() and renewal.replaces() is some(id) { drafts[id].end_by(last_day) }
+  }
+}
+
+spec fn have_same_links(before: Map<Text, Draft>, after: Map<Text, Draft>) -> Bool {
+  after.keys() == before.keys() and every id, written in before {
+    after.get(id) is some(draft)
+      and draft.first_day() == written.first_day()
+      and draft.begins() == written.begins()
+      and draft.replaces() == written.replaces()
+  }
 }
 
 fn contract_problem(line: Int, id: Str, complaint: Str) -> Problem {

@@ -6,8 +6,8 @@ import time { Date, YearMonth }
 import ./accounts { Account }
 import ./book
 import ./deals {
-  Billing, Cents, Company, Customer, Deal, Event, GraceDays, Lateness, Line, Off, Offset, Sketch,
-  amount, date, file, file_lines,
+  Billing, Cents, Company, Customer, Deal, Event, GraceDays, Lateness, Line, Off, Offset, Position,
+  Sketch, amount, date, file, file_lines,
 }
 import ./report
 import ./sheets
@@ -31,11 +31,20 @@ const no_end = 99_999
 
 // Returns the contracts that began, in the order of their starts.
 fn served(all: [Deal]) -> List<Served> {
-  begun = all.filter(deal => deal.last_paid_day() >= deal.start)
+  begun =
+    all.filter(deal => deal.began()).map(deal => Deal { ..deal, replaces: deal.replaced(all) })
   begun.sorted_by(deal => deal.start).map(deal => {
     cuts = begun.filter(other => other.replaces == deal.id).map(other => other.start - 1)
     Served { deal, start: deal.start, last: min(deal.last_paid_day(), cuts.min() else no_end) }
   })
+}
+
+fn Deal.began(self) -> Bool { @last_paid_day() >= @start }
+
+// Goes back through any contracts that never began.
+fn Deal.replaced(self, all: [Deal]) -> Int? {
+  named = try all.first_where(other => other.id == @replaces)
+  if named.began() { named.id } else { named.replaced(all) }
 }
 
 fn Deal.last_paid_day(self) -> Int {
@@ -400,6 +409,67 @@ test "subscriptions with named renewals count for the same together as apart" (
   together = account_of(all, grace)
   for day in 19_700..19_930 {
     expect together.revenue_on(day) == apart.sum(account => account.revenue_on(day))
+  }
+}
+
+// Cancels the contract before its first day.
+fn Deal.called_off(self) -> Deal {
+  Deal { ..self, events: @events + [(@start - 1, Event.cancel)] }
+}
+
+test "naming a contract that never began is the same as naming what it was to replace" (
+  company: Company,
+  choices: [(Position, Bool); 7],
+  seed: u64,
+) {
+  // Most of the contracts name one of the last few, and about half never begin.
+  var all = List<Deal>()
+  for deal in company.deals().sorted_by(deal => deal.start) {
+    (back, is_called_off) = choices[deal.id]
+    earlier = all.filter(other => other.start < deal.start).reversed()
+    linked = Deal { ..deal, customer: :ann, replaces: earlier.get(back / 3)?.id }
+    all.push(if is_called_off { linked.called_off() } else { linked })
+  }
+
+  var rng = random.new(seed)
+  rng.shuffle(edit all)
+  expected = output(file_lines(all), company, none)
+  for skipped in all.filter(deal => not deal.began()) {
+    direct = all.map(deal => {
+      if deal.replaces == skipped.id { Deal { ..deal, replaces: skipped.replaces } } else { deal }
+    })
+
+    expect output(file_lines(direct), company, none) == expected
+  }
+}
+
+// Each contract names the one before, whether or not that one began.
+test "of contracts that replace one another, only one counts on any day" (
+  run: [(Sketch, GraceDays, Bool); 6],
+  grace: GraceDays,
+  seed: u64,
+) {
+  var all = List<Deal>(), start = 19_700
+  for id, (sketch, wait, is_called_off) in run {
+    start += 1 + wait
+    deal = Deal { ..sketch.deal(id, :ann, start), replaces: all.last()?.id }
+    all.push(if is_called_off { deal.called_off() } else { deal })
+  }
+
+  // Each is taken by itself, so that the model's reading of `replaces` plays no part.
+  alone = all.flat_map(deal => served([deal]))
+  if alone.is_empty() { return }
+  var rng = random.new(seed)
+  rng.shuffle(edit all)
+  account = account_of(all, grace)
+  for day in 19_700..start + 75 {
+    latest = alone.last_where(deal => deal.start <= day) else continue
+    counted = account.revenue_on(day).units
+    if day <= latest.last {
+      expect counted == latest.worth(day)
+    } else {
+      expect counted <= latest.worth(latest.last)
+    }
   }
 }
 
