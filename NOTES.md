@@ -26,8 +26,6 @@ The spec leaves these open. Each has the answer that the program uses today.
   upgrade's extra value is taken to renew any other contract that ends near it, which can hide a
   reduction and an expansion. And a contract that a renewal had no room for on its first day counts
   beside it until it ends, even if the renewal grows.
-- **What if a contract replaces one that never began?** It ends nothing. So if A2 was to replace A1 but
-  was canceled, and A3 names A2, both A1 and A3 count. It could end A1, or be refused.
 - **May a cancellation end before its own notice?** Yes, as one that's backdated. So a wrong year in its
   `end` can take the whole contract out of the report, with no error. It could be refused.
 
@@ -40,6 +38,8 @@ The spec leaves these open. Each has the answer that the program uses today.
 5. The starting groups in the retention table add up to the closing revenue, every month.
 6. A row that can't be read, or doesn't fit its contract, gives an error that names its line, and
    never a report.
+7. Naming a contract that never began gives the same report as naming the one that it was to replace.
+8. A contract and the one that it replaces never both count on one day.
 
 ## Other rules
 - Customers' names match whatever their case. Contracts' ids have to match exactly.
@@ -53,7 +53,7 @@ The spec leaves these open. Each has the answer that the program uses today.
 - Billing periods count from the contract's start. One that would begin on the 31st of a shorter
   month begins on its last day.
 - Of several cancellations the earliest counts, and none makes a contract longer. A contract that's
-  canceled before it starts is left out, and replaces nothing.
+  canceled before it starts is left out, though its `replaces` is checked like any other.
 - A pause doesn't move a contract's end or its billing dates.
 - Only month ends are looked at, so a contract or a pause that spans none isn't seen.
 - A contract isn't renewed over the head of a renewal that's been paired on both sides, so a cheaper

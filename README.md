@@ -65,6 +65,9 @@ Any row may have a `customer` and a `note`.
 - `price` is for one seat for one period, with up to two decimal places.
 - `discount` is a percentage such as `15%`, or an amount such as `20.00` off each bill.
 - `replaces` names an earlier contract, which then ends when this one starts, if it hasn't already.
+  A contract that's canceled before it starts never began, and ends nothing. To name one is to name
+  whatever it was to replace, going back through any number that never began. If none began, nothing
+  is replaced.
 
 ## How it counts
 - A month's revenue is what the contracts are worth on its last day: price times seats, less

@@ -104,6 +104,7 @@ fn apply_replaces(edit drafts: Map<Text, Draft>) {
   claim if succeeds { end_when_replaced(old drafts, drafts) }
 
   for _, draft in drafts { check_replaces(drafts, draft.subscription) }
+  skip_unbegun(edit drafts)
   end_replaced(edit drafts)
 }
 
@@ -160,6 +161,39 @@ spec fn all_name_earlier(drafts: Map<Text, Draft>) -> Bool {
     if draft.replaces() is some(id) {
       drafts.get(id) is some(named) and named.first_day() < draft.first_day()
     }
+  }
+}
+
+spec fn have_same_days(before: Map<Text, Draft>, after: Map<Text, Draft>) -> Bool {
+  after.keys() == before.keys() and every id, written in before {
+    after.get(id) is some(draft)
+      and draft.first_day() == written.first_day()
+      and draft.last_day == written.last_day
+  }
+}
+
+// A contract that names one that never began gets that one's `replaces`. The earliest go first, so
+// one step reaches back through any number of them.
+fn skip_unbegun(edit drafts: Map<Text, Draft>) {
+  proved require all_name_earlier(drafts)
+  claim all_name_earlier(drafts) and have_same_days(old drafts, drafts)
+  claim every id, _ in old drafts { replaces_what_it_means(id, old drafts, drafts) }
+
+  ids = drafts.keys()
+    .filter(id => drafts[id].replaces() is some(name) and not drafts[name].begins())
+    .sorted_by(id => drafts[id].first_day())
+  for done, id in ids {
+    invariant all_name_earlier(drafts) and have_same_days(old drafts, drafts)
+    invariant every other, written in old drafts {
+      if ids[done..].has(other) {
+        drafts[other].replaces() == written.replaces()
+      } else {
+        replaces_what_it_means(other, old drafts, drafts)
+      }
+    }
+
+    name = drafts[id].replaces() else panic("each of these names a contract")
+    drafts[id].subscription.replaces = drafts[name].replaces()
   }
 }
 

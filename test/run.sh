@@ -38,6 +38,27 @@ done
 timeout 30 "$PROGRAM" large.csv --to 2026-04 --csv customers > out
 grep -qx 'c,2026-04,new,0.00,200000.00,200000.00' out
 
+# A renewal is signed 10,000 times and never begins, and then 200,000 parts name its last version.
+# It takes a few seconds, and would take minutes if each part went back through them all.
+{
+  echo kind,customer,contract,start,period,price,replaces
+  awk 'function day(n) { return sprintf("%d-%02d-%02d", 1996 + n / 336, 1 + n / 28 % 12, 1 + n % 28) }
+  BEGIN {
+    for (i = 0; i < 200000; i++) print "subscription,c,part" i ",2026-02-01,1,2,a10000"
+    for (i = 10000; i > 0; i--) {
+      print "subscription,c,a" i "," day(i) ",1,7,a" (i - 1)
+      print "cancel,,a" i "," day(0) ",,,"
+    }
+    print "subscription,c,a0," day(0) ",1,100,"
+  }'
+} > chain.csv
+timeout 30 "$PROGRAM" chain.csv --to 2026-03 --csv customers > out
+diff - out <<END
+customer,month,movement,opening,change,closing
+c,1996-01,new,0.00,100.00,100.00
+c,2026-02,expanded,100.00,399900.00,400000.00
+END
+
 # Runs the program, which has to end with this code, print an error, and print no report.
 expect_failure() {
   expected=$1
