@@ -394,3 +394,24 @@ test "a bad `replaces` is refused even in or of a contract that never began" wit
     expect run_on(signed_again.replace(good, bad)) == failure(1, message)
   })
 }
+
+test "a cancellation that ends before its notice is refused, even by a day" with scenarios {
+  contract = "subscription,A,A1,2025-06-01,,monthly,100,,,"
+  with_tool(() => {
+    expect run_on("{contract}\ncancel,,A1,2026-03-10,2025-03-31,,,,,")
+      == failure(1, "line 3: end is before start")
+    expect run_on("cancel,,A1,2026-04-01,2026-03-31,,,,,\n{contract}")
+      == failure(1, "line 2: end is before start")
+  })
+}
+
+test "a cancellation may end on its day of notice, or on any day if it has none" with scenarios {
+  contract = "subscription,A,A1,2025-06-01,,monthly,100,,,"
+  notice = each("2025-09-30", "")
+  with_tool(() => {
+    expect run_on("{contract}\ncancel,,A1,{notice},2025-09-30,,,,,").stdout.replace(`"`, "")
+      == customer_table([
+        "A,2025-06,new,0.00,100.00,100.00", "A,2025-10,lost,100.00,-100.00,0.00",
+      ]).stdout
+  })
+}
