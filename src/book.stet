@@ -17,7 +17,7 @@ pub fn read_accounts(text: Str, grace: Grace) -> List<Account> {
     rows.read_all never failed
       and index_by_id never failed
       and Draft.amend never failed
-      and check_replaces never failed
+      and apply_replaces never failed
       and check_amounts_fit never failed
   }
 
@@ -102,6 +102,7 @@ fn apply_replaces(edit drafts: Map<Text, Draft>) {
   }
 
   claim if succeeds { end_when_replaced(old drafts, drafts) }
+  claim if succeeds { check_replaces never failed }
 
   for _, draft in drafts { check_replaces(drafts, draft.subscription) }
   skip_unbegun(edit drafts)

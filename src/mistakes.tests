@@ -1,7 +1,8 @@
 // Puts one bad row in a drawn file, to check that it's refused and that its line is named.
 import random
 import ./book
-import ./deals { Company, Line, file_lines, header }
+import ./deals { Company, Line, Offset, date, file_lines, header }
+import ./samples { day }
 
 // This is README.md's table of the kinds of row, with a good row of each. They're about contract X.
 table Kind     | row: Str                                      | needs: Str                                    | may_have: Str {
@@ -121,4 +122,24 @@ test "every bad row is refused with its line, and the good ones aren't" (
   place = place_in(company, seed)
   expect Kind.all.all(kind => place.refused_line(kind.row) is none)
   expect bad_rows.filter(row => place.refused_line(row) != place.line()) == []
+}
+
+test "a row of any kind that ends before it starts is refused" (
+  company: Company,
+  seed: u64,
+  age: Offset,
+  days: Offset,
+) {
+  place = place_in(company, seed)
+  start = day("2026-01-02") + age  // A subscription has to start after X, which it replaces.
+  for kind in Kind.all {
+    ending = kind.row_with(:end, "END").replace("2026-03-01", "{date(start)}")
+    for early in [1, 1 + days, 365 + days] {
+      expect place.refused_line(ending.replace("END", "{date(start - early)}")) == place.line()
+    }
+
+    if kind.may_have.words().has("end") {
+      expect place.refused_line(ending.replace("END", "{date(start)}")) is none
+    }
+  }
 }

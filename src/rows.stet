@@ -107,7 +107,11 @@ fn check_header(names: [Text], line: Int) {
 }
 
 fn Rows.add(edit self, row: Row, kind: Kind) {
+  proved require has_use_for(kind, :end) or not row.has(:end)
   claim if kind is :fee { identical(self, old self) }
+
+  // No row is accepted that ends before it starts, whatever its kind.
+  claim if row.day(:start) returns first and row.day(:end) returns last { fails or first <= last }
 
   match kind {
     :subscription => @subscriptions.push(row.subscription())
