@@ -26,8 +26,6 @@ The spec leaves these open. Each has the answer that the program uses today.
   upgrade's extra value is taken to renew any other contract that ends near it, which can hide a
   reduction and an expansion. And a contract that a renewal had no room for on its first day counts
   beside it until it ends, even if the renewal grows.
-- **May a cancellation end before its own notice?** Yes, as one that's backdated. So a wrong year in its
-  `end` can take the whole contract out of the report, with no error. It could be refused.
 
 ## Rules that must always hold
 1. Opening revenue plus the movements equals closing revenue, to the cent, every month, and each
@@ -40,6 +38,7 @@ The spec leaves these open. Each has the answer that the program uses today.
    never a report.
 7. Naming a contract that never began gives the same report as naming the one that it was to replace.
 8. A contract and the one that it replaces never both count on one day.
+9. A file with a row whose `end` is before its `start` never gives a report.
 
 ## Other rules
 - Customers' names match whatever their case. Contracts' ids have to match exactly.

@@ -68,6 +68,8 @@ Any row may have a `customer` and a `note`.
   A contract that's canceled before it starts never began, and ends nothing. To name one is to name
   whatever it was to replace, going back through any number that never began. If none began, nothing
   is replaced.
+- A row whose `end` is before its `start` is refused, and that includes a `cancel`. To backdate a
+  cancellation, leave `start` blank.
 
 ## How it counts
 - A month's revenue is what the contracts are worth on its last day: price times seats, less

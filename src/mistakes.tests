@@ -72,7 +72,7 @@ fn misfitting_rows() -> List<Text> {
     Kind.subscription.row_with(:replaces, "x"),
     Kind.subscription.row_with(:replaces, "Y"),
   ]
-  for kind in [Kind.subscription, :discount, :pause] {
+  for kind in [Kind.subscription, :discount, :pause, :cancel] {
     rows.push(kind.row_with(:end, "2026-02-28"))
   }
 

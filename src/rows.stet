@@ -177,9 +177,10 @@ fn read_discount(text: Str) -> DiscountSize? {
 }
 
 fn Row.cancellation(self) -> Event {
-  notice = if @has(:start) { some(@day(:start)) } else { none }
+  if @has(:start) and @has(:end) { return :cancel(@span().last) }
+  if @has(:start) { return :notice(@day(:start)) }
   if @has(:end) { return :cancel(@day(:end)) }
-  :notice(notice else fail @problem("a cancellation needs a start or an end"))
+  fail @problem("a cancellation needs a start or an end")
 }
 
 fn Row.check_fee(self) {
