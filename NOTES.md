@@ -1,32 +1,5 @@
 # Notes
 
-## Open questions about the spec
-The spec leaves these open. Each has the answer that the program uses today.
-
-- **How long is the grace period?** 30 days without a contract, unless `--grace` says otherwise.
-- **Is a customer who pays nothing but still has a contract lost?** No. A pause, a full discount or
-  a free plan is *reduced* revenue, and paying again is *expanded*. If they then leave, they're lost
-  with an amount of 0.00, since the revenue had already gone.
-- **When is a customer lost who doesn't renew?** At the first month end without a contract, and not
-  when the grace period runs out. So a late renewal can change a month that was already reported,
-  and the report says which months are still provisional.
-- **Should months stay provisional for longer?** Today it's for one grace period after their end,
-  which settles who had left. An earlier month's amounts can still change if a renewal arrives and
-  displaces one that was guessed from its dates, such as an add-on just before a contract's end.
-  Two grace periods would cover that case, though not a chain of them.
-- **When does a cancellation count?** When the service ends, and not when notice is given.
-- **How is a renewal recognized?** By `replaces`, or else by its dates. Dates alone can't always tell
-  a renewal from an add-on, so rule 4 needs `replaces` when several of a customer's contracts end or
-  start close together. Should the report list the renewals that it guessed? Without `replaces`:
-  - A short add-on in a renewal's gap passes for the renewal, so the month shows a large reduction.
-  - A cheaper month between two contracts is hidden if it overlaps one of them, or if several
-    subscriptions get cheaper at once and one seems to skip the month.
-  - An early renewal that's canceled or replaced by the old contract's end counts as an add-on.
-- **Should `replaces` name several contracts?** It names one, so the rest of a merge is guessed. A named
-  upgrade's extra value is taken to renew any other contract that ends near it, which can hide a
-  reduction and an expansion. And a contract that a renewal had no room for on its first day counts
-  beside it until it ends, even if the renewal grows.
-
 ## Rules that must always hold
 1. Opening revenue plus the movements equals closing revenue, to the cent, every month, and each
    month opens with what the one before closed with.
@@ -41,6 +14,38 @@ The spec leaves these open. Each has the answer that the program uses today.
 9. A file with a row whose `end` is before its `start` never gives a report.
 
 ## Other rules
+### Losses and months
+- The grace period is 30 days without a contract, unless `--grace` says otherwise.
+- A customer who pays nothing but has a contract is reduced, and not lost. That covers a pause, a
+  full discount and a free plan, and paying again is an expansion. If they leave instead, they're lost
+  with an amount of 0.00, since the revenue had already gone.
+- A loss is booked at the first month end without a contract, and not when the grace period runs out.
+  So a late renewal can change a month that was already reported.
+- A cancellation counts when service ends, and not when notice is given.
+- A month stays provisional for one grace period after its end, which settles who had left. An earlier
+  month's amounts can still change when a renewal displaces a guessed one.
+
+### Renewals
+- A renewal is known by `replaces`, or else guessed from its dates. The report doesn't list its guesses.
+- `replaces` names one contract. A merge names one of the old contracts and cancels the others, as
+  README.md says.
+- If several contracts name one, it ends when the first of them starts. A later one's share still
+  counts in its gap, as rule 4 needs, but never the share of one that has started. So 100 that's split
+  into 60 from 15 March and 40 from 10 April stays 100.
+
+Dates alone can't always tell a renewal from an add-on, so rule 4 needs `replaces` when several of a
+customer's contracts end or start close together. These are the known limits of the guess:
+- An add-on just before a contract's end passes for its renewal, until a closer one comes.
+- A short add-on in a renewal's gap passes for the renewal, so the month shows a large reduction.
+- A cheaper month between two contracts is hidden if it overlaps one of them, or if several
+  subscriptions get cheaper at once and one seems to skip the month.
+- An early renewal that's canceled or replaced by the old contract's end counts as an add-on.
+- A named upgrade's extra value is taken to renew any other contract that ends near it, which can hide
+  a reduction and an expansion.
+- A contract that a renewal had no room for on its first day counts beside it until it ends, even if
+  the renewal grows.
+
+### Details
 - Customers' names match whatever their case. Contracts' ids have to match exactly.
 - An unknown column is refused, and so is a cell that its kind of row has no use for.
 - An amount may be written with an exponent, as in `1e3`, if it comes to whole cents.
@@ -53,6 +58,7 @@ The spec leaves these open. Each has the answer that the program uses today.
   month begins on its last day.
 - Of several cancellations the earliest counts, and none makes a contract longer. A contract that's
   canceled before it starts is left out, though its `replaces` is checked like any other.
+- A cancellation with a blank `start` may end on any day, so a wrong year there isn't caught.
 - A pause doesn't move a contract's end or its billing dates.
 - Only month ends are looked at, so a contract or a pause that spans none isn't seen.
 - A contract isn't renewed over the head of a renewal that's been paired on both sides, so a cheaper

@@ -68,6 +68,8 @@ Any row may have a `customer` and a `note`.
   A contract that's canceled before it starts never began, and ends nothing. To name one is to name
   whatever it was to replace, going back through any number that never began. If none began, nothing
   is replaced.
+- `replaces` names just one contract. To write a merge, name one of the old contracts, and cancel the
+  others with `end` on the day before the new one starts.
 - A row whose `end` is before its `start` is refused, and that includes a `cancel`. To backdate a
   cancellation, leave `start` blank.
 
@@ -84,6 +86,10 @@ Any row may have a `customer` and a `note`.
   as it can. That's a guess, and a wrong one adds or hides a reduction and an expansion. Use
   `replaces` to settle it, and for an upgrade in the middle of a term. If one part of a split names
   the old contract, the others have to as well.
+- A month is marked **provisional** for one grace period after its last day. Until then, a renewal
+  that has yet to start could keep a customer whom that month shows as lost. An earlier month's amounts
+  can still change when a renewal displaces a guessed one, such as an add-on that started just before
+  a contract's end.
 
 ## What's proved and what's tested
 The proofs start from contracts that have been read, and end before the tables are laid out. They
@@ -120,7 +126,7 @@ as the file is read, which is only tested.
   up to the closing revenue.
 - A month is provisional until the grace period after its last day is over. After that, adding
   contracts that start today or later doesn't change who had left by its end, if the other contracts
-  keep their dates. Its amounts can still change, as NOTES.md explains.
+  keep their dates. Its amounts can still change, as explained above.
 
 **Proved of the file**
 

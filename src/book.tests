@@ -139,7 +139,7 @@ test "a change in March to one of two merged contracts doesn't move February" {
   expect revenue(lines, ["01-31", "02-28", "03-31"]) == "100.00 100.00 100.00"
 }
 
-// This is an open question in NOTES.md.
+// NOTES.md lists this among the limits of the guess.
 test "a renewal takes over no contract that it had no room for on its first day" {
   lines = [
     "subscription,Acme,A1,2026-01-01,2026-03-05,monthly,60,",
@@ -230,7 +230,7 @@ test "short contracts that interleave are separate subscriptions, unless they na
   expect revenue(named, ["01-12", "01-18"], linked) == "10.00 10.00"
 }
 
-// These are open questions in NOTES.md. A2 is given without its link to A1, and then with it.
+// NOTES.md lists these limits of the guess. A2 is given without its link to A1, and then with it.
 test "`replaces` settles a renewal that dates alone leave in doubt" {
   (others, renewal, guessed, named) = each(
     (

@@ -283,8 +283,7 @@ test "a new contract with no rival changes only provisional months" (
   })
 }
 
-// This is an open question in NOTES.md. The add-on passes for an early renewal until the real one
-// comes.
+// The add-on passes for an early renewal until the real one comes.
 test "a renewal that displaces a guessed one can change an earlier month" with scenarios {
   known = """
     kind,customer,contract,start,end,period,price
@@ -413,5 +412,39 @@ test "a cancellation may end on its day of notice, or on any day if it has none"
       == customer_table([
         "A,2025-06,new,0.00,100.00,100.00", "A,2025-10,lost,100.00,-100.00,0.00",
       ]).stdout
+  })
+}
+
+fn movements_table(rows: [Str]) -> CommandResult {
+  header = "month,opening,new,expanded,reduced,lost,returning,closing,customers,provisional"
+  CommandResult { stdout: "{header}\n{rows.join("\n")}\n" }
+}
+
+test "a merge that's written as README.md says moves nothing" with scenarios {
+  rows = """
+    subscription,A,A1,2025-01-01,,monthly,100,,,
+    subscription,A,B1,2025-03-01,,monthly,50,,,
+    subscription,A,C1,2025-05-01,,monthly,25,,,
+    subscription,A,M,2026-01-01,,monthly,175,,,A1
+    cancel,,B1,,2025-12-31,,,,,
+    cancel,,C1,2025-12-31,2025-12-31,,,,,
+    """
+  with_tool(() => {
+    expect run_on(rows, "--from 2025-12 --to 2026-01 --csv movements") == movements_table([
+      "2025-12,175.00,0.00,0.00,0.00,0.00,0.00,175.00,1,no",
+      "2026-01,175.00,0.00,0.00,0.00,0.00,0.00,175.00,1,no",
+    ])
+  })
+}
+
+test "a merge that names nothing is guessed from its dates" with scenarios {
+  rows = """
+    subscription,A,A1,2024-12-21,2025-12-20,monthly,60,,,
+    subscription,A,B1,2024-12-21,2025-12-20,monthly,60,,,
+    subscription,A,M,2026-01-05,,monthly,100,,,
+    """
+  with_tool(() => {
+    expect run_on(rows, "--from 2026-01 --to 2026-01 --csv movements")
+      == movements_table(["2026-01,100.00,0.00,0.00,0.00,0.00,0.00,100.00,1,no"])
   })
 }
