@@ -92,9 +92,9 @@ Any row may have a `customer` and a `note`.
   a contract's end.
 
 ## What's proved and what's tested
-The proofs start from contracts that have been read, and end before the tables are laid out. They
-cover every run that doesn't stop on an overflow. Amounts that are too large to add up are refused
-as the file is read, which is only tested.
+Apart from those of the file, the proofs start from contracts that have been read, and end before the
+tables are laid out. They cover every run that doesn't stop on an overflow. Amounts that are too large
+to add up are refused as the file is read, which is only tested.
 
 **Proved of a contract and its renewals**
 
@@ -131,22 +131,29 @@ as the file is read, which is only tested.
 **Proved of the file**
 
 - A row that's read as a fee adds nothing to what the report is worked out from.
+- A row of any kind is refused if its `end` is read as a day before its `start`.
 - A row that's refused is never skipped. The command then exits with 1, and the report is only
   written once the whole file has been accepted.
+- A contract replaces the one that it names, or if that one never began, whatever that one was to
+  replace. If none began, it replaces nothing.
+- A contract's term ends before the start of any that replaces it and does begin. `replaces` cuts no
+  term shorter than that takes.
 
 **Only tested**
 
-- Reading the rows, putting each with its contract and customer, and ending a contract by `cancel`
-  or `replaces`. Choosing the months, a group's count of customers, the percentages and the printing.
-  For these, generated files with every kind of row are compared with a simple model, in the report
-  and in all three CSV tables.
+- Reading the rows, putting each with its contract and customer, ending a contract by `cancel`, and
+  passing on the terms and the named renewals to be counted. Choosing the months, a group's count of
+  customers, the percentages and the printing. For these, generated files with every kind of row are
+  compared with a simple model, in the report and in all three CSV tables.
+- That the whole report is the same whether a contract names one that never began or the one that it
+  was to replace, and that only one of a run of replacements counts on any day.
 - Which contract renews which when there are rivals, and what they then count for. The model follows
   the same rules for that as the code, so it would catch a slip, but not a bad rule. Apart from the
   model, generated files check that a renewal stands in for no more than it's worth, that the larger
   side of a merge or a split counts, and that subscriptions with named renewals don't affect each other.
 - That a longer run of renewals at the same value moves nothing.
-- Which rows are refused, and that the error names the right line. Each kind of bad row is put at
-  random places in generated files.
+- Which other rows are refused, and that the error names the right line. Each kind of bad row is put
+  at random places in generated files.
 - That the provisional mark is printed on the right months, and that a new contract with no rival
   changes no other month.
 
