@@ -10,8 +10,15 @@
 6. A row that can't be read, or doesn't fit its contract, gives an error that names its line, and
    never a report.
 7. Naming a contract that never began gives the same report as naming the one that it was to replace.
-8. A contract and the one that it replaces never both count on one day.
+8. A contract and the one that it replaces never both count on one day, which means that no value
+   counts twice.
 9. A file with a row whose `end` is before its `start` never gives a report.
+10. Every quarter and year adds up from opening to closing, to the cent, and opens with what the one
+    before closed with.
+11. In a row of rates, base plus expanded, reduced, lost and others equals that month's closing
+    revenue, to the cent.
+12. Gross retention is never above 100% or above net, and a customer outside the base never changes
+    a rate.
 
 ## Other rules
 ### Losses and months
@@ -24,6 +31,15 @@
 - A cancellation counts when service ends, and not when notice is given.
 - A month stays provisional for one grace period after its end, which settles who had left. An earlier
   month's amounts can still change when a renewal displaces a guessed one.
+
+### Quarters, years and rates
+- `--year-end` changes nothing when the rows are months.
+- A first quarter or year may begin before the first contract, but never before 0000-01.
+- A lost customer has only returned once they pay again. On a free plan they still count as lost.
+- A customer who pays nothing in the earlier month is outside the base, so if they leave during a
+  pause that covers that month, the row's churn doesn't count them.
+- `Customers` in the printed rates is `base_customers`, and not the count in the row's own month.
+- Since each rate is rounded by itself, gross retention and churn can add up to 100.1%.
 
 ### Renewals
 - A renewal is known by `replaces`, or else guessed from its dates. The report doesn't list its guesses.
