@@ -37,6 +37,8 @@ Group    Customers    +1    +2    +3    +4    +5  2026-06
 |-|-|
 | `--from YYYY-MM` | The first month of movements to show. Retention always covers every group. |
 | `--to YYYY-MM` | The last month. By default it's last month. |
+| `--by month\|quarter\|year` | What each row of movements covers. By default it's a month. |
+| `--year-end N` | The month that ends the financial year, from 1 to 12. By default it's 12. |
 | `--grace DAYS` | The most days between a contract and its renewal. By default it's 30. |
 | `--today YYYY-MM-DD` | The report's date, which decides what's provisional. By default it's today, in UTC. |
 | `--csv TABLE` | Prints one table in full, as CSV: `movements`, `retention`, or `customers` for who moved and by how much. |
@@ -90,6 +92,15 @@ Any row may have a `customer` and a `note`.
   that has yet to start could keep a customer whom that month shows as lost. An earlier month's amounts
   can still change when a renewal displaces a guessed one, such as an add-on that started just before
   a contract's end.
+
+## Quarters and years
+- Quarters end in the month of `--year-end`, and in every third month from it.
+- A row is named for its first and last months, as in `2026-01..2026-03`. The first row is a whole
+  quarter or year, so it may begin before `--from`. The last stops at `--to`.
+- Opening is the first month's. Closing, customers and provisional are the last month's. Each movement
+  is the sum of the months', so a customer who leaves and returns within a row shows in both columns.
+- The printed report names the first provisional month that the rows cover.
+- The starting groups and `--csv customers` are always by month.
 
 ## What's proved and what's tested
 Apart from those of the file, the proofs start from contracts that have been read, and end before the

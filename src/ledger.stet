@@ -1,8 +1,9 @@
-// Adds the customers' movements up into one account for each month.
+// Adds the customers' movements up into one account for each month, quarter or year.
 import ./accounts { Account }
 import ./calendar { Day }
 import ./contracts { Money }
 import ./movements { Movement, Step }
+import ./timeline { Timeline }
 
 // Reductions and losses are negative.
 pub type Month {
@@ -18,7 +19,7 @@ pub type Month {
   claim @opening + @new + @expanded + @reduced + @lost + @returning == @closing
   claim @new >= 0 and @expanded >= 0 and @returning >= 0 and @reduced <= 0 and @lost <= 0
 
-pub fn Month.total(self, movement: Movement) -> Money {
+spec fn Month.total(self, movement: Movement) -> Money {
   match movement {
     :new => @new
     :expanded => @expanded
@@ -89,4 +90,46 @@ pub spec fn moved(accounts: [Account], month_ends: [Day], month: Int, movement: 
 
 spec fn change_of_kind(step: Step?, movement: Movement) -> Money {
   if step is some(found) and found.movement == movement { found.closing - found.opening } else { 0 }
+}
+
+// A customer can come and go several times in a year, so its movements may not fit in Money.
+pub type Cents = i128
+
+// The account for one row of the movements, which is a run of months.
+pub type Summary {
+  pub readonly opening: Cents,
+  pub readonly new: Cents,
+  pub readonly expanded: Cents,
+  pub readonly reduced: Cents,
+  pub readonly lost: Cents,
+  pub readonly returning: Cents,
+  pub readonly closing: Cents,
+  pub readonly paying_customers: Size,
+}
+
+// Returns the amounts in the order of the table's columns.
+pub fn Summary.amounts(self) -> [Cents; 7] {
+  [@opening, @new, @expanded, @reduced, @lost, @returning, @closing]
+}
+
+fn Summary.of(months: [Month]) -> Summary {
+  require not months.is_empty()
+
+  last = months[months.size - 1]
+  Summary {
+    opening: months[0].opening.units,
+    new: months.sum(month => i128(month.new.units)),
+    expanded: months.sum(month => i128(month.expanded.units)),
+    reduced: months.sum(month => i128(month.reduced.units)),
+    lost: months.sum(month => i128(month.lost.units)),
+    returning: months.sum(month => i128(month.returning.units)),
+    closing: last.closing.units,
+    paying_customers: last.paying_customers,
+  }
+}
+
+// Returns a summary for each of the timeline's periods.
+pub fn summarize(accounts: [Account], timeline: Timeline) -> List<Summary> {
+  months = tally(accounts, timeline.month_ends)
+  timeline.periods.map(period => Summary.of(months[period.first..period.last + 1]))
 }

@@ -4,6 +4,7 @@ import io
 import system
 import time { Date, YearMonth }
 import ./book
+import ./periods { Grouping, Length }
 import ./renewals { Grace }
 import ./report
 import ./rows
@@ -12,18 +13,22 @@ import ./timeline { Timeline }
 
 // Reports how monthly recurring revenue changed, from a CSV file of subscriptions.
 data Options {
-  file: cli.FileOrDash,  // the subscriptions, or - for standard input
-  from: YearMonth?,      // the first month to show (default: that of the first contract)
-  to: YearMonth?,        // the last month to show (default: last month)
-  grace: Grace = 30,     // the most days between a contract and its renewal
-  today: Date?,          // the date of the report (default: today, in UTC)
-  csv: Sheet?,           // print one table as CSV, in place of the report
+  file: cli.FileOrDash,       // the subscriptions, or - for standard input
+  from: YearMonth?,           // the first month to show (default: that of the first contract)
+  to: YearMonth?,             // the last month to show (default: last month)
+  length: Length = :month,    // what each row of movements covers
+  year_end: time.Month = 12,  // the month that ends the financial year
+  grace: Grace = 30,          // the most days between a contract and its renewal
+  today: Date?,               // the date of the report (default: today, in UTC)
+  csv: Sheet?,                // print one table as CSV, in place of the report
 }
 
 Options is cli.Cli {
   file as "FILE",
   from as "--from YYYY-MM",
   to as "--to YYYY-MM",
+  length as "--by",
+  year_end as "--year-end N",
   grace as "--grace DAYS",
   today as "--today YYYY-MM-DD",
   csv as "--csv"
@@ -54,7 +59,8 @@ fn run(options: Options) {
     fail Failure.bad_data("line {problem.line}: {problem.message}")
   }
 
-  months = Timeline(customers, options.from, to, options.grace, today)
+  grouping = Grouping { length: options.length, year_end: options.year_end }
+  months = Timeline(customers, options.from, to, options.grace, today, grouping)
   output = match options.csv {
     some(sheet) => sheets.text(sheet, customers, months)
     none => report.text(customers, months)

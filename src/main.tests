@@ -5,7 +5,7 @@ import ./deals {
   Company, Deal, GraceDays, Lateness, Offset, Position, Sketch, amount, date, file, file_lines,
 }
 import ./mistakes { bad_rows, place_in }
-import ./model { Group }
+import ./model { Group, Layout }
 
 const small = """
   kind,customer,contract,start,end,period,price,seats
@@ -173,7 +173,8 @@ fn printed(company: Company, options: Str) -> Text {
   result.stdout
 }
 
-test "the exported movements and retention match the model" (company: Company) with scenarios {
+test "the exported movements and retention match the model" (company: Company, layout: Layout)
+    with scenarios {
   var retention = "group,month,months_since,revenue,customers\n"
   for group in model.expected_groups(company) {
     for age, month in group.first.through(company.to()) {
@@ -182,9 +183,9 @@ test "the exported movements and retention match the model" (company: Company) w
   }
 
   with_tool(() => {
-    movements = csv.rows(printed(company, "--csv movements"), ',')
-    expect movements[1..].map(row => copy row[..9]) == model.expected_movements(company)
-    expect printed(company, "--csv retention") == retention
+    movements = csv.rows(printed(company, "{layout.options()} --csv movements"), ',')
+    expect movements[1..].map(row => copy row[..9]) == model.expected_movements(company, layout)
+    expect printed(company, "{layout.options()} --csv retention") == retention
   })
 }
 
@@ -200,13 +201,13 @@ fn retention_row(group: Group, amounts: [Int], start: Str) -> Text {
   words.join(" ")
 }
 
-test "the report's tables match the model" (company: Company) with scenarios {
+test "the report's tables match the model" (company: Company, layout: Layout) with scenarios {
   groups = model.expected_groups(company)
-  expected = model.expected_movements(company).map(row => row.join(" "))
+  expected = model.expected_movements(company, layout).map(row => row.join(" "))
     + groups.map(group => retention_row(group, group.revenue, amount(group.revenue[0])))
     + groups.map(group => retention_row(group, group.customers, "{group.customers[0]}"))
   with_tool(() => {
-    report = printed(company, "").replace(",", "")
+    report = printed(company, layout.options()).replace(",", "")
     rows = report.lines().filter(line => line.starts_with("20"))
     expect rows.map(row => row.words().list().join(" ")) == expected
   })
@@ -319,10 +320,14 @@ test "a bad row anywhere gives its line, and no table" (
   })
 }
 
-// Runs the command on these rows, long enough after June 2026 that no month is provisional.
-fn run_on(rows: Str, options: Str = "--to 2026-06 --csv customers") -> CommandResult {
+// Runs the command on these rows, by default so long after June 2026 that no month is provisional.
+fn run_on(
+  rows: Str,
+  options: Str = "--to 2026-06 --csv customers",
+  today: Str = "2026-09-01",
+) -> CommandResult {
   header = "kind,customer,contract,start,end,period,price,seats,discount,replaces"
-  run_command("- --today 2026-09-01 {options}", input: "{header}\n{rows}")
+  run_command("- --today {today} {options}", input: "{header}\n{rows}")
 }
 
 fn customer_table(rows: [Str]) -> CommandResult {
@@ -446,5 +451,125 @@ test "a merge that names nothing is guessed from its dates" with scenarios {
   with_tool(() => {
     expect run_on(rows, "--from 2026-01 --to 2026-01 --csv movements")
       == movements_table(["2026-01,100.00,0.00,0.00,0.00,0.00,0.00,100.00,1,no"])
+  })
+}
+
+const three_customers = """
+  subscription,Acme,A1,2026-02-01,,monthly,1000,,,
+  change,,A1,2026-05-01,,,1200,,,
+  subscription,Birch,B1,2026-02-01,2026-04-15,monthly,400,,,
+  subscription,Birch,B2,2026-06-01,,monthly,300,,,
+  subscription,Cedar,C1,2026-03-01,2026-07-15,monthly,200,,,
+  """
+
+const nine_customers = """
+  subscription,Acme,A1,2025-01-01,,monthly,100,,,
+  change,,A1,2026-02-01,,,150,,,
+  subscription,Birch,B1,2025-01-01,,monthly,200,,,
+  change,,B1,2025-09-01,,,300,,,
+  change,,B1,2026-03-01,,,160,,,
+  subscription,Cedar,C1,2025-01-01,,monthly,80,,,
+  change,,C1,2025-08-01,,,120,,,
+  pause,,C1,2025-11-01,,,,,,
+  cancel,,C1,,2026-01-31,,,,,
+  subscription,Dune,D1,2025-01-01,2025-09-30,monthly,60,,,
+  subscription,Dune,D2,2026-04-01,,monthly,70,,,
+  subscription,Elm,E1,2025-07-01,,monthly,500,,,
+  fee,Elm,,2025-07-01,,,5000,,,
+  subscription,Fir,F1,2025-08-01,2025-12-31,monthly,900,,,
+  subscription,Gum,G1,2025-06-21,2026-06-20,annual,1200,,,
+  subscription,Gum,G2,2026-07-10,,annual,1200,,,G1
+  subscription,Holly,H1,2025-01-01,,monthly,40,,,
+  pause,,H1,2026-06-01,2026-08-31,,,,,
+  subscription,Ivy,I1,2025-01-01,,monthly,30,,,
+  pause,,I1,2025-06-01,2025-06-30,,,,,
+  """
+
+fn periods_table(rows: [Str]) -> CommandResult {
+  header = "period,opening,new,expanded,reduced,lost,returning,closing,customers,provisional"
+  CommandResult { stdout: "{header}\n{rows.join("\n")}\n" }
+}
+
+test "the first quarter is whole, and the last stops at --to" with scenarios {
+  options = "--from 2026-05 --to 2026-08 --by quarter --csv movements"
+  with_tool(() => {
+    expect run_on(three_customers, options, today: "2026-09-05") == periods_table([
+      "2026-04..2026-06,1600.00,0.00,200.00,0.00,-400.00,300.00,1700.00,3,no",
+      "2026-07..2026-08,1700.00,0.00,0.00,0.00,-200.00,0.00,1500.00,2,yes",
+    ])
+  })
+}
+
+test "a financial year may end in any month, and begin before the first contract" with scenarios {
+  with_tool(() => {
+    expect run_on(nine_customers, "--to 2026-06 --by year --year-end 1 --csv movements")
+      == periods_table([
+        "2024-02..2025-01,0.00,510.00,0.00,0.00,0.00,0.00,510.00,6,no",
+        "2025-02..2026-01,510.00,1500.00,170.00,-150.00,-960.00,0.00,1070.00,6,no",
+        "2026-02..2026-06,1070.00,0.00,50.00,-180.00,0.00,70.00,1010.00,6,no",
+      ])
+  })
+}
+
+test "periods stop at both ends of the calendar" with scenarios {
+  options = "--by year --year-end 3 --csv movements"
+  zeros = "0.00,0.00,0.00,0.00,0.00,0.00,0.00,0"
+  with_tool(() => {
+    expect run_on("", "--from 0000-02 --to 0000-04 {options}")
+      == periods_table(["0000-01..0000-03,{zeros},no", "0000-04..0000-04,{zeros},no"])
+    expect run_on("", "--to 9999-12 {options}") == periods_table(["9999-04..9999-12,{zeros},yes"])
+  })
+}
+
+test "a year's movements may come to more than the largest amount in a file" with scenarios {
+  (most, twice) = ("92233720368547758.07", "184467440737095516.14")
+  rows = """
+    subscription,A,A1,2025-01-01,,monthly,{most},,,
+    pause,,A1,2025-02-01,2025-02-28,,,,,
+    pause,,A1,2025-04-01,2025-04-30,,,,,
+    """
+  with_tool(() => {
+    expect run_on(rows, "--to 2025-12 --by year --csv movements")
+      == periods_table(["2025-01..2025-12,0.00,{most},{twice},-{twice},0.00,0.00,{most},1,no"])
+  })
+}
+
+test "a row is provisional by its last month, and the report names the first that rows cover" (
+  company: Company,
+  layout: Layout,
+  days: Offset,
+) with scenarios {
+  today = company.first_day() + 5 * (days - 30)
+  rows = layout.rows(company)
+  marked = rows
+    .flat_map(months => months)
+    .filter(month => today <= month.last_day().day_number() + company.grace)
+  options = "{layout.options()} --today {date(today)}"
+  with_tool(() => {
+    movements = csv.rows(printed(company, "{options} --csv movements"), ',')
+    expect movements[1..].map(row => row[9][..])
+      == rows.map(months => if marked.has(months[months.size - 1]) { "yes" } else { "no" })
+    notes = printed(company, options).lines().filter(line => line.starts_with("Provisional"))
+    expect notes.map(note => copy note.cut(':').0)
+      == marked.first_items(1).map(month => "Provisional from {month}")
+  })
+}
+
+test "the table of customers still begins at --from when the rows are years" with scenarios {
+  with_tool(() => {
+    expect run_on(three_customers, "--from 2026-05 --to 2026-06 --by year --csv customers")
+      == customer_table([
+        "Acme,2026-05,expanded,1000.00,200.00,1200.00",
+        "Birch,2026-06,returning,0.00,300.00,300.00",
+      ])
+  })
+}
+
+test "a bad value names its option" with scenarios {
+  (option, value) =
+    each(("--by", "week"), ("--year-end", "0"), ("--year-end", "13"), ("--year-end", "June"))
+  with_tool(() => {
+    result = run_on(three_customers, "--to 2026-06 {option} {value}")
+    expect result.exit_code == 2 and result.stdout == "" and result.stderr.contains(option)
   })
 }

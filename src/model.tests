@@ -9,6 +9,7 @@ import ./deals {
   Billing, Cents, Company, Customer, Deal, Event, GraceDays, Lateness, Line, Off, Offset, Position,
   Sketch, amount, date, file, file_lines,
 }
+import ./periods { Grouping }
 import ./report
 import ./sheets
 import ./timeline { Timeline }
@@ -16,7 +17,8 @@ import ./timeline { Timeline }
 // Returns that table as CSV, or else the report.
 fn output(lines: [Line], company: Company, sheet: sheets.Sheet?) -> Text {
   customers = book.read_accounts(file(lines), company.grace)
-  months = Timeline(customers, company.from(), company.to(), company.grace, date(99_999))
+  months =
+    Timeline(customers, company.from(), company.to(), company.grace, date(99_999), Grouping {})
   if sheet is some(chosen) {
     sheets.text(chosen, customers, months)
   } else {
@@ -209,18 +211,54 @@ test "each customer's changes match a simple model" (company: Company) {
     == csv.rows(expected, ',')
 }
 
+// The values of --by and --year-end.
+pub type Unit = month | quarter | year
+pub data Layout { unit: Unit, year_end: time.Month }
+
+pub fn Layout.options(self) -> Text { "--by {@unit.name} --year-end {@year_end}" }
+
+fn Layout.ends_in(self, month: YearMonth) -> Bool {
+  match @unit {
+    :month => true
+    :quarter => [0, 3, 6, 9].any(later => month.month % 12 == (@year_end + later) % 12)
+    :year => month.month == @year_end
+  }
+}
+
+fn months_before(month: YearMonth, count: Int) -> YearMonth {
+  month.plus_months(-count) else panic("a drawn month is in range")
+}
+
+// Returns each row's months. It steps back from --from until the month before ends a period.
+pub fn Layout.rows(self, company: Company) -> List<List<YearMonth>> {
+  var first = company.from()
+  while not @ends_in(months_before(first, 1)) { first = months_before(first, 1) }
+  var rows = List<List<YearMonth>>()
+  for month in first.through(company.to()) {
+    if @ends_in(months_before(month, 1)) { rows.push([]) }
+    rows[rows.size - 1].push(month)
+  }
+
+  rows
+}
+
 // Returns the rows that `--csv movements` should have, up to the column of customers.
-pub fn expected_movements(company: Company) -> List<List<Text>> {
+pub fn expected_movements(company: Company, layout: Layout) -> List<List<Text>> {
   all = expected_changes(company)
-  company.from().through(company.to()).map(month => {
-    changes = all.filter(change => change.month == month)
-    var row: List<Text> = ["{month}", amount(changes.sum(change => change.before))]
+  layout.rows(company).map(months => {
+    (first, last) = (months[0], months[months.size - 1])
+    opening = all.filter(change => change.month == first).sum(change => change.before)
+    var row: List<Text> = [
+      if layout.unit == :month { "{first}" } else { "{first}..{last}" },
+      amount(opening),
+    ]
     for movement in ["new", "expanded", "reduced", "lost", "returning"] {
-      moved = changes.filter(change => change.movement == movement)
+      moved = all.filter(change => months.has(change.month) and change.movement == movement)
       row.push(amount(moved.sum(change => change.now - change.before)))
     }
 
-    row + [amount(changes.sum(change => change.now)), "{changes.count(change => change.now > 0)}"]
+    closing = all.filter(change => change.month == last).map(change => change.now)
+    row + [amount(closing.sum()), "{closing.count(now => now > 0)}"]
   })
 }
 

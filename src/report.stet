@@ -1,15 +1,15 @@
 // Lays out the report for people to read.
 import unicode { Align }
 import ./accounts { Account }
-import ./contracts { Money }
-import ./ledger
+import ./ledger { Cents }
+import ./numbers
 import ./retention { Cohort, Remaining }
 import ./timeline { Timeline }
 
 pub fn text(customers: [Account], timeline: Timeline) -> Text {
   var sections: List<Text> = ["Monthly recurring revenue\n", movements_table(customers, timeline)]
-  shown = timeline.months.filter(month => timeline.shows(month))
-  if shown.first_where(month => timeline.is_provisional(month)) is some(month) {
+  covered = timeline.months[timeline.periods[0].first..]
+  if covered.first_where(month => timeline.is_provisional(month)) is some(month) {
     grace = timeline.grace
     sections.push(
       "Provisional from {month}: the {grace}-day grace period for renewals hasn't run out.\n"
@@ -28,23 +28,13 @@ pub fn text(customers: [Account], timeline: Timeline) -> Text {
 }
 
 fn movements_table(customers: [Account], timeline: Timeline) -> Text {
+  unit = if timeline.is_monthly() { "Month" } else { "Period" }
   var rows: List<List<Text>> = [
-    ["Month", "Opening", "New", "Expanded", "Reduced", "Lost", "Returning", "Closing", "Customers"],
+    [unit, "Opening", "New", "Expanded", "Reduced", "Lost", "Returning", "Closing", "Customers"],
   ]
-  for i, month in ledger.tally(customers, timeline.month_ends) {
-    if not timeline.shows(timeline.months[i]) { continue }
-    amounts = [
-      month.opening,
-      month.new,
-      month.expanded,
-      month.reduced,
-      month.lost,
-      month.returning,
-      month.closing,
-    ]
-    rows.push(
-      ["{timeline.months[i]}"] + amounts.map(money) + [month.paying_customers.with_commas()]
-    )
+  for i, summary in ledger.summarize(customers, timeline) {
+    label = timeline.label(timeline.periods[i])
+    rows.push([label] + summary.amounts().map(money) + [summary.paying_customers.with_commas()])
   }
 
   lay_out(rows)
@@ -64,7 +54,7 @@ fn Measure.amount(self, remaining: Remaining) -> Int {
 
 fn Measure.describe(self, remaining: Remaining) -> Text {
   match self {
-    :revenue => money(remaining.revenue)
+    :revenue => money(remaining.revenue.units)
     :customers => remaining.paying_customers.with_commas()
   }
 }
@@ -100,7 +90,7 @@ fn retained(cohort: Cohort, month: Int, measure: Measure) -> Text {
   "{retention.percent(measure.amount(remaining), measure.amount(cohort.months[cohort.first]))}%"
 }
 
-fn money(amount: Money) -> Text { amount.text().with_commas() }
+fn money(amount: Cents) -> Text { numbers.with_places(amount, 2).with_commas() }
 
 // The first row is the heading, and every column but the first holds numbers.
 fn lay_out(rows: [List<Text>]) -> Text {

@@ -3,6 +3,7 @@ import csv
 import ./accounts { Account }
 import ./ledger
 import ./movements { Movement }
+import ./numbers
 import ./retention
 import ./timeline { Timeline }
 
@@ -26,17 +27,16 @@ pub fn text(sheet: Sheet, customers: [Account], timeline: Timeline) -> Text {
 }
 
 fn write_movements(edit out: csv.Writer, customers: [Account], timeline: Timeline) {
-  var heading: List<Text> = ["month", "opening"]
+  var heading: List<Text> = [if timeline.is_monthly() { "month" } else { "period" }, "opening"]
   for movement in Movement.all { heading.push(movement.name) }
   heading += ["closing", "customers", "provisional"]
   out.write_row(heading)
-  for i, totals in ledger.tally(customers, timeline.month_ends) {
-    month = timeline.months[i]
-    if not timeline.shows(month) { continue }
-    var row: List<Text> = ["{month}", "{totals.opening}"]
-    for movement in Movement.all { row.push("{totals.total(movement)}") }
-    row += ["{totals.closing}", "{totals.paying_customers}"]
-    row.push(if timeline.is_provisional(month) { "yes" } else { "no" })
+  for i, summary in ledger.summarize(customers, timeline) {
+    period = timeline.periods[i]
+    var row: List<Text> = [timeline.label(period)]
+    row += summary.amounts().map(amount => numbers.with_places(amount, 2))
+    row.push("{summary.paying_customers}")
+    row.push(if timeline.is_provisional(timeline.months[period.last]) { "yes" } else { "no" })
     out.write_row(row)
   }
 }

@@ -2,6 +2,7 @@
 import time { Date, YearMonth }
 import ./accounts { Account, is_covered }
 import ./calendar { Day, Span }
+import ./periods { Grouping, Period }
 import ./renewals { Grace }
 
 // The months that are worked out. They go back to the first contract even if fewer are shown, since
@@ -10,6 +11,9 @@ pub data Timeline {
   months: List<YearMonth>,
   month_ends: List<Day>,
   first_shown: YearMonth,
+  // the rows of movements, of which the first may begin before `first_shown`
+  periods: List<Period>,
+  grouping: Grouping,
   grace: Grace,
   today: Date,
 }
@@ -20,6 +24,7 @@ pub fn Timeline.new(
   to: YearMonth,
   grace: Grace,
   today: Date,
+  grouping: Grouping,
 ) -> Timeline {
   var first = min(from else to, to)
   for account in customers {
@@ -28,12 +33,21 @@ pub fn Timeline.new(
     }
   }
 
-  months = first.through(to)
+  months = grouping.first_month(first).through(to)
   month_ends = months.map(month => month.last_day().day_number())
-  Timeline { months, month_ends, first_shown: from else first, grace, today }
+  first_shown = from else first
+  periods = grouping.split(months, first_shown)
+  Timeline { months, month_ends, first_shown, periods, grouping, grace, today }
 }
 
 pub fn Timeline.shows(self, month: YearMonth) -> Bool { month >= @first_shown }
+
+pub fn Timeline.is_monthly(self) -> Bool { @grouping.length == :month }
+
+pub fn Timeline.label(self, period: Period) -> Text {
+  last = @months[period.last]
+  if @is_monthly() { "{last}" } else { "{@months[period.first]}..{last}" }
+}
 
 // A month can still change while a renewal that starts today would bridge its last day.
 pub fn Timeline.is_provisional(self, month: YearMonth) -> Bool {
