@@ -39,9 +39,10 @@ Group    Customers    +1    +2    +3    +4    +5  2026-06
 | `--to YYYY-MM` | The last month. By default it's last month. |
 | `--by month\|quarter\|year` | What each row of movements covers. By default it's a month. |
 | `--year-end N` | The month that ends the financial year, from 1 to 12. By default it's 12. |
+| `--window N` | How many months back the rates look, from 1 to 120. By default it's 12. |
 | `--grace DAYS` | The most days between a contract and its renewal. By default it's 30. |
 | `--today YYYY-MM-DD` | The report's date, which decides what's provisional. By default it's today, in UTC. |
-| `--csv TABLE` | Prints one table in full, as CSV: `movements`, `retention`, or `customers` for who moved and by how much. |
+| `--csv TABLE` | Prints one table in full, as CSV: `movements`, `rates`, `retention`, or `customers` for who moved and by how much. |
 
 The file `-` is standard input. The exit code is 1 for a mistake in the file, whose line is named,
 2 for a bad option or a file that can't be read, and 3 if the report couldn't be written. A closed
@@ -101,6 +102,25 @@ Any row may have a `customer` and a `note`.
   is the sum of the months', so a customer who leaves and returns within a row shows in both columns.
 - The printed report names the first provisional month that the rows cover.
 - The starting groups and `--csv customers` are always by month.
+
+## Retention and churn
+Each row of movements has a row of rates, named for its last month. It compares each customer's revenue
+in that month with theirs `--window` months earlier, even if that's before `--from`.
+
+| In `--csv rates` | Meaning |
+|-|-|
+| `base`, `base_customers` | The revenue in the earlier month, and how many paid something then. They are the base. |
+| `lost`, `lost_customers` | Those of the base who have been lost since, and haven't returned. Their whole base amount is lost, even if they grew or paused first. |
+| `expanded`, `reduced` | For the rest of the base, the difference between the two months, whatever happened between. One who's now paused is reduced. |
+| `others` | What everybody else pays, including those who were paused or away in the earlier month. |
+| `closing`, `provisional` | As in the movements. |
+| `net` | Base plus expanded, reduced and lost, over base. Reduced and lost are negative. |
+| `gross` | The same without expanded. |
+| `churn` | Lost over base, as a positive number. |
+| `customer_churn` | Lost customers over base customers. |
+
+Rates are percentages with one decimal place, each rounded from the exact amounts, halves up. With no
+base they're blank.
 
 ## What's proved and what's tested
 Apart from those of the file, the proofs start from contracts that have been read, and end before the

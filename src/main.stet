@@ -5,6 +5,7 @@ import system
 import time { Date, YearMonth }
 import ./book
 import ./periods { Grouping, Length }
+import ./rates { Window }
 import ./renewals { Grace }
 import ./report
 import ./rows
@@ -18,6 +19,7 @@ data Options {
   to: YearMonth?,             // the last month to show (default: last month)
   length: Length = :month,    // what each row of movements covers
   year_end: time.Month = 12,  // the month that ends the financial year
+  window: Window = 12,        // how many months back the rates look
   grace: Grace = 30,          // the most days between a contract and its renewal
   today: Date?,               // the date of the report (default: today, in UTC)
   csv: Sheet?,                // print one table as CSV, in place of the report
@@ -29,6 +31,7 @@ Options is cli.Cli {
   to as "--to YYYY-MM",
   length as "--by",
   year_end as "--year-end N",
+  window as "--window N",
   grace as "--grace DAYS",
   today as "--today YYYY-MM-DD",
   csv as "--csv"
@@ -62,7 +65,7 @@ fn run(options: Options) {
   grouping = Grouping { length: options.length, year_end: options.year_end }
   months = Timeline(customers, options.from, to, options.grace, today, grouping)
   output = match options.csv {
-    some(sheet) => sheets.text(sheet, customers, months)
+    some(sheet) => sheets.text(sheet, customers, months, options.window)
     none => report.text(customers, months)
   }
 

@@ -5,7 +5,7 @@ import ./deals {
   Company, Deal, GraceDays, Lateness, Offset, Position, Sketch, amount, date, file, file_lines,
 }
 import ./mistakes { bad_rows, place_in }
-import ./model { Group, Layout }
+import ./model { Group, Layout, ShortWindow }
 
 const small = """
   kind,customer,contract,start,end,period,price,seats
@@ -312,7 +312,7 @@ test "a bad row anywhere gives its line, and no table" (
   }
 
   with_tool(() => {
-    for options in ["", "--csv movements", "--csv customers", "--csv retention"] {
+    for options in ["", "--csv movements", "--csv customers", "--csv retention", "--csv rates"] {
       result = run_command("- {options}", input: concat([place.before, row, place.after]))
       expect result.exit_code == 1 and result.stdout == ""
       expect result.stderr.starts_with("mrr: line {place.line()}: ")
@@ -547,8 +547,10 @@ test "a row is provisional by its last month, and the report names the first tha
   options = "{layout.options()} --today {date(today)}"
   with_tool(() => {
     movements = csv.rows(printed(company, "{options} --csv movements"), ',')
-    expect movements[1..].map(row => row[9][..])
-      == rows.map(months => if marked.has(months[months.size - 1]) { "yes" } else { "no" })
+    rates = csv.rows(printed(company, "{options} --csv rates"), ',')
+    marks = rows.map(months => if marked.has(months[months.size - 1]) { "yes" } else { "no" })
+    expect movements[1..].map(row => row[9][..]) == marks
+    expect rates[1..].map(row => row[13][..]) == marks
     notes = printed(company, options).lines().filter(line => line.starts_with("Provisional"))
     expect notes.map(note => copy note.cut(':').0)
       == marked.first_items(1).map(month => "Provisional from {month}")
@@ -557,7 +559,10 @@ test "a row is provisional by its last month, and the report names the first tha
 
 test "the table of customers still begins at --from when the rows are years" with scenarios {
   with_tool(() => {
-    expect run_on(three_customers, "--from 2026-05 --to 2026-06 --by year --csv customers")
+    expect run_on(
+      three_customers,
+      "--from 2026-05 --to 2026-06 --by year --window 3 --csv customers",
+    )
       == customer_table([
         "Acme,2026-05,expanded,1000.00,200.00,1200.00",
         "Birch,2026-06,returning,0.00,300.00,300.00",
@@ -566,10 +571,77 @@ test "the table of customers still begins at --from when the rows are years" wit
 }
 
 test "a bad value names its option" with scenarios {
-  (option, value) =
-    each(("--by", "week"), ("--year-end", "0"), ("--year-end", "13"), ("--year-end", "June"))
+  (option, value) = each(
+    ("--by", "week"),
+    ("--year-end", "0"),
+    ("--year-end", "13"),
+    ("--year-end", "June"),
+    ("--window", "0"),
+    ("--window", "121"),
+    ("--window", "1.5"),
+  )
   with_tool(() => {
     result = run_on(three_customers, "--to 2026-06 {option} {value}")
     expect result.exit_code == 2 and result.stdout == "" and result.stderr.contains(option)
+  })
+}
+
+fn rates_table(rows: [Str]) -> CommandResult {
+  header = "month,base,expanded,reduced,lost,others,closing,base_customers,lost_customers,net,gross,churn,customer_churn,provisional"
+  CommandResult { stdout: "{header}\n{rows.join("\n")}\n" }
+}
+
+test "the rates look back twelve months, past --from, at each customer's two amounts"
+    with scenarios {
+  with_tool(() => {
+    expect run_on(nine_customers, "--from 2026-06 --to 2026-06 --csv rates", today: "2026-07-06")
+      == rates_table([
+        "2026-06,580.00,60.00,-80.00,-80.00,530.00,1010.00,6,1,82.8,72.4,13.8,16.7,yes",
+      ])
+  })
+}
+
+test "each quarter has a row of rates, which are blank with no base" with scenarios {
+  options = "--to 2026-07 --by quarter --year-end 1 --window 3 --csv rates"
+  with_tool(() => {
+    expect run_on(three_customers, options) == rates_table([
+      "2026-04,0.00,0.00,0.00,0.00,1200.00,1200.00,0,0,,,,,no",
+      "2026-07,1200.00,200.00,0.00,-200.00,300.00,1500.00,2,1,100.0,83.3,16.7,50.0,no",
+    ])
+  })
+}
+
+test "a lost customer on a free plan is still lost, and each rate's half rounds up" with scenarios {
+  rows = """
+    subscription,Acme,A1,2026-01-01,,monthly,1975,,,
+    subscription,Birch,B1,2026-01-01,2026-02-10,monthly,25,,,
+    subscription,Birch,B2,2026-04-01,,monthly,5,,,
+    subscription,Birch,B0,2026-03-20,2026-03-31,monthly,0,,,
+    """
+  with_tool(() => {
+    expect run_on(rows, "--from 2026-02 --to 2026-04 --window 2 --csv rates") == rates_table([
+      "2026-02,0.00,0.00,0.00,0.00,1975.00,1975.00,0,0,,,,,no",
+      "2026-03,2000.00,0.00,0.00,-25.00,0.00,1975.00,2,1,98.8,98.8,1.3,50.0,no",
+      "2026-04,1975.00,0.00,0.00,0.00,5.00,1980.00,1,0,100.0,100.0,0.0,0.0,no",
+    ])
+  })
+}
+
+test "the longest window, from the smallest base to the largest amount" with scenarios {
+  most = "92233720368547758.07"
+  rows = "subscription,A,A1,2016-01-01,,monthly,0.01,,,\nchange,,A1,2016-02-01,,,{most},,,"
+  with_tool(() => {
+    expect run_on(rows, "--from 2025-12 --to 2026-01 --window 120 --csv rates") == rates_table([
+      "2025-12,0.00,0.00,0.00,0.00,{most},{most},0,0,,,,,no",
+      "2026-01,0.01,92233720368547758.06,0.00,0.00,0.00,{most},1,0,922337203685477580700.0,100.0,0.0,0.0,no",
+    ])
+  })
+}
+
+test "the exported rates match the model" (company: Company, layout: Layout, window: ShortWindow)
+    with scenarios {
+  with_tool(() => {
+    rates = csv.rows(printed(company, "{layout.options()} --window {window} --csv rates"), ',')
+    expect rates[1..].map(row => copy row[..13]) == model.expected_rates(company, layout, window)
   })
 }

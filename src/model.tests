@@ -14,13 +14,15 @@ import ./report
 import ./sheets
 import ./timeline { Timeline }
 
+const output_window = 3
+
 // Returns that table as CSV, or else the report.
 fn output(lines: [Line], company: Company, sheet: sheets.Sheet?) -> Text {
   customers = book.read_accounts(file(lines), company.grace)
   months =
     Timeline(customers, company.from(), company.to(), company.grace, date(99_999), Grouping {})
   if sheet is some(chosen) {
-    sheets.text(chosen, customers, months)
+    sheets.text(chosen, customers, months, output_window)
   } else {
     report.text(customers, months)
   }
@@ -262,6 +264,55 @@ pub fn expected_movements(company: Company, layout: Layout) -> List<List<Text>> 
   })
 }
 
+// Drawn companies last for about three years, so most windows have to be short.
+pub type ShortWindow = Int where 1 <= it <= 14
+
+fn percentage(part: Int, whole: Int) -> Text {
+  tenths = part.mul_div(1000, whole, :half_up) else return ""
+  "{tenths / 10}.{tenths % 10}"
+}
+
+// Returns the rows that `--csv rates` should have, without the last column.
+pub fn expected_rates(company: Company, layout: Layout, window: Int) -> List<List<Text>> {
+  all = expected_changes(company)
+  layout.rows(company).map(months => {
+    month = months[months.size - 1]
+    earlier = months_before(month, window)
+    current = all.filter(change => change.month == month)
+    var base = List<Int>(), lost = List<Int>(), differences = List<Int>(), others = 0
+    for change in current {
+      own = all.filter(other => other.customer == change.customer)
+      paid = own.filter(other => other.month == earlier).sum(other => other.now)
+      turns = own
+        .filter(other => earlier < other.month <= month)
+        .filter(other => other.movement == "lost" or other.movement == "returning")
+      if paid == 0 {
+        others += change.now
+        continue
+      }
+
+      base.push(paid)
+      if turns.last() is some(turn) and turn.movement == "lost" {
+        lost.push(paid)
+      } else {
+        differences.push(change.now - paid)
+      }
+    }
+
+    expanded = differences.filter(difference => difference > 0).sum()
+    reduced = differences.filter(difference => difference < 0).sum()
+    closing = current.sum(change => change.now)
+    ["{month}"] + [base.sum(), expanded, reduced, -lost.sum(), others, closing].map(amount) + [
+      "{base.size}",
+      "{lost.size}",
+      percentage(base.sum() + expanded + reduced - lost.sum(), base.sum()),
+      percentage(base.sum() + reduced - lost.sum(), base.sum()),
+      percentage(lost.sum(), base.sum()),
+      percentage(lost.size, base.size),
+    ]
+  })
+}
+
 // A starting group, with its cents and its paying customers in each month from its first.
 pub data Group { first: YearMonth, revenue: List<Int>, customers: List<Int> }
 
@@ -308,6 +359,18 @@ test "the printed tables balance, and agree with each other" (company: Company) 
     expect "{this_month.sum(group => cents(group[4]))}" == row[8]
     expect this_month.filter(group => group[2] == "0").sum(group => cents(group[3]))
       == cents(row[2])
+  }
+}
+
+test "a customer outside the base changes no rate" (company: Company) {
+  all = company.deals()
+  with_bob = sheet_rows(file_lines(all), company, :rates)
+  without = sheet_rows(file_lines(all.filter(deal => deal.customer != :bob)), company, :rates)
+  paid = expected_changes(company).filter(change => change.customer == :bob and change.now > 0)
+  for i, month in company.from().through(company.to()) {
+    if not paid.any(change => change.month == months_before(month, output_window)) {
+      expect with_bob[i][9..13] == without[i][9..13]
+    }
   }
 }
 

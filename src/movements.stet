@@ -10,6 +10,7 @@ pub type Step {
   pub readonly opening: Price,
   pub readonly closing: Price,
   pub readonly movement: Movement?,
+  pub readonly is_gone: Bool,  // lost in this month or before, and not yet returned
 }
   // Every change is classified, and goes the way that its name says.
   claim match @movement {
@@ -62,8 +63,8 @@ pub fn history(account: Account, month_ends: [Day]) -> List<Step> {
 
     closing = account.revenue_on(day)
     movement = classify(standing, opening, closing, account.is_retained_on(day))
-    steps.push(Step { opening, closing, movement })
     if closing > 0 { standing = :current } else if movement == :lost { standing = :former }
+    steps.push(Step { opening, closing, movement, is_gone: standing == :former })
     opening = closing
   }
 

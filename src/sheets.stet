@@ -4,23 +4,26 @@ import ./accounts { Account }
 import ./ledger
 import ./movements { Movement }
 import ./numbers
+import ./periods { Period }
+import ./rates { Window }
 import ./retention
 import ./timeline { Timeline }
 
-pub type Sheet = movements | customers | retention
+pub type Sheet = movements | customers | retention | rates
 
-pub fn text(sheet: Sheet, customers: [Account], timeline: Timeline) -> Text {
+pub fn text(sheet: Sheet, customers: [Account], timeline: Timeline, window: Window) -> Text {
   // Only customers' names are outside text, which a spreadsheet mustn't run as a formula. The
   // writer that sees to that also quotes every cell of a row that has a negative amount.
   var out = match sheet {
     :customers => csv.Writer.for_people(',', line_ending: :lf)
-    :movements | :retention => csv.Writer.for_programs(',', line_ending: :lf)
+    :movements | :retention | :rates => csv.Writer.for_programs(',', line_ending: :lf)
   }
 
   match sheet {
     :movements => write_movements(edit out, customers, timeline)
     :customers => write_customers(edit out, customers, timeline)
     :retention => write_retention(edit out, customers, timeline)
+    :rates => write_rates(edit out, customers, timeline, window)
   }
 
   out.take_text()
@@ -36,9 +39,38 @@ fn write_movements(edit out: csv.Writer, customers: [Account], timeline: Timelin
     var row: List<Text> = [timeline.label(period)]
     row += summary.amounts().map(amount => numbers.with_places(amount, 2))
     row.push("{summary.paying_customers}")
-    row.push(if timeline.is_provisional(timeline.months[period.last]) { "yes" } else { "no" })
+    row.push(provisional_cell(timeline, period))
     out.write_row(row)
   }
+}
+
+fn write_rates(edit out: csv.Writer, customers: [Account], timeline: Timeline, window: Window) {
+  out.write_row([
+    "month", "base", "expanded", "reduced", "lost", "others", "closing", "base_customers",
+    "lost_customers", "net", "gross", "churn", "customer_churn", "provisional",
+  ])
+  comparisons = rates.compare(customers, timeline.month_ends, window)
+  for period in timeline.periods {
+    month = comparisons[period.last]
+    amounts = [month.base, month.expanded, month.reduced, month.lost, month.others, month.closing]
+    var row: List<Text> = ["{timeline.months[period.last]}"]
+    row += amounts.map(amount => amount.text())
+    row += ["{month.base_customers}", "{month.lost_customers}"]
+    if month.rates() is some(found) {
+      row += [found.net, found.gross, found.churn, found.customer_churn].map(
+        rate => numbers.with_places(rate, 1)
+      )
+    } else {
+      row += ["", "", "", ""]
+    }
+
+    row.push(provisional_cell(timeline, period))
+    out.write_row(row)
+  }
+}
+
+fn provisional_cell(timeline: Timeline, period: Period) -> Str {
+  if timeline.is_provisional(timeline.months[period.last]) { "yes" } else { "no" }
 }
 
 // Each customer's rows are together, so that they read as that customer's history.
