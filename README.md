@@ -120,7 +120,16 @@ in that month with theirs `--window` months earlier, even if that's before `--fr
 | `customer_churn` | Lost customers over base customers. |
 
 Rates are percentages with one decimal place, each rounded from the exact amounts, halves up. With no
-base they're blank.
+base they're blank. The printed report has them before the starting groups, and leaves out the rows
+with no base, or the whole table if that's all of them. Its `Customers` are those of the base. With
+`--by quarter --window 3`, the example above has:
+
+```text
+3-month retention and churn
+
+Month        Base     Net   Gross  Churn  Customers  Customer churn
+2026-06  1,924.00  102.6%  100.0%   0.0%          4            0.0%
+```
 
 ## What's proved and what's tested
 Apart from those of the file, the proofs start from contracts that have been read, and end before the

@@ -66,7 +66,7 @@ fn run(options: Options) {
   months = Timeline(customers, options.from, to, options.grace, today, grouping)
   output = match options.csv {
     some(sheet) => sheets.text(sheet, customers, months, options.window)
-    none => report.text(customers, months)
+    none => report.text(customers, months, options.window)
   }
 
   io.with_stdout(add => add(output)) catch e {

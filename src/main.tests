@@ -201,13 +201,16 @@ fn retention_row(group: Group, amounts: [Int], start: Str) -> Text {
   words.join(" ")
 }
 
-test "the report's tables match the model" (company: Company, layout: Layout) with scenarios {
+test "the report's tables match the model" (company: Company, layout: Layout, window: ShortWindow)
+    with scenarios {
   groups = model.expected_groups(company)
+  rates = model.expected_rates(company, layout, window).filter(row => row[1] != "0.00")
   expected = model.expected_movements(company, layout).map(row => row.join(" "))
+    + rates.map(row => "{row[0]} {row[1]} {row[9]}% {row[10]}% {row[11]}% {row[7]} {row[12]}%")
     + groups.map(group => retention_row(group, group.revenue, amount(group.revenue[0])))
     + groups.map(group => retention_row(group, group.customers, "{group.customers[0]}"))
   with_tool(() => {
-    report = printed(company, layout.options()).replace(",", "")
+    report = printed(company, "{layout.options()} --window {window}").replace(",", "")
     rows = report.lines().filter(line => line.starts_with("20"))
     expect rows.map(row => row.words().list().join(" ")) == expected
   })
@@ -643,5 +646,54 @@ test "the exported rates match the model" (company: Company, layout: Layout, win
   with_tool(() => {
     rates = csv.rows(printed(company, "{layout.options()} --window {window} --csv rates"), ',')
     expect rates[1..].map(row => copy row[..13]) == model.expected_rates(company, layout, window)
+  })
+}
+
+test "the printed report by quarter has its rates before the starting groups" with scenarios {
+  with_tool(() => {
+    result = run_on(three_customers, "--to 2026-07 --by quarter --window 3", today: "2026-08-05")
+    expect result.exit_code == 0 and result.stdout == """
+      Monthly recurring revenue
+
+      Period             Opening       New  Expanded  Reduced     Lost  Returning   Closing  Customers
+      2026-01..2026-03      0.00  1,600.00      0.00     0.00     0.00       0.00  1,600.00          3
+      2026-04..2026-06  1,600.00      0.00    200.00     0.00  -400.00     300.00  1,700.00          3
+      2026-07..2026-07  1,700.00      0.00      0.00     0.00  -200.00       0.00  1,500.00          2
+
+      Provisional from 2026-07: the 30-day grace period for renewals hasn't run out.
+
+      3-month retention and churn
+
+      Month        Base     Net  Gross  Churn  Customers  Customer churn
+      2026-06  1,600.00  106.3%  93.8%   0.0%          3            0.0%
+      2026-07  1,200.00  100.0%  83.3%  16.7%          2           50.0%
+
+      Revenue retained, by first month and months since
+
+      Group     Revenue    +1    +2    +3    +4    +5  2026-07
+      2026-02  1,400.00  100%   71%   86%  107%  107%     107%
+      2026-03    200.00  100%  100%  100%    0%             0%
+
+      Paying customers retained, by first month and months since
+
+      Group    Customers    +1    +2    +3    +4    +5  2026-07
+      2026-02          2  100%   50%   50%  100%  100%     100%
+      2026-03          1  100%  100%  100%    0%             0%
+
+      """
+  })
+}
+
+test "the printed rates and their title are left out until a row has a base" with scenarios {
+  with_tool(() => {
+    expect not run_on(three_customers, "--to 2027-01").stdout.contains("churn")
+    expect run_on(three_customers, "--to 2027-02").stdout.contains("""
+      12-month retention and churn
+
+      Month        Base     Net  Gross  Churn  Customers  Customer churn
+      2027-02  1,400.00  107.1%  92.9%   0.0%          2            0.0%
+
+      Revenue retained
+      """)
   })
 }

@@ -3,10 +3,11 @@ import unicode { Align }
 import ./accounts { Account }
 import ./ledger { Cents }
 import ./numbers
+import ./rates { Window }
 import ./retention { Cohort, Remaining }
 import ./timeline { Timeline }
 
-pub fn text(customers: [Account], timeline: Timeline) -> Text {
+pub fn text(customers: [Account], timeline: Timeline, window: Window) -> Text {
   var sections: List<Text> = ["Monthly recurring revenue\n", movements_table(customers, timeline)]
   covered = timeline.months[timeline.periods[0].first..]
   if covered.first_where(month => timeline.is_provisional(month)) is some(month) {
@@ -14,6 +15,11 @@ pub fn text(customers: [Account], timeline: Timeline) -> Text {
     sections.push(
       "Provisional from {month}: the {grace}-day grace period for renewals hasn't run out.\n"
     )
+  }
+
+  if rates_table(customers, timeline, window) is some(laid_out) {
+    sections.push("{window}-month retention and churn\n")
+    sections.push(laid_out)
   }
 
   cohorts = retention.cohorts(customers, timeline.month_ends)
@@ -38,6 +44,29 @@ fn movements_table(customers: [Account], timeline: Timeline) -> Text {
   }
 
   lay_out(rows)
+}
+
+// Leaves out the rows that have no base, and returns none if that's all of them.
+fn rates_table(customers: [Account], timeline: Timeline, window: Window) -> Text? {
+  var rows: List<List<Text>> = [
+    ["Month", "Base", "Net", "Gross", "Churn", "Customers", "Customer churn"],
+  ]
+  comparisons = rates.compare(customers, timeline.month_ends, window)
+  for period in timeline.periods {
+    month = comparisons[period.last]
+    found = month.rates() else continue
+    rows.push([
+      "{timeline.months[period.last]}",
+      money(month.base.units),
+      percentage(found.net),
+      percentage(found.gross),
+      percentage(found.churn),
+      month.base_customers.with_commas(),
+      percentage(found.customer_churn),
+    ])
+  }
+
+  if rows.size == 1 { none } else { lay_out(rows) }
 }
 
 table Measure | heading: Str {
@@ -91,6 +120,8 @@ fn retained(cohort: Cohort, month: Int, measure: Measure) -> Text {
 }
 
 fn money(amount: Cents) -> Text { numbers.with_places(amount, 2).with_commas() }
+
+fn percentage(tenths: i128) -> Text { "{numbers.with_places(tenths, 1)}%" }
 
 // The first row is the heading, and every column but the first holds numbers.
 fn lay_out(rows: [List<Text>]) -> Text {
