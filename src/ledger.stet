@@ -106,6 +106,7 @@ pub type Summary {
   pub readonly closing: Cents,
   pub readonly paying_customers: Size,
 }
+  claim @opening + @new + @expanded + @reduced + @lost + @returning == @closing
 
 // Returns the amounts in the order of the table's columns.
 pub fn Summary.amounts(self) -> [Cents; 7] {
@@ -114,7 +115,11 @@ pub fn Summary.amounts(self) -> [Cents; 7] {
 
 fn Summary.of(months: [Month]) -> Summary {
   require not months.is_empty()
+  proved require every i in 1..months.size { months[i].opening == months[i - 1].closing }
 
+  claim result.is_sum_of(months)
+
+  proof add_up(months)
   last = months[months.size - 1]
   Summary {
     opening: months[0].opening.units,
@@ -128,8 +133,44 @@ fn Summary.of(months: [Month]) -> Summary {
   }
 }
 
+spec fn Summary.is_sum_of(self, months: [Month]) -> Bool {
+  first = months.first() else return false
+  last = months.last() else return false
+  @opening == first.opening.units
+    and @new == months.sum(month => month.new.units)
+    and @expanded == months.sum(month => month.expanded.units)
+    and @reduced == months.sum(month => month.reduced.units)
+    and @lost == months.sum(month => month.lost.units)
+    and @returning == months.sum(month => month.returning.units)
+    and @closing == last.closing.units
+    and @paying_customers == last.paying_customers
+}
+
+// Months that each open with what the one before closed with add up as a whole.
+proof fn add_up(months: [Month]) {
+  require months.size > 0
+  require every i in 1..months.size { months[i].opening == months[i - 1].closing }
+
+  claim months[0].opening.units
+      + months.sum(month => month.new.units)
+      + months.sum(month => month.expanded.units)
+      + months.sum(month => month.reduced.units)
+      + months.sum(month => month.lost.units)
+      + months.sum(month => month.returning.units)
+    == months[months.size - 1].closing.units
+
+  if months.size > 1 { add_up(months[..months.size - 1]) }
+}
+
 // Returns a summary for each of the timeline's periods.
 pub fn summarize(accounts: [Account], timeline: Timeline) -> List<Summary> {
+  claim result.size == timeline.periods.size
+  claim if tally(accounts, timeline.month_ends) returns all {
+    every i, period in timeline.periods { result[i].is_sum_of(all[period.first..period.last + 1]) }
+  }
+
+  claim every i in 1..result.size { result[i].opening == result[i - 1].closing }
+
   months = tally(accounts, timeline.month_ends)
   timeline.periods.map(period => Summary.of(months[period.first..period.last + 1]))
 }

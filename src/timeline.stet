@@ -2,21 +2,22 @@
 import time { Date, YearMonth }
 import ./accounts { Account, is_covered }
 import ./calendar { Day, Span }
-import ./periods { Grouping, Period }
+import ./periods { Grouping, Period, are_in_a_row }
 import ./renewals { Grace }
 
 // The months that are worked out. They go back to the first contract even if fewer are shown, since
 // it takes a customer's whole past to tell new from returning.
-pub data Timeline {
-  months: List<YearMonth>,
-  month_ends: List<Day>,
+pub type Timeline {
+  pub readonly months: List<YearMonth>,
+  pub readonly month_ends: List<Day>,
   first_shown: YearMonth,
   // the rows of movements, of which the first may begin before `first_shown`
-  periods: List<Period>,
+  pub readonly periods: List<Period>,
   grouping: Grouping,
-  grace: Grace,
+  pub readonly grace: Grace,
   today: Date,
 }
+  claim are_in_a_row(@periods, @month_ends.size)
 
 pub fn Timeline.new(
   customers: [Account],
