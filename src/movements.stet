@@ -20,6 +20,7 @@ pub type Step {
     some(:reduced) => @closing < @opening
     some(:lost) => @closing == 0
   }
+  claim if @is_gone { @closing == 0 }
 
 pub fn Step.change(self) -> Money { @closing - @opening }
 
@@ -54,6 +55,8 @@ pub fn history(account: Account, month_ends: [Day]) -> List<Step> {
   claim every i, step in result {
     (step.movement == :returning) == (step.closing > 0 and is_away(result, i))
   }
+
+  claim every i, step in result { step.is_gone == is_away(result, i + 1) }
 
   var steps = List<Step>(), standing = Standing.prospect, opening: Price = 0
   for at, day in month_ends {
