@@ -1,7 +1,8 @@
 # mrr
 
 Turns subscription contracts into a monthly account of new, expanded, reduced, lost and returning
-revenue, with retention for each starting group of customers.
+revenue, with retention for each starting group of customers. It also gives quarters and years, net and
+gross retention, and churn.
 
 Build it with `stet build`, which writes tmp/main, and run it on a CSV file:
 
@@ -35,7 +36,7 @@ Group    Customers    +1    +2    +3    +4    +5  2026-06
 
 | Option | Meaning |
 |-|-|
-| `--from YYYY-MM` | The first month of movements to show. Retention always covers every group. |
+| `--from YYYY-MM` | The first month of movements and rates to show. Every starting group is shown regardless. |
 | `--to YYYY-MM` | The last month. By default it's last month. |
 | `--by month\|quarter\|year` | What each row of movements covers. By default it's a month. |
 | `--year-end N` | The month that ends the financial year, from 1 to 12. By default it's 12. |
@@ -168,6 +169,19 @@ to add up are refused as the file is read, which is only tested.
   contracts that start today or later doesn't change who had left by its end, if the other contracts
   keep their dates. Its amounts can still change, as explained above.
 
+**Proved of quarters, years and rates**
+
+- Each row's months follow straight on from those of the row before. Given the report's months, the
+  rows are cut where the financial year says, and nowhere else but at the two ends.
+- Every row adds up from opening to closing, to the cent, and opens with what the one before closed
+  with. Each movement is the sum of its months'. Opening is its first month's, and closing and customers
+  are its last month's.
+- Each amount and count of the rates is the sum of the customers' shares, as the table above gives them.
+  Base plus expanded, reduced, lost and others equals that month's closing revenue, to the cent.
+- Each rate is its ratio to the nearest tenth of a percent, halves up, and is missing just when there's
+  no base. Gross retention is never above 100% or above net, and churn is never above 100%.
+- Over the same months, adding a customer who paid nothing in the earlier month changes no rate.
+
 **Proved of the file**
 
 - A row that's read as a fee adds nothing to what the report is worked out from.
@@ -182,9 +196,10 @@ to add up are refused as the file is read, which is only tested.
 **Only tested**
 
 - Reading the rows, putting each with its contract and customer, ending a contract by `cancel`, and
-  passing on the terms and the named renewals to be counted. Choosing the months, a group's count of
-  customers, the percentages and the printing. For these, generated files with every kind of row are
-  compared with a simple model, in the report and in all three CSV tables.
+  passing on the terms and the named renewals to be counted. Choosing the months, including how far back
+  the first quarter or year goes, and which month's rates go with each row. A group's count of
+  customers, the groups' percentages and the printing. For these, generated files with every kind of row
+  are compared with a simple model, in the report and in all four CSV tables.
 - That the whole report is the same whether a contract names one that never began or the one that it
   was to replace, and that only one of a run of replacements counts on any day.
 - Which contract renews which when there are rivals, and what they then count for. The model follows
@@ -199,4 +214,5 @@ to add up are refused as the file is read, which is only tested.
 
 That a contract names at most one that it replaces, and comes after it, is checked on every run.
 
-A file of 1.3 million rows, for 250,000 customers over ten years, takes about 4 seconds and 1.2 GB.
+A file of 1.3 million rows, for 250,000 customers over ten years, takes about 4 seconds for a CSV table or
+6 for the report, and 1.2 GB.

@@ -68,6 +68,7 @@ pub fn Grouping.split(self, months: [YearMonth], first_shown: YearMonth) -> List
       every i in 0..periods[0].first { months[i] < first_shown }
     }
 
+    // No month is left over at the end.
     invariant last < months.size or first == months.size
 
     if @ends_in(month) or last == months.size - 1 {

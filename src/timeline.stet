@@ -11,7 +11,7 @@ pub type Timeline {
   pub readonly months: List<YearMonth>,
   pub readonly month_ends: List<Day>,
   first_shown: YearMonth,
-  // the rows of movements, of which the first may begin before `first_shown`
+  // These are the rows of movements. The first may begin before `first_shown`.
   pub readonly periods: List<Period>,
   grouping: Grouping,
   pub readonly grace: Grace,

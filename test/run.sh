@@ -26,7 +26,19 @@ month,opening,new,expanded,reduced,lost,returning,closing,customers,provisional
 2025-12,1000000.00,0.00,0.00,0.00,0.00,0.00,1000000.00,$customers,no
 2026-01,1000000.00,0.00,0.00,0.00,0.00,0.00,1000000.00,$customers,no
 END
+  years="--from 2025-06 --to 2026-01 --today 2026-06-01 --by year"
+  "$PROGRAM" large.csv $years --csv movements > out
+  "$PROGRAM" large.csv $years --csv rates >> out
+  diff - out <<END
+period,opening,new,expanded,reduced,lost,returning,closing,customers,provisional
+2025-01..2025-12,1000000.00,0.00,0.00,0.00,0.00,0.00,1000000.00,$customers,no
+2026-01..2026-01,1000000.00,0.00,0.00,0.00,0.00,0.00,1000000.00,$customers,no
+month,base,expanded,reduced,lost,others,closing,base_customers,lost_customers,net,gross,churn,customer_churn,provisional
+2025-12,1000000.00,0.00,0.00,0.00,0.00,1000000.00,$customers,0,100.0,100.0,0.0,0.0,no
+2026-01,1000000.00,0.00,0.00,0.00,0.00,1000000.00,$customers,0,100.0,100.0,0.0,0.0,no
+END
   "$PROGRAM" - < large.csv > out
+  grep -q '^12-month retention and churn' out
   grep -q '^Paying customers retained' out
 done
 
