@@ -19,6 +19,12 @@
     revenue, to the cent.
 12. Gross retention is never above 100% or above net, and a customer outside the base never changes
     a rate.
+13. With `--round`, the rows of rules 1, 10 and 11 still add up as they're shown, and each row of
+    movements opens with what the one before closed with.
+14. No amount that's shown is as much as one unit, or with `thousands` one thousand, from the exact
+    amount.
+15. `--round` changes no percentage and no count of customers, and without it every amount has its
+    cents.
 
 ## Other rules
 ### Losses and months
@@ -40,6 +46,15 @@
   pause that covers that month, the row's churn doesn't count them.
 - `Customers` in the printed rates is `base_customers`, and not the count in the row's own month.
 - Since each rate is rounded by itself, gross retention and churn can add up to 100.1%.
+
+### Rounding
+- If a row's nearest amounts don't add up, as few of its movements as it takes are rounded the other
+  way, starting with the one that's closest to a half. Of two that are as close, the one further left
+  goes first. In the rates, `others` counts as a movement.
+- Each row is rounded from its own exact amounts, so a quarter's movement needn't be the sum of its
+  rounded months'.
+- A starting group's revenue always goes to the nearest, so it can be one away from its month's `New`.
+  Rule 5 is about the exact amounts, which `--csv retention` keeps.
 
 ### Renewals
 - A renewal is known by `replaces`, or else guessed from its dates. The report doesn't list its guesses.
