@@ -8,6 +8,7 @@ import ./periods { Grouping, Length }
 import ./rates { Window }
 import ./renewals { Grace }
 import ./report
+import ./rounding { Rounding }
 import ./rows
 import ./sheets { Sheet }
 import ./timeline { Timeline }
@@ -22,6 +23,7 @@ data Options {
   window: Window = 12,        // how many months back the rates look
   grace: Grace = 30,          // the most days between a contract and its renewal
   today: Date?,               // the date of the report (default: today, in UTC)
+  round: Rounding?,           // round the money, except in --csv customers and --csv retention
   csv: Sheet?,                // print one table as CSV, in place of the report
 }
 
@@ -34,6 +36,7 @@ Options is cli.Cli {
   window as "--window N",
   grace as "--grace DAYS",
   today as "--today YYYY-MM-DD",
+  round as "--round",
   csv as "--csv"
 }
 
@@ -65,7 +68,7 @@ fn run(options: Options) {
   grouping = Grouping { length: options.length, year_end: options.year_end }
   months = Timeline(customers, options.from, to, options.grace, today, grouping)
   output = match options.csv {
-    some(sheet) => sheets.text(sheet, customers, months, options.window)
+    some(sheet) => sheets.text(sheet, customers, months, options.window, options.round)
     none => report.text(customers, months, options.window)
   }
 

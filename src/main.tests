@@ -534,6 +534,9 @@ test "a year's movements may come to more than the largest amount in a file" wit
   with_tool(() => {
     expect run_on(rows, "--to 2025-12 --by year --csv movements")
       == periods_table(["2025-01..2025-12,0.00,{most},{twice},-{twice},0.00,0.00,{most},1,no"])
+    (whole, doubled) = ("92233720368547758", "184467440737095516")
+    expect run_on(rows, "--to 2025-12 --by year --round units --csv movements")
+      == periods_table(["2025-01..2025-12,0,{whole},{doubled},-{doubled},0,0,{whole},1,no"])
   })
 }
 
@@ -582,6 +585,8 @@ test "a bad value names its option" with scenarios {
     ("--window", "0"),
     ("--window", "121"),
     ("--window", "1.5"),
+    ("--round", "millions"),
+    ("--round", "cents"),
   )
   with_tool(() => {
     result = run_on(three_customers, "--to 2026-06 {option} {value}")
@@ -695,5 +700,92 @@ test "the printed rates and their title are left out until a row has a base" wit
 
       Revenue retained
       """)
+  })
+}
+
+const small_changes = """
+  subscription,Acme,A1,2026-01-01,,monthly,1100.50,,,
+  change,,A1,2026-02-01,,,1100.80,,,
+  change,,A1,2026-03-01,,,1100.60,,,
+  change,,A1,2026-04-01,,,1098.10,,,
+  """
+
+test "the exported movements in whole units, where a small reduction is never -0" with scenarios {
+  with_tool(() => {
+    expect run_on(small_changes, "--to 2026-04 --round units --csv movements") == movements_table([
+      "2026-01,0,1101,0,0,0,0,1101,1,no",
+      "2026-02,1101,0,0,0,0,0,1101,1,no",
+      "2026-03,1101,0,0,0,0,0,1101,1,no",
+      "2026-04,1101,0,0,-3,0,0,1098,1,no",
+    ])
+  })
+}
+
+test "the exported movements in thousands" with scenarios {
+  rows = """
+    subscription,Acme,A1,2026-01-01,,monthly,1499.99,,,
+    change,,A1,2026-02-01,,,3000,,,
+    subscription,Birch,B1,2026-03-01,2026-03-31,monthly,500,,,
+    """
+  with_tool(() => {
+    expect run_on(rows, "--to 2026-04 --round thousands --csv movements") == movements_table([
+      "2026-01,0,1,0,0,0,0,1,1,no",
+      "2026-02,1,0,2,0,0,0,3,1,no",
+      "2026-03,3,1,0,0,0,0,4,2,no",
+      "2026-04,4,0,0,0,-1,0,3,1,no",
+    ])
+  })
+}
+
+const small_base = """
+  subscription,Acme,A1,2026-01-01,,monthly,300,,,
+  change,,A1,2026-02-01,,,360,,,
+  subscription,Birch,B1,2026-01-01,2026-02-10,monthly,100,,,
+  subscription,Cedar,C1,2026-02-01,,monthly,12000,,,
+  """
+
+test "a base that's exported as 0 still has its rates" with scenarios {
+  with_tool(() => {
+    expect run_on(small_base, "--to 2026-02 --window 1 --round thousands --csv rates")
+      == rates_table([
+        "2026-01,0,0,0,0,0,0,0,0,,,,,no",
+        "2026-02,0,0,0,0,12,12,2,1,90.0,75.0,25.0,50.0,no",
+      ])
+  })
+}
+
+// The nearest amounts for February are 100 + 100 = 201.
+const two_halves_short = """
+  subscription,Acme,A1,2026-01-01,,monthly,100.40,,,
+  subscription,Birch,B1,2026-02-01,,monthly,100.40,,,
+  """
+
+test "exported rows add up even if their nearest amounts don't" with scenarios {
+  options = "--from 2026-02 --to 2026-02 --window 1 --round units"
+  with_tool(() => {
+    expect run_on(two_halves_short, "{options} --csv movements")
+      == movements_table(["2026-02,100,101,0,0,0,0,201,2,no"])
+    expect run_on(two_halves_short, "{options} --csv rates")
+      == rates_table(["2026-02,100,0,0,0,101,201,1,0,100.0,100.0,0.0,0.0,no"])
+  })
+}
+
+test "the tables of customers and retention keep their cents" with scenarios {
+  with_tool(() => {
+    expect run_on(small_changes, "--to 2026-04 --round thousands --csv customers")
+      == customer_table([
+        "Acme,2026-01,new,0.00,1100.50,1100.50",
+        "Acme,2026-02,expanded,1100.50,0.30,1100.80",
+        `"Acme","2026-03","reduced","1100.80","-0.20","1100.60"`,
+        `"Acme","2026-04","reduced","1100.60","-2.50","1098.10"`,
+      ])
+    expect run_on(small_changes, "--to 2026-02 --round units --csv retention") == CommandResult {
+      stdout: """
+        group,month,months_since,revenue,customers
+        2026-01,2026-01,0,1100.50,1
+        2026-01,2026-02,1,1100.80,1
+
+        """,
+    }
   })
 }

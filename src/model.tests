@@ -22,7 +22,7 @@ fn output(lines: [Line], company: Company, sheet: sheets.Sheet?) -> Text {
   months =
     Timeline(customers, company.from(), company.to(), company.grace, date(99_999), Grouping {})
   if sheet is some(chosen) {
-    sheets.text(chosen, customers, months, output_window)
+    sheets.text(chosen, customers, months, output_window, none)
   } else {
     report.text(customers, months, output_window)
   }

@@ -2,6 +2,7 @@
 import ./accounts { Account }
 import ./calendar { Day }
 import ./contracts { Money, Price }
+import ./ledger { Cents }
 import ./movements { Step, is_away }
 
 // How many months back a comparison looks.
@@ -23,6 +24,11 @@ pub type Comparison {
   claim @expanded >= 0 and @others >= 0 and @reduced <= 0 and @lost <= 0
   claim @base + @reduced + @lost >= 0 and @lost_customers <= @base_customers
   claim (@base > 0) == (@base_customers > 0)
+
+// Returns the amounts in the order of the table's columns.
+pub fn Comparison.amounts(self) -> [Cents; 6] {
+  [@base.units, @expanded.units, @reduced.units, @lost.units, @others.units, @closing.units]
+}
 
 type Column = base | expanded | reduced | lost | others | closing | base_customers | lost_customers
 

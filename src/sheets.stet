@@ -7,11 +7,19 @@ import ./numbers
 import ./periods { Period }
 import ./rates { Window }
 import ./retention
+import ./rounding { Rounding }
 import ./timeline { Timeline }
 
 pub type Sheet = movements | customers | retention | rates
 
-pub fn text(sheet: Sheet, customers: [Account], timeline: Timeline, window: Window) -> Text {
+// The customers and the retention are checked against invoices, so they're never rounded.
+pub fn text(
+  sheet: Sheet,
+  customers: [Account],
+  timeline: Timeline,
+  window: Window,
+  unit: Rounding?,
+) -> Text {
   // Only customers' names are outside text, which a spreadsheet mustn't run as a formula. The
   // writer that sees to that also quotes every cell of a row that has a negative amount.
   var out = match sheet {
@@ -20,16 +28,21 @@ pub fn text(sheet: Sheet, customers: [Account], timeline: Timeline, window: Wind
   }
 
   match sheet {
-    :movements => write_movements(edit out, customers, timeline)
+    :movements => write_movements(edit out, customers, timeline, unit)
     :customers => write_customers(edit out, customers, timeline)
     :retention => write_retention(edit out, customers, timeline)
-    :rates => write_rates(edit out, customers, timeline, window)
+    :rates => write_rates(edit out, customers, timeline, window, unit)
   }
 
   out.take_text()
 }
 
-fn write_movements(edit out: csv.Writer, customers: [Account], timeline: Timeline) {
+fn write_movements(
+  edit out: csv.Writer,
+  customers: [Account],
+  timeline: Timeline,
+  unit: Rounding?,
+) {
   var heading: List<Text> = [if timeline.is_monthly() { "month" } else { "period" }, "opening"]
   for movement in Movement.all { heading.push(movement.name) }
   heading += ["closing", "customers", "provisional"]
@@ -37,14 +50,20 @@ fn write_movements(edit out: csv.Writer, customers: [Account], timeline: Timelin
   for i, summary in ledger.summarize(customers, timeline) {
     period = timeline.periods[i]
     var row: List<Text> = [timeline.label(period)]
-    row += summary.amounts().map(amount => numbers.with_places(amount, 2))
+    row += rounding.row(summary.amounts(), unit)
     row.push("{summary.paying_customers}")
     row.push(provisional_cell(timeline, period))
     out.write_row(row)
   }
 }
 
-fn write_rates(edit out: csv.Writer, customers: [Account], timeline: Timeline, window: Window) {
+fn write_rates(
+  edit out: csv.Writer,
+  customers: [Account],
+  timeline: Timeline,
+  window: Window,
+  unit: Rounding?,
+) {
   out.write_row([
     "month", "base", "expanded", "reduced", "lost", "others", "closing", "base_customers",
     "lost_customers", "net", "gross", "churn", "customer_churn", "provisional",
@@ -52,9 +71,8 @@ fn write_rates(edit out: csv.Writer, customers: [Account], timeline: Timeline, w
   comparisons = rates.compare(customers, timeline.month_ends, window)
   for period in timeline.periods {
     month = comparisons[period.last]
-    amounts = [month.base, month.expanded, month.reduced, month.lost, month.others, month.closing]
     var row: List<Text> = ["{timeline.months[period.last]}"]
-    row += amounts.map(amount => amount.text())
+    row += rounding.row(month.amounts(), unit)
     row += ["{month.base_customers}", "{month.lost_customers}"]
     if month.rates() is some(found) {
       row += [found.net, found.gross, found.churn, found.customer_churn].map(
