@@ -69,7 +69,7 @@ fn run(options: Options) {
   months = Timeline(customers, options.from, to, options.grace, today, grouping)
   output = match options.csv {
     some(sheet) => sheets.text(sheet, customers, months, options.window, options.round)
-    none => report.text(customers, months, options.window)
+    none => report.text(customers, months, options.window, options.round)
   }
 
   io.with_stdout(add => add(output)) catch e {

@@ -24,7 +24,7 @@ fn output(lines: [Line], company: Company, sheet: sheets.Sheet?) -> Text {
   if sheet is some(chosen) {
     sheets.text(chosen, customers, months, output_window, none)
   } else {
-    report.text(customers, months, output_window)
+    report.text(customers, months, output_window, none)
   }
 }
 

@@ -1,14 +1,17 @@
 // Lays out the report for people to read.
 import unicode { Align }
 import ./accounts { Account }
-import ./ledger { Cents }
+import ./contracts { Money }
+import ./ledger
 import ./numbers
 import ./rates { Window }
 import ./retention { Cohort, Remaining }
+import ./rounding { Rounding }
 import ./timeline { Timeline }
 
-pub fn text(customers: [Account], timeline: Timeline, window: Window) -> Text {
-  var sections: List<Text> = ["Monthly recurring revenue\n", movements_table(customers, timeline)]
+pub fn text(customers: [Account], timeline: Timeline, window: Window, unit: Rounding?) -> Text {
+  title = "Monthly recurring revenue{if unit == :thousands { ", in thousands" } else { "" }}\n"
+  var sections: List<Text> = [title, movements_table(customers, timeline, unit)]
   covered = timeline.months[timeline.periods[0].first..]
   if covered.first_where(month => timeline.is_provisional(month)) is some(month) {
     grace = timeline.grace
@@ -17,7 +20,7 @@ pub fn text(customers: [Account], timeline: Timeline, window: Window) -> Text {
     )
   }
 
-  if rates_table(customers, timeline, window) is some(laid_out) {
+  if rates_table(customers, timeline, window, unit) is some(laid_out) {
     sections.push("{window}-month retention and churn\n")
     sections.push(laid_out)
   }
@@ -25,29 +28,30 @@ pub fn text(customers: [Account], timeline: Timeline, window: Window) -> Text {
   cohorts = retention.cohorts(customers, timeline.month_ends)
   if not cohorts.is_empty() {
     sections.push("Revenue retained, by first month and months since\n")
-    sections.push(retention_table(cohorts, timeline, :revenue))
+    sections.push(retention_table(cohorts, timeline, :revenue, unit))
     sections.push("Paying customers retained, by first month and months since\n")
-    sections.push(retention_table(cohorts, timeline, :customers))
+    sections.push(retention_table(cohorts, timeline, :customers, unit))
   }
 
   sections.join("\n")
 }
 
-fn movements_table(customers: [Account], timeline: Timeline) -> Text {
-  unit = if timeline.is_monthly() { "Month" } else { "Period" }
+fn movements_table(customers: [Account], timeline: Timeline, unit: Rounding?) -> Text {
+  span = if timeline.is_monthly() { "Month" } else { "Period" }
   var rows: List<List<Text>> = [
-    [unit, "Opening", "New", "Expanded", "Reduced", "Lost", "Returning", "Closing", "Customers"],
+    [span, "Opening", "New", "Expanded", "Reduced", "Lost", "Returning", "Closing", "Customers"],
   ]
   for i, summary in ledger.summarize(customers, timeline) {
     label = timeline.label(timeline.periods[i])
-    rows.push([label] + summary.amounts().map(money) + [summary.paying_customers.with_commas()])
+    amounts = rounding.row(summary.amounts(), unit).map(amount => amount.with_commas())
+    rows.push([label] + amounts + [summary.paying_customers.with_commas()])
   }
 
   lay_out(rows)
 }
 
 // Leaves out the rows that have no base, and returns none if that's all of them.
-fn rates_table(customers: [Account], timeline: Timeline, window: Window) -> Text? {
+fn rates_table(customers: [Account], timeline: Timeline, window: Window, unit: Rounding?) -> Text? {
   var rows: List<List<Text>> = [
     ["Month", "Base", "Net", "Gross", "Churn", "Customers", "Customer churn"],
   ]
@@ -57,7 +61,7 @@ fn rates_table(customers: [Account], timeline: Timeline, window: Window) -> Text
     found = month.rates() else continue
     rows.push([
       "{timeline.months[period.last]}",
-      money(month.base.units),
+      money(month.base, unit),
       percentage(found.net),
       percentage(found.gross),
       percentage(found.churn),
@@ -81,15 +85,20 @@ fn Measure.amount(self, remaining: Remaining) -> Int {
   }
 }
 
-fn Measure.describe(self, remaining: Remaining) -> Text {
+fn Measure.describe(self, remaining: Remaining, unit: Rounding?) -> Text {
   match self {
-    :revenue => money(remaining.revenue.units)
+    :revenue => money(remaining.revenue, unit)
     :customers => remaining.paying_customers.with_commas()
   }
 }
 
 // To fit on a page, this shows each month of the first year, each anniversary, and the last month.
-fn retention_table(cohorts: [Cohort], timeline: Timeline, measure: Measure) -> Text {
+fn retention_table(
+  cohorts: [Cohort],
+  timeline: Timeline,
+  measure: Measure,
+  unit: Rounding?,
+) -> Text {
   last = timeline.months.size - 1
   var ages = List<Int>()
   for age in 1..=last - cohorts[0].first {
@@ -103,7 +112,7 @@ fn retention_table(cohorts: [Cohort], timeline: Timeline, measure: Measure) -> T
   for cohort in cohorts {
     var row: List<Text> = [
       "{timeline.months[cohort.first]}",
-      measure.describe(cohort.months[cohort.first]),
+      measure.describe(cohort.months[cohort.first], unit),
     ]
     row += ages.map(age => retained(cohort, cohort.first + age, measure))
     row.push(retained(cohort, last, measure))
@@ -119,7 +128,7 @@ fn retained(cohort: Cohort, month: Int, measure: Measure) -> Text {
   "{retention.percent(measure.amount(remaining), measure.amount(cohort.months[cohort.first]))}%"
 }
 
-fn money(amount: Cents) -> Text { numbers.with_places(amount, 2).with_commas() }
+fn money(amount: Money, unit: Rounding?) -> Text { rounding.cell(amount.units, unit).with_commas() }
 
 fn percentage(tenths: i128) -> Text { "{numbers.with_places(tenths, 1)}%" }
 
