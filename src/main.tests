@@ -5,7 +5,7 @@ import ./deals {
   Company, Deal, GraceDays, Lateness, Offset, Position, Sketch, amount, date, file, file_lines,
 }
 import ./mistakes { bad_rows, place_in }
-import ./model { Group, Layout, ShortWindow }
+import ./model { Group, Layout, Scale, ShortWindow }
 
 const small = """
   kind,customer,contract,start,end,period,price,seats
@@ -900,5 +900,49 @@ test "a printed row adds up, while its starting group goes to the nearest" with 
       2026-01      100  100%     100%
       2026-02      100           100%
       """)
+  })
+}
+
+test "rounded exports match the model" (
+  company: Company,
+  layout: Layout,
+  window: ShortWindow,
+  scale: Scale,
+) with scenarios {
+  options = "{layout.options()} --window {window} --round {scale.name}"
+  with_tool(() => {
+    movements = csv.rows(printed(company, "{options} --csv movements"), ',')
+    expect movements[1..].map(row => copy row[..9])
+      == model.expected_movements(company, layout).map(row => scale.rounded(row, 1, 7))
+    for i in 2..movements.size { expect movements[i][1] == movements[i - 1][7] }
+
+    rates = csv.rows(printed(company, "{options} --csv rates"), ',')
+    expect rates[1..].map(row => copy row[..13])
+      == model.expected_rates(company, layout, window).map(row => scale.rounded(row, 1, 6))
+    for sheet in ["customers", "retention"] {
+      expect printed(company, "{options} --csv {sheet}") == printed(company, "--csv {sheet}")
+    }
+  })
+}
+
+test "the rounded report's tables match the model" (
+  company: Company,
+  layout: Layout,
+  window: ShortWindow,
+  scale: Scale,
+) with scenarios {
+  groups = model.expected_groups(company)
+  rates = model.expected_rates(company, layout, window)
+    .filter(row => row[1] != "0.00")
+    .map(row => scale.rounded(row, 1, 6))
+  expected = model.expected_movements(company, layout)
+      .map(row => scale.rounded(row, 1, 7).join(" "))
+    + rates.map(row => "{row[0]} {row[1]} {row[9]}% {row[10]}% {row[11]}% {row[7]} {row[12]}%")
+    + groups.map(group => retention_row(group, group.revenue, "{scale.nearest(group.revenue[0])}"))
+    + groups.map(group => retention_row(group, group.customers, "{group.customers[0]}"))
+  with_tool(() => {
+    report = printed(company, "{layout.options()} --window {window} --round {scale.name}")
+    rows = report.replace(",", "").lines().filter(line => line.starts_with("20"))
+    expect rows.map(row => row.words().list().join(" ")) == expected
   })
 }

@@ -337,6 +337,36 @@ fn cents(cell: Str) -> Int {
   cell.replace(".", "").to_int() else panic("a cell is a number")
 }
 
+// The values of --round.
+pub table Scale | size: Int {
+  units         | 100
+  thousands     | 100_000
+}
+
+pub fn Scale.nearest(self, exact: Int) -> Int { exact.sign() * ((exact.abs() + @size / 2) / @size) }
+
+// Returns the row with these columns rounded. It tries every set of movements that could go the
+// other way, and of those that add up, picks the smallest, then the closest, then the leftmost.
+pub fn Scale.rounded(self, row: [Text], first: Int, last: Int) -> List<Text> {
+  exact = row[first..last + 1].map(cell => cents(cell))
+  end = exact.size - 1
+  var ways = List<(Int, Int, List<Int>, List<Int>)>()
+  for bits in 0..1 << (end - 1) {
+    var shown = exact.map(each => @nearest(each)), turned = List<Int>()
+    for i in 1..end {
+      if ((bits >> (i - 1)) & 1) == 1 {
+        shown[i] += (exact[i] - shown[i] * @size).sign()
+        turned.push(i)
+      }
+    }
+
+    error = List.filled_by(end, i => (exact[i] - shown[i] * @size).abs()).sum()
+    if shown[..end].sum() == shown[end] { ways.push((turned.size, error, turned, shown)) }
+  }
+
+  row[..first] + ways.sorted()[0].3.map(count => "{count}") + row[last + 1..]
+}
+
 test "the printed tables balance, and agree with each other" (company: Company) {
   lines = file_lines(company.deals())
   changes = sheet_rows(lines, company, :customers)

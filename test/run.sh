@@ -37,6 +37,8 @@ month,base,expanded,reduced,lost,others,closing,base_customers,lost_customers,ne
 2025-12,1000000.00,0.00,0.00,0.00,0.00,1000000.00,$customers,0,100.0,100.0,0.0,0.0,no
 2026-01,1000000.00,0.00,0.00,0.00,0.00,1000000.00,$customers,0,100.0,100.0,0.0,0.0,no
 END
+  "$PROGRAM" large.csv $years --round thousands --csv movements > out
+  grep -qx "2025-01..2025-12,1000,0,0,0,0,0,1000,$customers,no" out
   "$PROGRAM" - < large.csv > out
   grep -q '^12-month retention and churn' out
   grep -q '^Paying customers retained' out
