@@ -17,6 +17,7 @@ pub type Month {
   pub readonly paying_customers: Size = 0,
 }
   claim @opening + @new + @expanded + @reduced + @lost + @returning == @closing
+  claim @opening >= 0 and @closing >= 0
   claim @new >= 0 and @expanded >= 0 and @returning >= 0 and @reduced <= 0 and @lost <= 0
 
 spec fn Month.total(self, movement: Movement) -> Money {
@@ -107,6 +108,7 @@ pub type Summary {
   pub readonly paying_customers: Size,
 }
   claim @opening + @new + @expanded + @reduced + @lost + @returning == @closing
+  claim @opening >= 0 and @closing >= 0
 
 // Returns the amounts in the order of the table's columns.
 pub fn Summary.amounts(self) -> [Cents; 7] {
