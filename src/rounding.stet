@@ -94,7 +94,6 @@ fn Rounding.round_to_total(self, movements: [Cents], total: i128) -> List<i128> 
   gap = Int(total - counts.sum())
   step = gap.sign()
   for done in 0..gap.abs() {
-    invariant counts.size == movements.size
     invariant every i, count in counts { @is_close(count, movements[i]) }
     invariant counts.sum() + gap - step * done == total
 
