@@ -43,6 +43,7 @@ Group    Customers    +1    +2    +3    +4    +5  2026-06
 | `--window N` | How many months back the rates look, from 1 to 120. By default it's 12. |
 | `--grace DAYS` | The most days between a contract and its renewal. By default it's 30. |
 | `--today YYYY-MM-DD` | The report's date, which decides what's provisional. By default it's today, in UTC. |
+| `--round units\|thousands` | Shows money in whole units or in thousands, for a slide. By default it has its cents. |
 | `--csv TABLE` | Prints one table in full, as CSV: `movements`, `rates`, `retention`, or `customers` for who moved and by how much. |
 
 The file `-` is standard input. The exit code is 1 for a mistake in the file, whose line is named,
@@ -132,6 +133,20 @@ Month        Base     Net   Gross  Churn  Customers  Customer churn
 2026-06  1,924.00  102.6%  100.0%   0.0%          4            0.0%
 ```
 
+## Rounding
+`--round units` shows 1,908,168.46 as `1,908,168`. `--round thousands` shows it as `1,908`, and adds
+"in thousands" to the report's first line.
+
+- It covers the printed report, `--csv movements` and `--csv rates`. `--csv customers` and
+  `--csv retention` keep their cents, to be checked against invoices.
+- Opening, closing, base and a starting group's revenue go to the nearest, with a half going away from
+  zero.
+- So do the other amounts, unless their row then wouldn't add up. As few as it takes are then rounded
+  the other way, which leaves them less than one unit, or one thousand, from the exact amount. So an
+  opening of 100.40 and a new 100.40 are shown as 100 and 101, which close at 201.
+- Percentages come from the exact amounts. A base that's shown as `0` still has its rates, if anybody
+  paid something then.
+
 ## What's proved and what's tested
 Apart from those of the file, the proofs start from contracts that have been read, and end before the
 tables are laid out. They cover every run that doesn't stop on an overflow. Amounts that are too large
@@ -182,6 +197,14 @@ to add up are refused as the file is read, which is only tested.
   no base. Gross retention is never above 100% or above net, and churn is never above 100%.
 - Over the same months, adding a customer who paid nothing in the earlier month changes no rate.
 
+**Proved of rounding**
+
+- A rounded row of movements or of rates adds up, and its opening or base and its closing are the
+  nearest, with a half going away from zero. So is any amount that's rounded by itself.
+- No rounded amount is as much as one unit, or one thousand, from the exact amount. A movement of
+  nothing stays 0, and none changes from a gain to a loss, or back.
+- If a row's nearest amounts add up, they're the ones that it gets.
+
 **Proved of the file**
 
 - A row that's read as a fee adds nothing to what the report is worked out from.
@@ -200,6 +223,8 @@ to add up are refused as the file is read, which is only tested.
   the first quarter or year goes, and which month's rates go with each row. A group's count of
   customers, the groups' percentages and the printing. For these, generated files with every kind of row
   are compared with a simple model, in the report and in all four CSV tables.
+- Which movements are rounded the other way, which cells `--round` covers and how they're written, and
+  that it changes no percentage and no count. These are compared with the model too.
 - That the whole report is the same whether a contract names one that never began or the one that it
   was to replace, and that only one of a run of replacements counts on any day.
 - Which contract renews which when there are rivals, and what they then count for. The model follows
