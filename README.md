@@ -148,24 +148,27 @@ Month        Base     Net   Gross  Churn  Customers  Customer churn
   paid something then.
 
 ## What's proved and what's tested
-Apart from those of the file, the proofs start from contracts that have been read, and end before the
-tables are laid out. They cover every run that doesn't stop on an overflow. Amounts that are too large
-to add up are refused as the file is read, which is only tested.
+The proofs are mostly about the calculations. Reading the file and the options, telling which rows
+belong to one customer, and putting the figures into the tables are only tested, apart from what's under
+"Proved of the file". The proofs assume that no amount overflows. A file whose amounts are too large to
+add up is refused, which is only tested too.
 
 **Proved of a contract and its renewals**
 
 - On any day, a contract is worth its latest price times its latest seats, less that day's discounts,
   spread over its period, to the nearest cent. Outside its term and in a pause it's worth nothing.
 - It counts in full until it ends or a renewal starts. It never counts for more than its own value,
-  or after its end, for more than its last value. A customer's revenue is the sum of their contracts,
-  less what an overlap would count twice.
+  or after its end, for more than its last value.
 - It's only ever renewed by one of the customer's contracts that starts later, ends later, and is
   within the grace period.
-- If only one contract could renew it, and that one could renew no other, they're paired. So is a
-  named renewal that's within the grace period, if no other names the same contract. Nothing else then
-  renews that contract.
-- Of two that are paired in those ways, the smaller counts in a gap. Of two with no rival, the larger
-  counts in an overlap.
+- If only one contract could renew it, and that one could renew no other, the two have no rival, and
+  are paired. In an overlap, the larger counts.
+- If just one contract names it in `replaces`, and starts within the grace period, those two are paired,
+  and nothing else renews it.
+- In a gap between two that are paired in either way, the smaller counts: the old one's value on its
+  last day, or the new one's on its first.
+- A customer's revenue is the sum of what their contracts count for. Something is taken off that sum
+  only while a contract overlaps its renewal.
 
 **Proved of the months**
 
@@ -174,9 +177,10 @@ to add up are refused as the file is read, which is only tested.
 - Each of the five columns is the sum of the customers' changes of that kind, and the count of
   customers is of those who pay something.
 - A customer is new in the first month that they pay, and in no other.
-- A customer has left if a month ends outside their contracts, and not between two that are within
-  the grace period. One who has paid is lost in the first such month, and never otherwise. They bring
-  in nothing while they're gone.
+- A customer has left if they have no contract on a month's last day, unless that day is in a gap between
+  two contracts that's no longer than the grace period. They bring in nothing while they're gone.
+- A customer who has paid is lost in the month that they leave, and at no other time. They can't be lost
+  again until they've paid again.
 - A customer is returning when they first pay after being lost, and at no other time.
 - A starting group's revenue is that of the customers who first paid in its month, and the groups add
   up to the closing revenue.
@@ -199,8 +203,9 @@ to add up are refused as the file is read, which is only tested.
 
 **Proved of rounding**
 
-- A rounded row of movements or of rates adds up, and its opening or base and its closing are the
-  nearest, with a half going away from zero. So is any amount that's rounded by itself.
+- A rounded row of movements or of rates still adds up.
+- Opening, closing, base and a starting group's revenue go to the nearest, with a half going away from
+  zero.
 - No rounded amount is as much as one unit, or one thousand, from the exact amount. A movement of
   nothing stays 0, and none changes from a gain to a loss, or back.
 - If a row's nearest amounts add up, they're the ones that it gets.
@@ -209,8 +214,8 @@ to add up are refused as the file is read, which is only tested.
 
 - A row that's read as a fee adds nothing to what the report is worked out from.
 - A row of any kind is refused if its `end` is read as a day before its `start`.
-- A row that's refused is never skipped. The command then exits with 1, and the report is only
-  written once the whole file has been accepted.
+- If a row is refused, the command exits with 1 and prints no report. That every row is looked at, and
+  that good rows are accepted, is only tested.
 - A contract replaces the one that it names, or if that one never began, whatever that one was to
   replace. If none began, it replaces nothing.
 - A contract's term ends before the start of any that replaces it and does begin. `replaces` cuts no
@@ -223,21 +228,23 @@ to add up are refused as the file is read, which is only tested.
   the first quarter or year goes, and which month's rates go with each row. A group's count of
   customers, the groups' percentages and the printing. For these, generated files with every kind of row
   are compared with a simple model, in the report and in all four CSV tables.
-- Which movements are rounded the other way, which cells `--round` covers and how they're written, and
-  that it changes no percentage and no count. These are compared with the model too.
+- That the tables show the rounded amounts that the proofs are about, which movements are rounded the
+  other way, and that `--round` changes no percentage and no count. These are compared with the model too.
 - That the whole report is the same whether a contract names one that never began or the one that it
   was to replace, and that only one of a run of replacements counts on any day.
 - Which contract renews which when there are rivals, and what they then count for. The model follows
   the same rules for that as the code, so it would catch a slip, but not a bad rule. Apart from the
   model, generated files check that a renewal stands in for no more than it's worth, that the larger
   side of a merge or a split counts, and that subscriptions with named renewals don't affect each other.
-- That a longer run of renewals at the same value moves nothing.
+- That a longer run of renewals at the same value moves nothing, if each uses `replaces` or each contract
+  lasts over three grace periods. Otherwise it can move: monthly contracts that are each renewed 12 days
+  early, without `replaces`, can count twice.
 - Which other rows are refused, and that the error names the right line. Each kind of bad row is put
   at random places in generated files.
 - That the provisional mark is printed on the right months, and that a new contract with no rival
   changes no other month.
 
-That a contract names at most one that it replaces, and comes after it, is checked on every run.
+Every run checks that a contract replaces at most one other, and starts after it.
 
 A file of 1.3 million rows, for 250,000 customers over ten years, takes about 4 seconds for a CSV table or
 6 for the report, and 1.2 GB.
