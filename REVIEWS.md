@@ -80,3 +80,73 @@ warning. Amounts are monthly, and the year is 2026 unless one is given.
 11. A customer who is paused over a year end, and then leaves, is in no year's churn under `--by year`.
 12. With `--round thousands`, a fall from 1,500.00 to 1,499.99 shows as a reduction of 1. A new 400 beside
     an opening 400 shows as 1 under `New`, and as 0 in that month's starting group.
+
+## 2027-01-07, a second review, of 7bf67e1
+
+Two more bugs, both small and on uncommon input. The code is the same as in the review above, so that
+one's bugs and questions are still open.
+
+### Tried, with nothing found
+- 60,000 drawn customers against expected amounts that need no pairing: runs of contracts from one day to
+  six months long, at changing prices, named or guessed, and two named runs side by side. Another 20,000
+  with unrelated contracts stayed within what was billed on nearby days. Shuffling the rows changed nothing.
+- 56,760 notices against the calendar, for six billing periods, with starts at month ends and on a leap day.
+- Other ways to write prices, seats, dates, discounts and periods. Lone CRs, columns that differ only in
+  case, and line numbers after blank lines and notes of several lines.
+- Options before the file, `/dev/stdin`, a folder, closed input and output, and another zone and locale.
+- One customer with 200,000 scattered contracts, ten years of weekly contracts or of daily changes and
+  discounts, and very long names. The slowest took 15 s, with `--grace 9999`.
+
+### Bug 1: a free first week in one part of a split raises revenue, as the old contract counts twice
+Run this with `--to 2026-06 --csv customers`:
+
+    kind,customer,contract,start,end,period,price,discount,replaces
+    subscription,A,A1,2025-01-01,,monthly,100,,
+    subscription,A,A2,2026-03-15,,monthly,60,,A1
+    subscription,A,A3,2026-04-10,,monthly,100,,A1
+    discount,,A2,2026-03-15,2026-03-21,,,100%,
+
+**Right answer:** March stays at 100.00, and April expands to 160.00, as they do without the discount row.
+The discount is over by 31 March, when only A2 is billed, at 60.00. Rule 8 in NOTES.md says that no value
+counts twice, and its rule for splits says that the share of a part that has started never counts in the gap.
+
+**What it did:** March expands to 160.00, with exit code 0 and no warning, and the first quarter's net
+retention is 160.0% in place of 100.0%. All of A1 counts on 31 March, beside A2, which has replaced it.
+A pause on those days does the same. NOTES.md does say that contracts are paired by the new one's value on
+its first day, but not that rule 8 then gives way.
+
+It happens without a split too, if the renewal isn't named. A contract of 100 ends on 14 March, and is
+renewed the next day with a free first week. An add-on of 40 from 10 April then shows in March.
+
+### Bug 2: an unclosed quote is blamed on a later row that's correct
+    kind,customer,contract,start,period,price,note
+    subscription,Acme,A1,2026-01-01,monthly,100,"rush order
+    subscription,Birch,B1,2026-01-01,monthly,100,
+    subscription,"Cedar, Inc",C1,2026-01-01,monthly,100,
+
+**Right answer:** an error that names line 2, as it does if the file has no other quote. Rule 6 says that
+a row that can't be read gives an error that names its line. Closing that quote is all that the file needs.
+
+**What it did:** `line 4: there's text after a cell's closing quote`, with exit code 1 and no report. With
+5,000 rows between the two, it names line 5003, and gives no hint of line 2.
+
+### For the owner to decide
+Each was seen with exit code 0 and no warning. The year is 2026, and amounts are monthly unless it says so.
+
+1. **Two stray quotes drop every row between them.** One note is `"rush` and a later one is `screen 27"`,
+   or two notes are each a ditto mark. The rows after the first, through the second, become part of one
+   note, and their revenue is missing. That's valid CSV. Should a note that holds whole rows be refused?
+2. **`replaces` doesn't settle a renewal that's later than the grace period.** Both of its contracts are
+   then guessed to pair with others. A1 ends on 15 January, and A2 names it from 15 June. B1 ends on
+   10 July, and B2 names it from 1 September. Each is 100. June shows 100, though A2 and B1 are both billed,
+   and neither June's expansion nor July's reduction appears. README.md's test that "subscriptions with
+   named renewals don't affect each other" draws only renewals that are in time.
+3. **Short contracts can count though none spans a month end,** where NOTES.md says that they aren't seen.
+   A customer who buys the 5th to the 11th of each month, at 100 a week, pays 100 a month and is shown at
+   433.33. A single such week is shown as nothing.
+4. **Customers whose codes differ only in case are merged,** and some systems issue such codes. If
+   `001A06Vm9r` leaves on 20 March and `001A06Vm9R` joins on 10 April, each at 100, nobody is lost or new.
+   `Weiß` and `Weiss` are one customer too.
+5. **A `period` that's written in days is read as months.** A price of 100 with a period of `30` is 3.33.
+6. **`--csv customers` and `--csv retention` have no provisional mark,** so a customer who can still renew
+   in time is listed as `lost` like any other.
