@@ -946,3 +946,63 @@ test "the rounded report's tables match the model" (
     expect rows.map(row => row.words().list().join(" ")) == expected
   })
 }
+
+test "canceling last year's contract is refused, and the error names this year's" with scenarios {
+  rows = """
+    subscription,Acme,A1,2025-01-01,2025-12-31,monthly,100,,,
+    subscription,Acme,A2,2026-01-01,,monthly,100,,,A1
+    cancel,,A1,2026-03-10,2026-03-31,,,,,
+    """
+  with_tool(() => {
+    expect run_on(rows) == failure(1, `line 4: contract "A1" has been replaced by "A2" by then`)
+  })
+}
+
+test "notice after a contract's signed end is refused, even by a day" with scenarios {
+  rows = """
+    subscription,Acme,A1,2025-01-01,2025-12-31,monthly,100,,,
+    cancel,,A1,2026-01-01,,,,,,
+    subscription,Acme,A2,2026-01-01,,monthly,100,,,
+    """
+  with_tool(() => {
+    expect run_on(rows) == failure(1, `line 3: contract "A1" has ended by then`)
+  })
+}
+
+test "a cancellation is too late from the first day of a renewal that was signed again"
+    with scenarios {
+  with_tool(() => {
+    expect run_on("{signed_again}\ncancel,,A1,,2026-02-01,,,,,")
+      == failure(1, `line 6: contract "A1" has been replaced by "A3" by then`)
+  })
+}
+
+test "a cancellation in time is accepted, and so is a change of a replaced contract"
+    with scenarios {
+  rows = """
+    subscription,Acme,A1,2026-01-01,2026-03-31,monthly,100,,,
+    cancel,,A1,2026-03-31,,,,,,
+    subscription,Birch,B1,2026-01-01,2026-12-31,monthly,200,,,
+    cancel,,B1,2026-02-28,2026-12-31,,,,,
+    subscription,Birch,B2,2026-03-01,,monthly,150,,,B1
+    change,,B1,2026-05-01,,,300,,,
+    subscription,Cedar,C1,2026-01-01,2026-02-20,monthly,50,,,
+    cancel,,C1,,2026-03-31,,,,,
+    subscription,Dune,D1,2026-01-01,,monthly,70,,,
+    subscription,Dune,D2,2026-03-01,,monthly,90,,,D1
+    cancel,,D2,2026-02-10,,,,,,
+    cancel,,D1,2026-04-10,,,,,,
+    """
+  with_tool(() => {
+    expect run_on(rows) == customer_table([
+      "Acme,2026-01,new,0.00,100.00,100.00",
+      `"Acme","2026-04","lost","100.00","-100.00","0.00"`,
+      "Birch,2026-01,new,0.00,200.00,200.00",
+      `"Birch","2026-03","reduced","200.00","-50.00","150.00"`,
+      "Cedar,2026-01,new,0.00,50.00,50.00",
+      `"Cedar","2026-02","lost","50.00","-50.00","0.00"`,
+      "Dune,2026-01,new,0.00,70.00,70.00",
+      `"Dune","2026-05","lost","70.00","-70.00","0.00"`,
+    ])
+  })
+}
