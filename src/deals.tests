@@ -54,6 +54,31 @@ pub data Deal {
   replaces: Int? = none,
 }
 
+pub fn Deal.began(self) -> Bool {
+  not @events.any(((day, event)) => event is :cancel | :notice and day < @start)
+}
+
+// Cancels the contract before its first day.
+pub fn Deal.called_off(self) -> Deal {
+  Deal { ..self, events: @events + [(@start - 1, Event.cancel)] }
+}
+
+// Goes back through any contracts that never began.
+pub fn Deal.replaced(self, all: [Deal]) -> Int? {
+  named = try all.first_where(other => other.id == @replaces)
+  if named.began() { named.id } else { named.replaced(all) }
+}
+
+// Returns the contracts that replace this one, and have started by the day.
+pub fn Deal.replacements_by(self, day: Int, all: [Deal]) -> List<Deal> {
+  all.filter(other => other.start <= day and other.began() and other.replaced(all) == @id)
+}
+
+// The day is a cancellation's `start` if it has notice, and otherwise its `end`.
+pub fn Deal.is_too_late_to_cancel(self, day: Int, has_notice: Bool, all: [Deal]) -> Bool {
+  (has_notice and @end is some(last) and day > last) or not @replacements_by(day, all).is_empty()
+}
+
 // Moves each event to a day on which a file may have it.
 pub fn Sketch.deal(self, id: Int, customer: Customer, start: Int) -> Deal {
   days: Int? = match @length {
@@ -175,10 +200,15 @@ pub fn Line.written(self) -> Text {
 
 pub fn file(lines: [Line]) -> Text { "{header}\n{lines.map(line => line.written()).join("\n")}" }
 
+// Leaves out the cancellations that are too late, which no file may have.
 pub fn file_lines(deals: [Deal]) -> List<Line> {
-  deals.flat_map(
-    deal => [deal.line()] + deal.events.map(((day, event)) => event.line(deal.id, day))
-  )
+  deals.flat_map(deal => {
+    allowed = deal.events.filter(((day, event)) => {
+      not (event is :cancel | :notice and deal.is_too_late_to_cancel(day, event is :notice, deals))
+    })
+
+    [deal.line()] + allowed.map(((day, event)) => event.line(deal.id, day))
+  })
 }
 
 pub fn Deal.line(self) -> Line {

@@ -1,7 +1,8 @@
 // Puts one bad row in a drawn file, to check that it's refused and that its line is named.
 import random
 import ./book
-import ./deals { Company, Line, Offset, date, file_lines, header }
+import ./deals { Company, Line, Offset, Position, date, file, file_lines, header }
+import ./rows { Problem }
 import ./samples { day }
 
 // This is README.md's table of the kinds of row, with a good row of each. They're about contract X.
@@ -67,6 +68,8 @@ fn misfitting_rows() -> List<Text> {
     "pause,,X,2025-12-01,2025-12-31,,,,,,",
     "pause,,X,2027-01-01,,,,,,,",
     "cancel,,X,,,,,,,,",
+    "cancel,,X,2027-01-01,,,,,,,",
+    "cancel,,X,2027-01-01,2027-01-31,,,,,,",
     Kind.subscription.row_with(:customer, "ann"),
     Kind.subscription.row_with(:start, "2026-01-01"),
     Kind.subscription.row_with(:replaces, "x"),
@@ -140,6 +143,47 @@ test "a row of any kind that ends before it starts is refused" (
 
     if kind.may_have.words().has("end") {
       expect place.refused_line(ending.replace("END", "{date(start)}")) is none
+    }
+  }
+}
+
+fn problem_in(text: Str) -> Problem? {
+  _ = book.read_accounts(text, 30) catch problem { return problem }
+  none
+}
+
+// Each contract is canceled in all three ways, around its end and around every contract's start.
+test "a cancellation is refused just when it's too late, and the error names the replacement" (
+  company: Company,
+  called_off: [Position; 2],
+  days: Offset,
+  seed: u64,
+) {
+  var rng = random.new(seed)
+  all = company.deals().map(deal => if called_off.has(deal.id) { deal.called_off() } else { deal })
+  var lines = file_lines(all)
+  rng.shuffle(edit lines)
+  at = rng.below(lines.size + 1)
+  for deal in all {
+    edges = [(deal.end else deal.start) + 1] + all[deal.id..].map(other => other.start)
+    for day in edges.flat_map(edge => [edge - 1, edge]) + [edges[0] + days] {
+      (written, later) = ("{date(day)}", "{date(day + days)}")
+      for (start, end) in [(written[..], ""), ("", written[..]), (written[..], later[..])] {
+        row = Line { kind: "cancel", contract: "{deal.id}", start, end }
+        found = problem_in(file(lines[..at] + [row] + lines[at..]))
+        if not deal.is_too_late_to_cancel(day, start != "", all) {
+          expect found is none
+          continue
+        }
+
+        expect found?.line == at + 2
+        named = all
+          .filter(other => other.id != deal.id)
+          .filter(other => (found?.message else "").contains("\"{other.id}\""))
+        first_start = deal.replacements_by(day, all).map(other => other.start).min()
+        expect named.all(other => deal.replacements_by(day, all).has(other))
+        expect named.first()?.start == first_start
+      }
     }
   }
 }

@@ -43,14 +43,6 @@ fn served(all: [Deal]) -> List<Served> {
   })
 }
 
-fn Deal.began(self) -> Bool { @last_paid_day() >= @start }
-
-// Goes back through any contracts that never began.
-fn Deal.replaced(self, all: [Deal]) -> Int? {
-  named = try all.first_where(other => other.id == @replaces)
-  if named.began() { named.id } else { named.replaced(all) }
-}
-
 fn Deal.last_paid_day(self) -> Int {
   var last = @end else no_end
   for (day, event) in @events {
@@ -541,11 +533,6 @@ test "subscriptions with named renewals count for the same together as apart" (
   for day in 19_700..19_930 {
     expect together.revenue_on(day) == apart.sum(account => account.revenue_on(day))
   }
-}
-
-// Cancels the contract before its first day.
-fn Deal.called_off(self) -> Deal {
-  Deal { ..self, events: @events + [(@start - 1, Event.cancel)] }
 }
 
 test "naming a contract that never began is the same as naming what it was to replace" (
