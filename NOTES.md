@@ -25,6 +25,7 @@
     amount.
 15. `--round` changes no percentage and no count of customers, and without it every amount has its
     cents.
+16. A file that cancels a contract once its replacement has started never gives a report.
 
 ## Other rules
 ### Losses and months
@@ -89,7 +90,11 @@ customer's contracts end or start close together. These are the known limits of 
   month begins on its last day.
 - Of several cancellations the earliest counts, and none makes a contract longer. A contract that's
   canceled before it starts is left out, though its `replaces` is checked like any other.
-- A cancellation with a blank `start` may end on any day, so a wrong year there isn't caught.
+- A cancellation with too early a year isn't caught, unless its `end` is then before its `start`. Nor is
+  too late a year, unless that makes it one of those that README.md says are too late.
+- If several contracts replace one that's canceled too late, the error names the first to start.
+- Nothing replaces a contract that never began, as rule 7 needs, so only its signed end can make a
+  second cancellation of it too late.
 - A pause doesn't move a contract's end or its billing dates.
 - Only month ends are looked at, so a contract or a pause that spans none isn't seen.
 - A contract isn't renewed over the head of a renewal that's been paired on both sides, so a cheaper

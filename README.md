@@ -77,6 +77,9 @@ Any row may have a `customer` and a `note`.
   others with `end` on the day before the new one starts.
 - A row whose `end` is before its `start` is refused, and that includes a `cancel`. To backdate a
   cancellation, leave `start` blank.
+- A `cancel` is too late, and is refused, if its `start` is after its contract's signed end, or if its
+  date is on or after the first day of a contract that replaces its own. Its date is `start`, or `end`
+  if that's blank. If a replacement had started by then, the error names it, as the one to cancel.
 
 ## How it counts
 - A month's revenue is what the contracts are worth on its last day: price times seats, less
@@ -220,6 +223,8 @@ add up is refused, which is only tested too.
   replace. If none began, it replaces nothing.
 - A contract's term ends before the start of any that replaces it and does begin. `replaces` cuts no
   term shorter than that takes.
+- The check of cancellations refuses just those that are too late, and no file gives a report without
+  passing it. Reading their dates, and which replacement the error names, are only tested.
 
 **Only tested**
 

@@ -23,8 +23,18 @@ pub type Event =
   | change(day: Day, price: Price?, seats: Seats?)
   | discount(Discount)
   | pause(Span)
-  | cancel(last_day: Day)
+  | cancel(notice: Day?, last_day: Day)
   | notice(Day)  // a cancellation that takes effect when the billing period ends
+
+// Returns a cancellation's `start`, if it has one.
+pub fn Event.notice_day(self) -> Day? {
+  if self is :notice(day) | :cancel(some(day), _) { day } else { none }
+}
+
+// Returns a cancellation's `start`, or its `end` if that's blank.
+pub fn Event.cancellation_date(self) -> Day? {
+  if self is :cancel(none, last_day) { last_day } else { @notice_day() }
+}
 
 // There's no place here for one-time fees, so nothing that's worked out later can count one.
 pub data Rows { subscriptions: List<Subscription> = [], amendments: List<Amendment> = [] }
@@ -177,9 +187,9 @@ fn read_discount(text: Str) -> DiscountSize? {
 }
 
 fn Row.cancellation(self) -> Event {
-  if @has(:start) and @has(:end) { return :cancel(@span().last) }
+  if @has(:start) and @has(:end) { return :cancel(@day(:start), @span().last) }
   if @has(:start) { return :notice(@day(:start)) }
-  if @has(:end) { return :cancel(@day(:end)) }
+  if @has(:end) { return :cancel(none, @day(:end)) }
   fail @problem("a cancellation needs a start or an end")
 }
 
