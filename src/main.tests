@@ -1006,3 +1006,47 @@ test "a cancellation in time is accepted, and so is a change of a replaced contr
     ])
   })
 }
+
+fn run_with_notes(rows: Str) -> CommandResult {
+  header = "kind,customer,contract,start,end,period,price,note"
+  run_command("- --to 2026-06 --today 2026-09-01 --csv customers", input: "{header}\n{rows}")
+}
+
+const swallows_rows = "a quote opens here, and its cell seems to hold other rows"
+
+test "two stray quotes are refused, and don't drop the rows between them" with scenarios {
+  rows = """
+    subscription,Acme,A1,2026-01-01,,monthly,100,"rush
+    subscription,Birch,B1,2026-01-01,,monthly,100,
+    subscription,Cedar,C1,2026-01-01,,monthly,100,screen 27"
+    """
+  with_tool(() => {
+    expect run_with_notes(rows) == failure(1, "line 2: {swallows_rows}")
+  })
+}
+
+test "an unclosed quote isn't blamed on a later row that has a quoted cell" with scenarios {
+  rows = """
+    subscription,Acme,A1,2026-01-01,,monthly,100,"rush order
+    subscription,Birch,B1,2026-01-01,,monthly,100,
+    subscription,"Cedar, Inc",C1,2026-01-01,,monthly,100,
+    """
+  with_tool(() => {
+    expect run_with_notes(rows)
+      == failure(1, "line 2: a quote isn't closed, or there's text after its closing quote")
+  })
+}
+
+test "a note of several lines may have a kind of row, or many commas" with scenarios {
+  rows = """
+    subscription,Acme,A1,2026-01-01,,monthly,50,"Asked for:
+    discount"
+    subscription,Birch,B1,2026-02-01,,monthly,100,"Offices in Izmir, Ankara, Bursa, Adana,
+    Konya, Mersin, Samsun, Van, and one more subscription to come"
+    """
+  with_tool(() => {
+    expect run_with_notes(rows) == customer_table([
+      "Acme,2026-01,new,0.00,50.00,50.00", "Birch,2026-02,new,0.00,100.00,100.00",
+    ])
+  })
+}
