@@ -147,7 +147,7 @@ test "a row of any kind that ends before it starts is refused" (
   }
 }
 
-fn problem_in(text: Str) -> Problem? {
+pub fn problem_in(text: Str) -> Problem? {
   _ = book.read_accounts(text, 30) catch problem { return problem }
   none
 }

@@ -1,0 +1,96 @@
+// Puts stray quotes and notes of several lines in drawn files.
+import random
+import ./deals { Company, Line, file_lines, header }
+import ./mistakes { place_in, problem_in }
+
+// The next quote in the file may be in any of these cells.
+table Later | note: Str        | customer: Str {
+  nothing   | ""               | ""
+  inches    | `screen 27"`     | ""
+  ditto     | `"`              | ""
+  empty     | `""`             | ""
+  long_note | "\"two\nlines\"" | ""
+  bare_name | ""               | `Pipes 27"`
+  quoted    | ""               | `"Cedar; Inc"`
+}
+
+// Puts a row's cells in this order. A semicolon stands for a comma inside a cell.
+fn reordered(row: Str, order: [Int]) -> Text {
+  cells = row.split(',').list()
+  order.map(at => cells[at]).join(",").replace(";", ",")
+}
+
+test "a stray quote is refused on the line where it opens, whatever follows it" (
+  company: Company,
+  has_long_name: Bool,
+  seed: u64,
+) {
+  var rng = random.new(seed), lines = file_lines(company.deals())
+  for edit line in lines {
+    if rng.below(2) == 0 { line.kind = " {line.kind.upper_ascii()}\u{a0}" }
+  }
+
+  first = rng.below(lines.size - 1)
+  second = first + 1 + rng.below(lines.size - first - 1)
+  later = each(Later.all)
+  lines[first].note = each(`"@rush`, `"@say ""when"" again`)
+  if has_long_name { lines[first].customer = "\"Acme\nInc\"" }
+  lines[second] = Line { ..lines[second], note: later.note, customer: later.customer }
+
+  var order = List.filled_by(header.count(",") + 1, at => at)
+  rng.shuffle(edit order)
+  rows = [reordered(header, order)] + lines.map(line => reordered(line.written(), order))
+  text = rows.join(each("\n", "\r\n"))
+  expect problem_in(text)?.line == text.cut('@').0.count("\n") + 1
+}
+
+table Word     | text: Str       | is_kind: Bool {
+  blank        | ""              | false
+  sentence     | "one more fee"  | false
+  plural       | "subscriptions" | false
+  quoted       | `""pause""`     | false
+  subscription | "subscription"  | true
+  change       | "change"        | true
+  discount     | " Discount "    | true
+  pause        | "PAUSE"         | true
+  cancel       | "cancel"        | true
+  fee          | "\tfee"         | true
+}
+
+type Commas = Int where 8 <= it <= 11
+type Breaks = Int where 0 <= it <= 2
+
+test "a cell is refused just when it has several lines, a row's commas and a kind of row" (
+  company: Company,
+  commas: Commas,
+  breaks: Breaks,
+  seed: u64,
+) {
+  place = place_in(company, seed)
+  var rng = random.new(seed)
+  var separators = List.filled_by(commas + breaks, at => if at < commas {
+    ","
+  } else {
+    ["\n", "\r\n", "\r"][rng.below(3)]
+  })
+
+  rng.shuffle(edit separators)
+  at = rng.below(separators.size + 1)
+  for word in Word.all {
+    note = "{separators[..at].join("x")}{word.text}{separators[at..].join("x")}"
+    row = Line { kind: "fee", start: "2026-03-01", price: "5", note: "\"{note}\"" }
+    is_refused = breaks > 0 and commas >= header.count(",") and word.is_kind
+    expect problem_in(place.before + row.written() + place.after)?.line
+      == if is_refused { some(place.line()) } else { none }
+  }
+}
+
+test "the first of two mistakes is the one that's named" {
+  (bad, stray) = ("fee,,never,5", "fee,\"a,2026-03-01,5\nfee,b\",2026-03-01,5")
+  expect problem_in("kind,note,start,price\n{bad}\n{stray}")?.line == 2
+  expect problem_in("kind,note,start,price\n{stray}\n{bad}")?.line == 2
+}
+
+test "a stray quote in the header is blamed on the header" {
+  expect problem_in("{each("", "\u{feff}")}\"kind,note\nfee,\"a\"")?.line == 1
+}
