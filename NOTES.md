@@ -26,6 +26,7 @@
 15. `--round` changes no percentage and no count of customers, and without it every amount has its
     cents.
 16. A file that cancels a contract once its replacement has started never gives a report.
+17. Two stray quotes in notes never silently drop the rows between them.
 
 ## Other rules
 ### Losses and months
@@ -80,6 +81,8 @@ customer's contracts end or start close together. These are the known limits of 
 ### Details
 - Customers' names match whatever their case. Contracts' ids have to match exactly.
 - An unknown column is refused, and so is a cell that its kind of row has no use for.
+- In a cell of several lines, a kind of row counts whatever its case and the spaces around it, and at
+  either end of the cell too. A lone CR counts as a line break there.
 - An amount may be written with an exponent, as in `1e3`, if it comes to whole cents.
 - A fee's `contract` and `customer` aren't checked against the subscriptions.
 - A change, discount or pause that lies wholly outside its contract's signed term is refused. So are

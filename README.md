@@ -75,6 +75,10 @@ Any row may have a `customer` and a `note`.
   is replaced.
 - `replaces` names just one contract. To write a merge, name one of the old contracts, and cancel the
   others with `end` on the day before the new one starts.
+- A quoted cell may have several lines. It's refused if it also has at least as many commas as the
+  header, and a kind of row, such as `subscription`, alone between its commas or line breaks, since two
+  stray quotes have then most likely swallowed the rows between them. That error, and any in closing a
+  quoted cell, names the line where the quote opens.
 - A row whose `end` is before its `start` is refused, and that includes a `cancel`. To backdate a
   cancellation, leave `start` blank.
 - A `cancel` is too late, and is refused, if its `start` is after its contract's signed end, or if its
@@ -245,7 +249,7 @@ add up is refused, which is only tested too.
   lasts over three grace periods. Otherwise it can move: monthly contracts that are each renewed 12 days
   early, without `replaces`, can count twice.
 - Which other rows are refused, and that the error names the right line. Each kind of bad row is put
-  at random places in generated files.
+  at random places in generated files, and so are stray quotes and notes of several lines.
 - That the provisional mark is printed on the right months, and that a new contract with no rival
   changes no other month.
 

@@ -4,6 +4,7 @@ import time
 import unicode
 import ./calendar { Day, Span, forever }
 import ./contracts { Contract, Discount, DiscountSize, Percent, PercentOff, Period, Price, Seats }
+import ./quotes
 
 // A mistake in the file.
 pub data Problem { line: Int, message: Text }
@@ -40,6 +41,8 @@ pub fn Event.cancellation_date(self) -> Day? {
 pub data Rows { subscriptions: List<Subscription> = [], amendments: List<Amendment> = [] }
 
 type Kind = subscription | change | discount | pause | cancel | fee
+
+fn Kind.read(cell: Str) -> Kind? { Kind.from_name(unicode.trim(cell).lower_ascii()) }
 
 type Column =
   | kind
@@ -83,6 +86,45 @@ pub fn decode(input: [u8]) -> Str {
 }
 
 pub fn read_all(text: Str) -> Rows {
+  claim if succeeds { read_rows never failed and first_stray_quote returned none }
+
+  (row_line, stray) = first_stray_quote(text) else return read_rows(text)
+
+  // A mistake in an earlier row still comes first. From that row on, the quote is to blame.
+  _ = read_rows(text) catch problem {
+    if problem.line < row_line { fail problem }
+  }
+
+  fail stray
+}
+
+// Looks for a quote that has run on into later rows, and returns its row's first line too.
+fn first_stray_quote(text: Str) -> (Int, Problem)? {
+  header = csv.named_reader(text, ',').names catch _ { none }
+  for cell in quotes.long_cells(text) {
+    message: Str = if not cell.is_closed {
+      "a quote isn't closed, or there's text after its closing quote"
+    } else if header is some(names) and holds_rows(cell.text, names.size) {
+      "a quote opens here, and its cell seems to hold other rows"
+    } else {
+      continue
+    }
+
+    return (cell.row_line, Problem { line: cell.line, message })
+  }
+
+  none
+}
+
+const cell_end = ascii_set(",\r\n")
+
+// From one row's note to a later one's there are at least a row's commas, and some row's kind.
+fn holds_rows(cell: Str, column_count: Int) -> Bool {
+  cell.count(",") >= column_count - 1
+    and cell.split_in(cell_end).any(part => Kind.read(part) is not none)
+}
+
+fn read_rows(text: Str) -> Rows {
   // A row that can't be read is never skipped.
   claim if succeeds {
     csv.Reader.next never failed and Row.kind never failed and Rows.add never failed
@@ -138,7 +180,7 @@ type Row { reader: read csv.Reader }
 
 fn Row.kind(self) -> Kind {
   kinds = Kind.all.map(kind => kind.name).join(", ")
-  kind = Kind.from_name(@required(:kind).lower_ascii()) else fail @misfit(:kind, "one of {kinds}")
+  kind = Kind.read(@required(:kind)) else fail @misfit(:kind, "one of {kinds}")
   for column in Column.all {
     if @has(column) and not has_use_for(kind, column) {
       fail @problem("{column.name} has to be blank in a {kind.name} row")
