@@ -1,8 +1,8 @@
 // Puts the file's rows together as customers' accounts, and checks that they agree.
 import unicode
 import ./accounts { Account }
-import ./calendar { Day, Span }
-import ./contracts { Contract, Money }
+import ./calendar { Day, Span, has_month_end }
+import ./contracts { Contract, Discount, Money }
 import ./renewals { Grace, Link }
 import ./rows { Amendment, Problem, Subscription }
 
@@ -52,6 +52,11 @@ fn index_by_id(subscriptions: [Subscription]) -> Map<Text, Draft> {
 }
 
 fn Draft.amend(edit self, amendment: Amendment) {
+  // A discount or a pause that covers no month's last day changes nothing.
+  claim if amendment.event is :discount(Discount { span, .. }) | :pause(span) {
+    has_month_end(span) or identical(self, old self)
+  }
+
   if amendment.customer is some(named) and not is_same_customer(named, @subscription.customer) {
     fail refuse(amendment, "belongs to \"{@subscription.customer}\"")
   }

@@ -10,3 +10,7 @@ pub const forever: Day = 2_932_896
 pub data Span { first: Day, last: Day } where first <= last
 
 pub fn Span.has(self, day: Day) -> Bool { @first <= day <= @last }
+
+pub spec fn has_month_end(span: Span) -> Bool {
+  any month: time.YearMonth { span.first <= month.last_day().day_number() <= span.last }
+}

@@ -68,6 +68,12 @@ fn Deal.bill_day(self, count: Int) -> Int {
   min(month.first_day().day_number() + first.day - 1, month.last_day().day_number())
 }
 
+// A discount or a pause only counts if one of its days is followed by the first of a month.
+fn is_in_force(from: Int, days: Int?, day: Int) -> Bool {
+  last = from + (days else return true)
+  day <= last and date(from).year_month() != date(last + 1).year_month()
+}
+
 // Plays the contract's events up to the day.
 fn Served.worth(self, day: Int) -> Int {
   if day < @start or day > @last { return 0 }
@@ -77,8 +83,8 @@ fn Served.worth(self, day: Int) -> Int {
     if from > day { break }
     price = event.new_price() else price
     seats = event.new_seats() else seats
-    if event is :pause(days) and day <= from + (days else no_end) { return 0 }
-    if event is :discount(off, days) and day <= from + (days else no_end) { discounts.push(off) }
+    if event is :pause(days) and is_in_force(from, days, day) { return 0 }
+    if event is :discount(off, days) and is_in_force(from, days, day) { discounts.push(off) }
   }
 
   // The bill is in ten-thousandths of a cent.
@@ -418,6 +424,37 @@ test "fees and the order of the rows change nothing" (
   var rng = random.new(seed)
   rng.shuffle(edit lines)
   expect output(lines, company, none) == expected
+}
+
+// The rows cover each contract's first and last days, which are the ones that pair it, unless
+// that's a month's last day.
+test "discounts and pauses that cover no month's last day change no figure" (
+  company: Company,
+  extras: [(Off?, Offset, Offset); 7],
+) {
+  all = company.deals()
+  var with_extras = copy all
+  for deal in served(all) {
+    (off, before, after) = extras[deal.deal.id]
+    for day in [deal.start, deal.last] {
+      month = date(day).year_month()
+      first = max(day - before, month.first_day().day_number())
+      last = min(day + after, month.last_day().day_number() - 1)
+      if last < day { continue }
+      event: Event = if off is some(size) {
+        :discount(size, last - first)
+      } else {
+        :pause(last - first)
+      }
+
+      with_extras[deal.deal.id].events.push((first, event))
+    }
+  }
+
+  for sheet in [none, some(sheets.Sheet.customers)] {
+    expect output(file_lines(with_extras), company, sheet)
+      == output(file_lines(all), company, sheet)
+  }
 }
 
 fn account_of(deals: [Deal], grace: GraceDays) -> Account {
