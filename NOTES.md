@@ -11,7 +11,8 @@
    never a report.
 7. Naming a contract that never began gives the same report as naming the one that it was to replace.
 8. A contract and the one that it replaces never both count on one day, which means that no value
-   counts twice.
+   counts twice. A contract's share of a split is its value on its first day, so whatever a `change`
+   adds after that counts beside a later part's share.
 9. A file with a row whose `end` is before its `start` never gives a report.
 10. Every quarter and year adds up from opening to closing, to the cent, and opens with what the one
     before closed with.
@@ -27,6 +28,7 @@
     cents.
 16. A file that cancels a contract once its replacement has started never gives a report.
 17. Two stray quotes in notes never silently drop the rows between them.
+18. A `discount` or `pause` row that covers no month's last day changes no figure.
 
 ## Other rules
 ### Losses and months
@@ -63,8 +65,8 @@
 - `replaces` names one contract. A merge names one of the old contracts and cancels the others, as
   README.md says.
 - If several contracts name one, it ends when the first of them starts. A later one's share still
-  counts in its gap, as rule 4 needs, but never the share of one that has started. So 100 that's split
-  into 60 from 15 March and 40 from 10 April stays 100.
+  counts in its gap, as rule 4 needs, but never the share that one which has started took on its first
+  day. So 100 that's split into 60 from 15 March and 40 from 10 April stays 100.
 
 Dates alone can't always tell a renewal from an add-on, so rule 4 needs `replaces` when several of a
 customer's contracts end or start close together. These are the known limits of the guess:
@@ -99,7 +101,7 @@ customer's contracts end or start close together. These are the known limits of 
 - Nothing replaces a contract that never began, as rule 7 needs, so only its signed end can make a
   second cancellation of it too late.
 - A pause doesn't move a contract's end or its billing dates.
-- Only month ends are looked at, so a contract or a pause that spans none isn't seen.
+- A contract that spans no month end is only seen through a renewal, as README.md says.
 - A contract isn't renewed over the head of a renewal that's been paired on both sides, so a cheaper
   month in one unbroken run of monthly contracts is a real reduction.
 - A gap counts the smaller of the old contract's last day and its renewal's first. An overlap counts

@@ -94,6 +94,18 @@ Any row may have a `customer` and a `note`.
 - A contract renews another of the customer's if it starts later, ends later, and the gap or the
   overlap between them is within the grace period. In a gap the smaller of the two counts, and in an
   overlap the larger, so only a difference in value is a movement.
+- A `discount` or `pause` row whose dates include no month's last day is checked, but changes no figure.
+  It's the row's own dates that decide, even where they run past its contract's.
+- A gap goes by the old contract's value on its last day and the new one's on its first. Any other
+  `discount` or `pause` row, a `change`, and the discount on a subscription's own row all count on those
+  days, so they can move a month that they aren't in force at the end of. If 100 ends on 20 March, and is
+  renewed from 10 April with 25% off until 30 April, March closes at 75. If the first week is made free
+  by a price of 0 and a `change`, March closes at 0.
+- Such a `change` can raise a month too. If 100 is split into 60 from 15 March and 100 from 10 April,
+  and the 60 starts at a price of 0, all of the old 100 waits for the second part, and March closes at
+  160. So write a few free days as a `discount` row.
+- A contract that spans no month end still counts in a gap, if it renews another or is renewed.
+  One week at 100 a week is shown as nothing, but one such week in every month is 433.33 a month.
 - If several could renew a contract, the closest in date goes first, and takes as much of its value
   as it can. That's a guess, and a wrong one adds or hides a reduction and an expansion. Use
   `replaces` to settle it, and for an upgrade in the middle of a term. If one part of a split names
@@ -163,7 +175,8 @@ add up is refused, which is only tested too.
 **Proved of a contract and its renewals**
 
 - On any day, a contract is worth its latest price times its latest seats, less that day's discounts,
-  spread over its period, to the nearest cent. Outside its term and in a pause it's worth nothing.
+  spread over its period, to the nearest cent. Outside its term and in a pause it's worth nothing. Here
+  the discounts and pauses leave out the rows that cover no month's last day.
 - It counts in full until it ends or a renewal starts. It never counts for more than its own value,
   or after its end, for more than its last value.
 - It's only ever renewed by one of the customer's contracts that starts later, ends later, and is
@@ -227,6 +240,8 @@ add up is refused, which is only tested too.
   replace. If none began, it replaces nothing.
 - A contract's term ends before the start of any that replaces it and does begin. `replaces` cuts no
   term shorter than that takes.
+- A `discount` or `pause` row whose dates are read as covering no month's last day leaves its contract
+  just as it was. That it's still checked, and that the other rows do count, is only tested.
 - The check of cancellations refuses just those that are too late, and no file gives a report without
   passing it. Reading their dates, and which replacement the error names, are only tested.
 

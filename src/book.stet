@@ -52,7 +52,9 @@ fn index_by_id(subscriptions: [Subscription]) -> Map<Text, Draft> {
 }
 
 fn Draft.amend(edit self, amendment: Amendment) {
-  // A discount or a pause that covers no month's last day changes nothing.
+  // A discount or a pause that covers no month's last day changes nothing. If it were kept, it
+  // could still move a month, since renewals are paired by their values on their first and last
+  // days.
   claim if amendment.event is :discount(Discount { span, .. }) | :pause(span) {
     has_month_end(span) or identical(self, old self)
   }
@@ -75,11 +77,11 @@ fn Draft.amend(edit self, amendment: Amendment) {
     }
     :discount(discount) => {
       check_in_term(contract, discount.span, amendment)
-      contract.discounts.push(discount)
+      if discount.span.covers_a_month_end() { contract.discounts.push(discount) }
     }
     :pause(span) => {
       check_in_term(contract, span, amendment)
-      contract.pauses.push(span)
+      if span.covers_a_month_end() { contract.pauses.push(span) }
     }
     :cancel(_, last_day) => @end_by(last_day)
     :notice(day) if day < contract.term.first => @end_by(day)

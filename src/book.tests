@@ -114,6 +114,8 @@ test "the larger contract counts in an overlap, even if a value changes during i
   days = ["02-19", "02-28", "03-06"]
   expect revenue(both + ["pause,,A1,2026-03-01,,,,"], days) == "100.00 100.00 100.00"
   expect revenue(both + ["pause,,A2,2026-02-20,2026-02-25,,,"], days) == "100.00 100.00 100.00"
+  expect revenue(both + ["change,,A2,2026-02-20,,,0,", "change,,A2,2026-02-26,,,100,"], days)
+    == "100.00 100.00 100.00"
   expect revenue(both + ["pause,,A2,2026-02-25,2026-03-05,,,"], days) == "100.00 100.00 100.00"
   expect revenue(both + ["change,,A1,2026-02-25,,,120,", "change,,A2,2026-02-25,,,120,"], days)
     == "100.00 120.00 120.00"
@@ -194,6 +196,26 @@ test "a contract is split among all that name it" {
     "subscription,Acme,A3,2026-04-10,,monthly,40,A1",
   ]
   expect revenue(lines, ["02-28", "03-31", "04-30"], linked) == "100.00 100.00 100.00"
+}
+
+// README.md gives this limit.
+test "a part of a split that's raised by a change took over only its first day's value" {
+  lines = [
+    "subscription,Acme,A1,2026-01-01,,monthly,100,",
+    "subscription,Acme,A2,2026-03-15,,monthly,0,A1",
+    "change,,A2,2026-03-22,,,60,",
+    "subscription,Acme,A3,2026-04-10,,monthly,100,A1",
+  ]
+  expect revenue(lines, ["02-28", "03-31", "04-30"], linked) == "100.00 160.00 160.00"
+}
+
+test "a pause that covers a month's last day only after its contract's end lowers a gap" {
+  lines = [
+    "subscription,Acme,A1,2026-01-01,2026-03-20,monthly,100,",
+    "subscription,Acme,A2,2026-04-10,,monthly,100,A1",
+  ]
+  expect revenue(lines + ["pause,,A1,2026-03-18,2026-03-30,,,"], ["03-31"], linked) == "100.00"
+  expect revenue(lines + ["pause,,A1,2026-03-18,2026-03-31,,,"], ["03-31"], linked) == "0.00"
 }
 
 test "naming a renewal doesn't lengthen the grace period" {

@@ -11,6 +11,12 @@ pub data Span { first: Day, last: Day } where first <= last
 
 pub fn Span.has(self, day: Day) -> Bool { @first <= day <= @last }
 
+pub fn Span.covers_a_month_end(self) -> Bool {
+  claim result == has_month_end(self)
+
+  time.Date.from_day_number(@first).year_month().last_day().day_number() <= @last
+}
+
 pub spec fn has_month_end(span: Span) -> Bool {
   any month: time.YearMonth { span.first <= month.last_day().day_number() <= span.last }
 }
