@@ -1105,3 +1105,17 @@ test "any other way to lower a renewal's first day lowers the gap before it" wit
     ])
   })
 }
+
+test "a Turkish name in capitals is the same customer" with scenarios {
+  rows = """
+    subscription,İzmir,A1,2025-04-01,2026-03-31,monthly,50,,,
+    subscription,izmir,A2,2026-04-01,,monthly,50,,,
+    subscription,Yılmaz,B1,2025-04-01,2026-03-31,monthly,100,,,
+    subscription,YILMAZ,B2,2026-04-01,,monthly,100,,,
+    """
+  with_tool(() => {
+    expect run_on(rows) == customer_table([
+      "İzmir,2025-04,new,0.00,50.00,50.00", "Yılmaz,2025-04,new,0.00,100.00,100.00",
+    ])
+  })
+}
