@@ -1,3 +1,4 @@
+import random
 import ./samples { day }
 
 const header = "kind,customer,contract,start,end,period,price,seats\n"
@@ -28,6 +29,49 @@ test "contracts are grouped by customer, whatever the name's case" {
   customers = read_accounts("{header}{lines.join("\n")}", 30)
   expect "{customers.map(account => "{account.name} {account.holdings.size}").join(", ")}"
     == "Acme 1, Zeta 1, Émile 2"
+}
+
+// Each letter is followed by all the ways to write it, with its accent in one character or in two.
+table Letter  | spellings: Str {
+  i           | "i I ı İ I\u{307} i\u{307}"
+  i_acute     | "í Í I\u{301} ı\u{301} İ\u{301}"
+  i_dot_below | "ị Ị ı\u{323} İ\u{323} i\u{307}\u{323}"
+  s           | "s S"
+  s_cedilla   | "ş Ş s\u{327}"
+  z           | "z Z"
+  z_dot       | "ż Ż Z\u{307}"
+}
+
+fn spelled(letters: [Letter], edit rng: random.Rng) -> Text {
+  letters
+    .map(letter => {
+      spellings = letter.spellings.words().list()
+      spellings[rng.below(spellings.size)]
+    })
+    .join("")
+}
+
+test "names are one customer's just when they have the same letters, wherever they're compared" (
+  letters: [Letter; 3],
+  seed: u64,
+) {
+  var rng = random.new(seed), others = letters
+  others[rng.below(others.size)] = each(Letter.all)
+  (name, other) = (spelled(letters, edit rng), spelled(others, edit rng))
+  first = "subscription,{name},A1,2026-01-01,,monthly,10,"
+  second = "subscription,{other},A2,2026-02-01,,monthly,10,"
+  is_same = letters == others
+  expect read_accounts("{linked}{first}\n{second}", 30).size == if is_same { 1 } else { 2 }
+  for row in ["{second}A1", "change,{other},A1,2026-02-01,,,5,"] {
+    expect refusal([first, row], linked)
+      == if is_same { "accepted" } else { "3: contract \"A1\" belongs to \"{name}\"" }
+  }
+}
+
+test "contracts' ids match exactly" {
+  id = each("I1", "ı1", "İ1")
+  expect refusal(["subscription,Acme,i1,2026-01-01,,monthly,10,", "change,,{id},2026-02-01,,,5,"])
+    == "3: contract \"{id}\" has no subscription row"
 }
 
 test "a contract can't be listed twice" {
