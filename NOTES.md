@@ -81,7 +81,9 @@ customer's contracts end or start close together. These are the known limits of 
   the renewal grows.
 
 ### Details
-- Customers' names match whatever their case. Contracts' ids have to match exactly.
+- Customers' names match whatever their case, even if they're codes that differ in nothing else. `I`,
+  `ı`, `İ` and `i` all match, and sort as `i` in `--csv customers`. Other accents tell names apart, and
+  so do the spaces and apostrophes inside them. Contracts' ids have to match exactly.
 - An unknown column is refused, and so is a cell that its kind of row has no use for.
 - In a cell of several lines, a kind of row counts whatever its case and the spaces around it, and at
   either end of the cell too. A lone CR counts as a line break there.

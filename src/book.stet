@@ -338,7 +338,23 @@ fn add_change<T: Plain>(edit changes: Map<Day, T>, day: Day, value: T, amendment
   changes[day] = value
 }
 
-fn is_same_customer(a: Str, b: Str) -> Bool { unicode.name_key(a) == unicode.name_key(b) }
+fn is_same_customer(a: Str, b: Str) -> Bool { customer_key(a) == customer_key(b) }
+
+const dot_above: Char = '\u{307}'
+
+// Turkish pairs I with ı and İ with i, and other languages pair I with i, so all four have to
+// match.
+fn customer_key(name: Str) -> Text {
+  key = unicode.name_key(name)  // This leaves ı as it is, and writes İ as i with a dot above.
+  if not key.chars.any(c => c == 'ı' or c == dot_above) { return key }
+  var plain = "", is_on_i = false
+  for c in unicode.nfd(key.replace("ı", "i")).chars {
+    if unicode.category(c) is not :nonspacing_mark { is_on_i = c == 'i' }
+    if not (is_on_i and c == dot_above) { plain.push_char(c) }
+  }
+
+  unicode.nfc(plain)
+}
 
 // No amount in a report is more than all the contracts together, so after this none can overflow.
 fn check_amounts_fit(subscriptions: [Subscription]) {
@@ -355,7 +371,7 @@ fn check_amounts_fit(subscriptions: [Subscription]) {
 
 // If "Acme" and "ACME" were kept apart, a renewal would look like one customer lost and one new.
 fn group_by_customer(subscriptions: [Subscription], grace: Grace) -> List<Account> {
-  groups = subscriptions.group_by(subscription => unicode.name_key(subscription.customer))
+  groups = subscriptions.group_by(subscription => customer_key(subscription.customer))
   groups.keys().sorted().map(key => open_account(groups[key], grace))
 }
 
