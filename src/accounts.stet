@@ -37,6 +37,10 @@ pub fn Account.new(
   Account { name, holdings, grace, pairs }
 }
 
+pub fn Account.has_started_by(self, day: Day) -> Bool {
+  @holdings.any(holding => holding.contract.term.first <= day)
+}
+
 pub fn Account.revenue_on(self, day: Day) -> Money {
   claim result >= 0
   claim if @doubled_on(day) returns doubled {

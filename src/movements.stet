@@ -58,6 +58,9 @@ pub fn history(account: Account, month_ends: [Day]) -> List<Step> {
 
   claim every i, step in result { step.is_gone == is_away(result, i + 1) }
 
+  // No step is worked out for a month before the customer's own first contract.
+  claim every day in month_ends.last_items(result.size) { account.has_started_by(day) }
+
   var steps = List<Step>(), standing = Standing.prospect, opening: Price = 0
   for at, day in month_ends {
     invariant (standing == :prospect) == every step in steps { step.closing == 0 }
