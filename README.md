@@ -196,6 +196,7 @@ add up is refused, which is only tested too.
   over all customers, and the next month opens with it.
 - Each of the five columns is the sum of the customers' changes of that kind, and the count of
   customers is of those who pay something.
+- A customer is followed through just the months from their own first contract's, and pays nothing before.
 - A customer is new in the first month that they pay, and in no other.
 - A customer has left if they have no contract on a month's last day, unless that day is in a gap between
   two contracts that's no longer than the grace period. They bring in nothing while they're gone.
@@ -271,4 +272,6 @@ add up is refused, which is only tested too.
 Every run checks that a contract replaces at most one other, and starts after it.
 
 A file of 1.3 million rows, for 250,000 customers over ten years, takes about 4 seconds for a CSV table or
-6 for the report, and 1.2 GB.
+6 for the report, and 1.2 GB. Each customer is followed from their own first contract, so a very early
+start costs time only for that customer. It's noticed if they have thousands of contracts: a start in
+the year 226 adds 0.2 seconds beside 1,000 of them, and 45 seconds beside 100,000.

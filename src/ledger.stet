@@ -2,7 +2,7 @@
 import ./accounts { Account }
 import ./calendar { Day }
 import ./contracts { Money }
-import ./movements { Movement, Step }
+import ./movements { History, Movement, Step }
 import ./timeline { Timeline }
 
 // Reductions and losses are negative.
@@ -53,6 +53,8 @@ fn Month.add(edit self, step: Step) {
 }
 
 pub fn tally(accounts: [Account], month_ends: [Day]) -> List<Month> {
+  proved require month_ends.is_sorted()
+
   claim result.size == month_ends.size
   claim every i, month in result {
     month.closing == accounts.sum(account => account.revenue_on(month_ends[i]))
@@ -77,19 +79,19 @@ pub fn tally(accounts: [Account], month_ends: [Day]) -> List<Month> {
 
   var months = List.filled(month_ends.size, Month {})
   for account in accounts {
-    for i, step in movements.history(account, month_ends) { months[i].add(step) }
+    History { first, steps } = movements.history(account, month_ends)
+    for age, step in steps { months[first + age].add(step) }
   }
 
   months
 }
 
 pub spec fn moved(accounts: [Account], month_ends: [Day], month: Int, movement: Movement) -> Money {
-  accounts.sum(
-    account => change_of_kind(movements.history(account, month_ends).get(month), movement)
-  )
+  accounts.sum(account => change_of_kind(movements.history(account, month_ends), month, movement))
 }
 
-spec fn change_of_kind(step: Step?, movement: Movement) -> Money {
+spec fn change_of_kind(history: History, month: Int, movement: Movement) -> Money {
+  step = history.steps.get(month - history.first)
   if step is some(found) and found.movement == movement { found.closing - found.opening } else { 0 }
 }
 

@@ -27,8 +27,29 @@ pub fn Step.change(self) -> Money { @closing - @opening }
 // A prospect has never paid. A current customer may be paying nothing, as during a pause.
 type Standing = prospect | current | former
 
+// A customer's months, from the one at position `first` among those of the report.
+pub data History { first: Size, steps: List<Step> }
+
+// Nothing happens before a customer's own first contract. If those months were worked out, one very
+// early start in the file would cost time for every customer.
+pub fn history(account: Account, month_ends: [Day]) -> History {
+  proved require month_ends.is_sorted()
+
+  claim result.first + result.steps.size == month_ends.size
+  claim every i, day in month_ends { (i >= result.first) == account.has_started_by(day) }
+  claim every i in 0..result.first { account.revenue_on(month_ends[i]) == 0 }
+  claim every age, step in result.steps {
+    step.closing == account.revenue_on(month_ends[result.first + age])
+  }
+
+  claim result.steps == follow(account, month_ends[result.first..])
+
+  first = month_ends.partition_point(day => not account.has_started_by(day))
+  History { first, steps: follow(account, month_ends[first..]) }
+}
+
 // Returns a step for each month. The customer is taken to have paid nothing before the first.
-pub fn history(account: Account, month_ends: [Day]) -> List<Step> {
+fn follow(account: Account, month_ends: [Day]) -> List<Step> {
   claim result.size == month_ends.size
   claim every i, step in result { step.closing == account.revenue_on(month_ends[i]) }
   claim every i, step in result {
@@ -57,9 +78,6 @@ pub fn history(account: Account, month_ends: [Day]) -> List<Step> {
   }
 
   claim every i, step in result { step.is_gone == is_away(result, i + 1) }
-
-  // No step is worked out for a month before the customer's own first contract.
-  claim every day in month_ends.last_items(result.size) { account.has_started_by(day) }
 
   var steps = List<Step>(), standing = Standing.prospect, opening: Price = 0
   for at, day in month_ends {

@@ -4,13 +4,14 @@ import ./samples { day, monthly, span }
 // Describes the customer's months from January to May 2026.
 fn story(take contracts: List<Contract>) -> Text {
   month_ends = ["01-31", "02-28", "03-31", "04-30", "05-31"].map(end => day("2026-{end}"))
-  history(Account("Acme", contracts, 30), month_ends)
-    .map(step => if step.movement is some(movement) {
-      "{movement.name} {step.change()}"
-    } else {
-      "-"
-    })
-    .join(", ")
+  History { first, steps } = history(Account("Acme", contracts, 30), month_ends)
+  moves = steps.map(step => if step.movement is some(movement) {
+    "{movement.name} {step.change()}"
+  } else {
+    "-"
+  })
+
+  (List.filled_by(first, _ => "-") + moves).join(", ")
 }
 
 test "a customer is new, lost and then returning" {

@@ -3,7 +3,7 @@ import ./accounts { Account }
 import ./calendar { Day }
 import ./contracts { Money, Price }
 import ./ledger { Cents }
-import ./movements { Step, is_away }
+import ./movements { History, Step, is_away }
 
 // How many months back a comparison looks.
 pub type Window = Int where 1 <= it <= 120
@@ -60,9 +60,10 @@ spec fn share(column: Column, earlier: Money, now: Money, is_lost: Bool) -> Int 
   }
 }
 
-spec fn share_in(column: Column, steps: [Step], month: Int, window: Int) -> Int {
-  now = steps.get(month) else return 0
-  share(column, steps.get(month - window)?.closing else 0, now.closing, is_away(steps, month + 1))
+spec fn share_in(column: Column, history: History, month: Int, window: Int) -> Int {
+  (steps, age) = (history.steps, month - history.first)
+  now = steps.get(age) else return 0
+  share(column, steps.get(age - window)?.closing else 0, now.closing, is_away(steps, age + 1))
 }
 
 // The closing revenue is added up by itself, and isn't worked out from the other amounts.
@@ -91,6 +92,8 @@ fn Comparison.add(edit self, earlier: Price, step: Step) {
 
 // Returns a comparison for each month. Nobody is taken to have paid anything before the first.
 pub fn compare(accounts: [Account], month_ends: [Day], window: Window) -> List<Comparison> {
+  proved require month_ends.is_sorted()
+
   claim result.size == month_ends.size
   claim every i, month in result {
     month.closing == accounts.sum(account => account.revenue_on(month_ends[i]))
@@ -107,9 +110,19 @@ pub fn compare(accounts: [Account], month_ends: [Day], window: Window) -> List<C
 
   var months = List.filled(month_ends.size, Comparison {})
   for account in accounts {
-    steps = movements.history(account, month_ends)
-    for i, step in steps {
-      months[i].add(if i < window { 0 } else { steps[i - window].closing }, step)
+    history = movements.history(account, month_ends)
+    spec before = months
+    for age, step in history.steps {
+      invariant every i, month in months {
+        every column: Column {
+          month.total(column)
+            == before[i].total(column)
+              + if i < history.first + age { share_in(column, history, i, window) } else { 0 }
+        }
+      }
+
+      earlier = if age < window { 0 } else { history.steps[age - window].closing }
+      months[history.first + age].add(earlier, step)
     }
   }
 
@@ -170,7 +183,7 @@ pub fn outsider_changes_no_rate(
 ) -> Bool {
   proved require outsider < with_outsider.size
     and identical(without, with_outsider.without(outsider))
-  proved require month < month_ends.size
+  proved require month < month_ends.size and month_ends.is_sorted()
   claim result
 
   if month >= window and with_outsider[outsider].revenue_on(month_ends[month - window]) > 0 {
@@ -179,6 +192,11 @@ pub fn outsider_changes_no_rate(
 
   one = compare(with_outsider, month_ends, window)[month]
   other = compare(without, month_ends, window)[month]
+  own = movements.history(with_outsider[outsider], month_ends)
+  prove every column: Column {
+    column is :others | :closing or share_in(column, own, month, window) == 0
+  }
+
   prove every column: Column {
     column is :others | :closing or one.total(column) == other.total(column)
   } by {

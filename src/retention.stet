@@ -2,29 +2,32 @@
 import ./accounts { Account }
 import ./calendar { Day }
 import ./contracts { Money }
-import ./movements { Step }
+import ./movements { History }
 
 pub data Remaining { revenue: Money = 0, paying_customers: Size = 0 }
 
 // `months` has every month of the report, and `first` is the position of the group's own.
 pub data Cohort { first: Size, months: List<Remaining> }
 
-fn Cohort.add(edit self, steps: [Step]) {
-  require steps.size == @months.size
+fn Cohort.add(edit self, history: History) {
+  require history.first + history.steps.size == @months.size
 
-  claim @first == old @first and @months.size == steps.size
-  claim every i, step in steps {
-    @months[i].revenue == (old @months)[i].revenue + step.closing
+  claim @first == old @first and @months.size == (old @months).size
+  claim every i, month in @months {
+    month.revenue
+      == (old @months)[i].revenue + (history.steps.get(i - history.first)?.closing else 0)
   }
 
-  for i, step in steps {
-    @months[i].revenue += step.closing
-    if step.closing > 0 { @months[i].paying_customers += 1 }
+  for age, step in history.steps {
+    @months[history.first + age].revenue += step.closing
+    if step.closing > 0 { @months[history.first + age].paying_customers += 1 }
   }
 }
 
 // Returns the groups, oldest first. A customer who returns is still in their first group.
 pub fn cohorts(accounts: [Account], month_ends: [Day]) -> List<Cohort> {
+  proved require month_ends.is_sorted()
+
   claim every cohort in result { cohort.months.size == month_ends.size }
 
   // The groups add up to the closing revenue, every month.
@@ -57,14 +60,15 @@ pub fn cohorts(accounts: [Account], month_ends: [Day]) -> List<Cohort> {
       }
     }
 
-    steps = movements.history(account, month_ends)
-    prove steps.find_where(step => step.closing > 0) == first_paid(account, month_ends)
-    first = steps.find_where(step => step.closing > 0) else continue
+    history = movements.history(account, month_ends)
+    paid = history.steps.find_where(step => step.closing > 0).map(age => history.first + age)
+    prove paid == first_paid(account, month_ends)
+    first = paid else continue
     if groups.find_where(cohort => cohort.first == first) is some(at) {
-      groups[at].add(steps)
+      groups[at].add(history)
     } else {
-      var cohort = Cohort { first, months: List.filled(steps.size, Remaining {}) }
-      cohort.add(steps)
+      var cohort = Cohort { first, months: List.filled(month_ends.size, Remaining {}) }
+      cohort.add(history)
       groups.push(cohort)
     }
   }

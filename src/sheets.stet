@@ -95,8 +95,9 @@ fn provisional_cell(timeline: Timeline, period: Period) -> Str {
 fn write_customers(edit out: csv.Writer, customers: [Account], timeline: Timeline) {
   out.write_row(["customer", "month", "movement", "opening", "change", "closing"])
   for account in customers {
-    for i, step in movements.history(account, timeline.month_ends) {
-      month = timeline.months[i]
+    history = movements.history(account, timeline.month_ends)
+    for age, step in history.steps {
+      month = timeline.months[history.first + age]
       if timeline.shows(month) and step.movement is some(movement) {
         out.write_row([
           account.name,

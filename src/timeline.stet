@@ -18,6 +18,7 @@ pub type Timeline {
   today: Date,
 }
   claim are_in_a_row(@periods, @month_ends.size)
+  claim @month_ends.is_sorted()
 
 pub fn Timeline.new(
   customers: [Account],
