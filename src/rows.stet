@@ -42,6 +42,8 @@ pub data Rows { subscriptions: List<Subscription> = [], amendments: List<Amendme
 
 type Kind = subscription | change | discount | pause | cancel | fee
 
+const kind_names: Text = Kind.all.map(kind => kind.name).join(", ")
+
 fn Kind.read(cell: Str) -> Kind? { Kind.from_name(unicode.trim(cell).lower_ascii()) }
 
 type Column =
@@ -179,8 +181,7 @@ fn Rows.add(edit self, row: Row, kind: Kind) {
 type Row { reader: read csv.Reader }
 
 fn Row.kind(self) -> Kind {
-  kinds = Kind.all.map(kind => kind.name).join(", ")
-  kind = Kind.read(@required(:kind)) else fail @misfit(:kind, "one of {kinds}")
+  kind = Kind.read(@required(:kind)) else fail @misfit(:kind, "one of {kind_names}")
   for column in Column.all {
     if @has(column) and not has_use_for(kind, column) {
       fail @problem("{column.name} has to be blank in a {kind.name} row")
