@@ -86,32 +86,34 @@ customer's contracts end or start close together. These are the known limits of 
   so do the spaces and apostrophes inside them. Contracts' ids have to match exactly.
 - An unknown column is refused, and so is a cell that its kind of row has no use for.
 - In a cell of several lines, a kind of row counts whatever its case and the spaces around it, and at
-  either end of the cell too. A lone CR counts as a line break there.
+  either end of the cell too. A lone CR counts as a line break there. So rule 17 holds of rows that have
+  all their cells and a known kind.
 - An amount may be written with an exponent, as in `1e3`, if it comes to whole cents.
 - A fee's `contract` and `customer` aren't checked against the subscriptions.
 - A change, discount or pause that lies wholly outside its contract's signed term is refused. So are
-  two changes of the same thing on one day.
-- Discounts that overlap each come off the full bill, and never take it below zero.
+  two changes of the same thing on one day. One that only comes after a cancellation or a replacement
+  is accepted, and does nothing.
+- Discounts that overlap each come off the full bill, even if they're the same row twice, and never take
+  it below zero.
 - Half a cent rounds up. A year has 52 weekly bills.
 - Billing periods count from the contract's start. One that would begin on the 31st of a shorter
   month begins on its last day.
 - Of several cancellations the earliest counts, and none makes a contract longer. A contract that's
   canceled before it starts is left out, though its `replaces` is checked like any other.
-- A cancellation with too early a year isn't caught, unless its `end` is then before its `start`. Nor is
-  too late a year, unless that makes it one of those that README.md says are too late.
+- A wrong year in a cancellation is only caught if it puts `end` before `start`, or makes the row too
+  late, as README.md says. Too early a year can take the contract out of every month.
 - If several contracts replace one that's canceled too late, the error names the first to start.
 - Nothing replaces a contract that never began, as rule 7 needs, so only its signed end can make a
   second cancellation of it too late.
 - A pause doesn't move a contract's end or its billing dates.
-- A contract that spans no month end is only seen through a renewal, as README.md says.
 - A contract isn't renewed over the head of a renewal that's been paired on both sides, so a cheaper
   month in one unbroken run of monthly contracts is a real reduction.
 - A gap counts the smaller of the old contract's last day and its renewal's first. An overlap counts
   whichever is larger on that day, even if one of them is paused or changed during it.
 - Contracts are paired by the old one's value on its last day and the new one's on its first. While a
   merge or a split overlaps, the side that's larger on that day counts.
-- Renewals that `replaces` names are paired before any others. A contract that has one within the
-  grace period gets no other by its dates.
+- Renewals that `replaces` names are paired before any others, if they're within the grace period. A
+  contract that has one gets no other by its dates.
 - A gap is paired before an overlap of the same length. Other ties go to the earliest end, then to
   the old contract that's first by start and id, and then to the new one that's last by id.
 - A returning customer stays in their first group. Retention includes expansion, so it can pass 100%.

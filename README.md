@@ -66,9 +66,12 @@ be in any order, and columns that you don't use can be left out. Dates are writt
 
 Any row may have a `customer` and a `note`.
 
-- `period` is `weekly`, `monthly`, `quarterly`, `semiannual`, `annual`, `yearly` or a number of months.
-- `price` is for one seat for one period, with up to two decimal places.
-- `discount` is a percentage such as `15%`, or an amount such as `20.00` off each bill.
+- `period` is `weekly`, `monthly`, `quarterly`, `semiannual`, `annual`, `yearly` or a number of months,
+  so `30` is 30 months, and not days.
+- `price` is for one seat for one period, and has to come to whole cents. A point is always a decimal
+  point, so `12.000` is read as 12.00, and not as twelve thousand.
+- `discount` is a percentage such as `15%`, or an amount such as `20.00` off each bill. So `0.15` is
+  15 cents.
 - `replaces` names an earlier contract, which then ends when this one starts, if it hasn't already.
   A contract that's canceled before it starts never began, and ends nothing. To name one is to name
   whatever it was to replace, going back through any number that never began. If none began, nothing
@@ -104,16 +107,18 @@ Any row may have a `customer` and a `note`.
 - Such a `change` can raise a month too. If 100 is split into 60 from 15 March and 100 from 10 April,
   and the 60 starts at a price of 0, all of the old 100 waits for the second part, and March closes at
   160. So write a few free days as a `discount` row.
-- A contract that spans no month end still counts in a gap, if it renews another or is renewed.
-  One week at 100 a week is shown as nothing, but one such week in every month is 433.33 a month.
+- A contract that spans no month end isn't seen by itself, but counts in a gap if it renews another or is
+  renewed. One week at 100 a week is shown as nothing, but one such week in every month is 433.33 a month.
 - If several could renew a contract, the closest in date goes first, and takes as much of its value
   as it can. That's a guess, and a wrong one adds or hides a reduction and an expansion. Use
   `replaces` to settle it, and for an upgrade in the middle of a term. If one part of a split names
   the old contract, the others have to as well.
+- `replaces` only settles a renewal that starts within the grace period. With a later one, each of the
+  two contracts can still be guessed to pair with another of the customer's, which can hide revenue.
 - A month is marked **provisional** for one grace period after its last day. Until then, a renewal
   that has yet to start could keep a customer whom that month shows as lost. An earlier month's amounts
   can still change when a renewal displaces a guessed one, such as an add-on that started just before
-  a contract's end.
+  a contract's end. `--csv customers` and `--csv retention` don't have the mark.
 
 ## Quarters and years
 - Quarters end in the month of `--year-end`, and in every third month from it.
@@ -260,10 +265,11 @@ add up is refused, which is only tested too.
 - Which contract renews which when there are rivals, and what they then count for. The model follows
   the same rules for that as the code, so it would catch a slip, but not a bad rule. Apart from the
   model, generated files check that a renewal stands in for no more than it's worth, that the larger
-  side of a merge or a split counts, and that subscriptions with named renewals don't affect each other.
-- That a longer run of renewals at the same value moves nothing, if each uses `replaces` or each contract
-  lasts over three grace periods. Otherwise it can move: monthly contracts that are each renewed 12 days
-  early, without `replaces`, can count twice.
+  side of a merge or a split counts, and that subscriptions don't affect each other if their renewals
+  are named and within the grace period.
+- That a longer run of renewals within the grace period, at the same value, moves nothing, if each uses
+  `replaces` or each contract lasts over three grace periods. Otherwise it can move: monthly contracts
+  that are each renewed 12 days early, without `replaces`, can count twice.
 - Which other rows are refused, and that the error names the right line. Each kind of bad row is put
   at random places in generated files, and so are stray quotes and notes of several lines.
 - That the provisional mark is printed on the right months, and that a new contract with no rival

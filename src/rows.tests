@@ -76,6 +76,7 @@ test "a bad row is refused, with its line" {
 test "an amount may have an exponent, but is never rounded" {
   expect read_price("1e3") == 1000
   expect read_price("1e-3") is none
+  expect read_price("12.000") == 12
 }
 
 test "a discount is a percentage or an amount" {
