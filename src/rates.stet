@@ -200,6 +200,7 @@ pub fn outsider_changes_no_rate(
   prove every column: Column {
     column is :others | :closing or one.total(column) == other.total(column)
   } by {
+    // The two sums differ by just the outsider's share, which is nothing.
     sum_without(
       with_outsider,
       outsider,
