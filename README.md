@@ -86,7 +86,7 @@ Any row may have a `customer` and a `note`.
   cancellation, leave `start` blank.
 - A `cancel` is too late, and is refused, if its `start` is after its contract's signed end, or if its
   date is on or after the first day of a contract that replaces its own. Its date is `start`, or `end`
-  if that's blank. If a replacement had started by then, the error names it, as the one to cancel.
+  if that's blank. If a replacement had started by then, the error names it too.
 
 ## How it counts
 - A month's revenue is what the contracts are worth on its last day: price times seats, less
@@ -105,8 +105,8 @@ Any row may have a `customer` and a `note`.
   renewed from 10 April with 25% off until 30 April, March closes at 75. If the first week is made free
   by a price of 0 and a `change`, March closes at 0.
 - Such a `change` can raise a month too. If 100 is split into 60 from 15 March and 100 from 10 April,
-  and the 60 starts at a price of 0, all of the old 100 waits for the second part, and March closes at
-  160. So write a few free days as a `discount` row.
+  and the 60 starts at a price of 0, all of the old 100 waits for the second part, and March closes
+  at 160. So write a few free days as a `discount` row.
 - A contract that spans no month end isn't seen by itself, but counts in a gap if it renews another or is
   renewed. One week at 100 a week is shown as nothing, but one such week in every month is 433.33 a month.
 - If several could renew a contract, the closest in date goes first, and takes as much of its value
