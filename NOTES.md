@@ -1,34 +1,26 @@
 # Notes
 
 ## Rules that must always hold
-1. Opening revenue plus the movements equals closing revenue, to the cent, every month, and each
-   month opens with what the one before closed with.
+1. Every month, quarter and year adds up from opening to closing revenue, and opens with what the one
+   before closed with. That holds to the cent, and with `--round`, of the amounts as they're shown.
 2. A one-time fee never counts as recurring revenue.
 3. A customer who renews within the grace period is never reported as lost, and nobody is new twice.
 4. A renewal that merely replaces a contract, at the same monthly value, moves nothing.
 5. The starting groups in the retention table add up to the closing revenue, every month.
 6. A row that can't be read, or doesn't fit its contract, gives an error that names its line, and
-   never a report.
+   never a report. That includes a row whose `end` is before its `start`, a cancellation of a contract
+   whose replacement has started, and two stray quotes in notes that would drop the rows between them.
 7. Naming a contract that never began gives the same report as naming the one that it was to replace.
 8. A contract and the one that it replaces never both count on one day, which means that no value
    counts twice. A contract's share of a split is its value on its first day, so whatever a `change`
    adds after that counts beside a later part's share.
-9. A file with a row whose `end` is before its `start` never gives a report.
-10. Every quarter and year adds up from opening to closing, to the cent, and opens with what the one
-    before closed with.
-11. In a row of rates, base plus expanded, reduced, lost and others equals that month's closing
-    revenue, to the cent.
-12. Gross retention is never above 100% or above net, and a customer outside the base never changes
+9. In a row of rates, base plus expanded, reduced, lost and others equals that month's closing
+   revenue. That too holds to the cent, and of the rounded amounts.
+10. Gross retention is never above 100% or above net, and a customer outside the base never changes
     a rate.
-13. With `--round`, the rows of rules 1, 10 and 11 still add up as they're shown, and each row of
-    movements opens with what the one before closed with.
-14. No amount that's shown is as much as one unit, or with `thousands` one thousand, from the exact
-    amount.
-15. `--round` changes no percentage and no count of customers, and without it every amount has its
-    cents.
-16. A file that cancels a contract once its replacement has started never gives a report.
-17. Two stray quotes in notes never silently drop the rows between them.
-18. A `discount` or `pause` row that covers no month's last day changes no figure.
+11. No amount that `--round` shows is as much as one unit, or with `thousands` one thousand, from the
+    exact amount, and it changes no percentage and no count of customers.
+12. A `discount` or `pause` row that covers no month's last day changes no figure.
 
 ## Other rules
 ### Losses and months
@@ -86,8 +78,8 @@ customer's contracts end or start close together. These are the known limits of 
   so do the spaces and apostrophes inside them. Contracts' ids have to match exactly.
 - An unknown column is refused, and so is a cell that its kind of row has no use for.
 - In a cell of several lines, a kind of row counts whatever its case and the spaces around it, and at
-  either end of the cell too. A lone CR counts as a line break there. So rule 17 holds of rows that have
-  all their cells and a known kind.
+  either end of the cell too. A lone CR counts as a line break there. So rule 6 catches the stray quotes
+  around rows that have all their cells and a known kind.
 - An amount may be written with an exponent, as in `1e3`, if it comes to whole cents.
 - A fee's `contract` and `customer` aren't checked against the subscriptions.
 - A change, discount or pause that lies wholly outside its contract's signed term is refused. So are
