@@ -1,10 +1,12 @@
 // Puts the file's rows together as customers' accounts, and checks that they agree.
-import unicode
 import ./accounts { Account }
 import ./calendar { Day, Span, has_month_end }
-import ./contracts { Contract, Discount, Money }
+import ./contracts { Contract, Discount }
+import ./names { customer_key, is_same_customer }
+import ./overflow
+import ./problems { contract_problem }
 import ./renewals { Grace, Link }
-import ./rows { Amendment, Problem, Subscription }
+import ./rows { Amendment, Subscription }
 
 // A subscription whose other rows are still being applied. Its term stays as it was signed until
 // they all have been, so that their order doesn't matter.
@@ -20,20 +22,20 @@ pub fn read_accounts(text: Str, grace: Grace) -> List<Account> {
       and apply_replaces never failed
       and check_cancellations returned _
       and check_cancellations never failed
-      and check_amounts_fit never failed
+      and overflow.check_amounts_fit never failed
   }
 
   all = rows.read_all(text)
   var drafts = index_by_id(all.subscriptions)
   for amendment in all.amendments {
-    edit draft = drafts.get(amendment.id) else fail refuse(amendment, "has no subscription row")
+    edit draft = drafts.get(amendment.id) else fail amendment.problem("has no subscription row")
     draft.amend(amendment)
   }
 
   apply_replaces(edit drafts)
   check_cancellations(all.amendments, drafts)
   subscriptions = drafts.filter_map((_, draft) => draft.finish())
-  check_amounts_fit(subscriptions)
+  overflow.check_amounts_fit(subscriptions)
   group_by_customer(subscriptions, grace)
 }
 
@@ -60,7 +62,7 @@ fn Draft.amend(edit self, amendment: Amendment) {
   }
 
   if amendment.customer is some(named) and not is_same_customer(named, @subscription.customer) {
-    fail refuse(amendment, "belongs to \"{@subscription.customer}\"")
+    fail amendment.problem("belongs to \"{@subscription.customer}\"")
   }
 
   edit contract = @subscription.contract
@@ -255,11 +257,11 @@ fn check_cancellations(amendments: [Amendment], drafts: Map<Text, Draft>) {
     date = amendment.event.cancellation_date() else continue
     if replacements.get(amendment.id) is some(at) and drafts.value_at(at).first_day() <= date {
       renewal = drafts.value_at(at).subscription.id
-      fail refuse(amendment, "has been replaced by \"{renewal}\" by then")
+      fail amendment.problem("has been replaced by \"{renewal}\" by then")
     }
 
     if amendment.event.notice_day() is some(day) and day > drafts[amendment.id].signed_end() {
-      fail refuse(amendment, "has ended by then")
+      fail amendment.problem("has ended by then")
     }
   }
 }
@@ -316,57 +318,18 @@ spec fn are_first_replacements(
     }
 }
 
-fn contract_problem(line: Int, id: Str, complaint: Str) -> Problem {
-  Problem { line, message: "contract \"{id}\" {complaint}" }
-}
-
-fn refuse(amendment: Amendment, complaint: Str) -> Problem {
-  contract_problem(amendment.line, amendment.id, complaint)
-}
-
 // A row that misses its contract altogether most likely has the wrong date or the wrong contract.
 fn check_in_term(contract: Contract, span: Span, amendment: Amendment) {
-  if span.last < contract.term.first { fail refuse(amendment, "hasn't started by then") }
-  if span.first > contract.term.last { fail refuse(amendment, "has ended by then") }
+  if span.last < contract.term.first { fail amendment.problem("hasn't started by then") }
+  if span.first > contract.term.last { fail amendment.problem("has ended by then") }
 }
 
 fn add_change<T: Plain>(edit changes: Map<Day, T>, day: Day, value: T, amendment: Amendment) {
   if changes.has(day) {
-    fail refuse(amendment, "already has such a change on that day")
+    fail amendment.problem("already has such a change on that day")
   }
 
   changes[day] = value
-}
-
-fn is_same_customer(a: Str, b: Str) -> Bool { customer_key(a) == customer_key(b) }
-
-const dot_above: Char = '\u{307}'
-
-// Turkish pairs I with ı and İ with i, and other languages pair I with i, so all four have to
-// match.
-fn customer_key(name: Str) -> Text {
-  key = unicode.name_key(name)  // This leaves ı as it is, and writes İ as i with a dot above.
-  if not key.chars.any(c => c == 'ı' or c == dot_above) { return key }
-  var plain = "", is_on_i = false
-  for c in unicode.nfd(key.replace("ı", "i")).chars {
-    if unicode.category(c) is not :nonspacing_mark { is_on_i = c == 'i' }
-    if not (is_on_i and c == dot_above) { plain.push_char(c) }
-  }
-
-  unicode.nfc(plain)
-}
-
-// No amount in a report is more than all the contracts together, so after this none can overflow.
-fn check_amounts_fit(subscriptions: [Subscription]) {
-  var total: Money = 0
-  for subscription in subscriptions {
-    if subscription.contract.upper_bound() is some(bound)
-        and total.checked_add(bound) is some(sum) {
-      total = sum
-    } else {
-      fail Problem { line: subscription.line, message: "the amounts are too large to add up" }
-    }
-  }
 }
 
 // If "Acme" and "ACME" were kept apart, a renewal would look like one customer lost and one new.

@@ -2,7 +2,7 @@
 import random
 import ./book
 import ./deals { Company, Line, Offset, Position, date, file, file_lines, header }
-import ./rows { Problem }
+import ./problems { Problem }
 import ./samples { day }
 
 // This is README.md's table of the kinds of row, with a good row of each. They're about contract X.

@@ -4,10 +4,8 @@ import time
 import unicode
 import ./calendar { Day, Span, forever }
 import ./contracts { Contract, Discount, DiscountSize, Percent, PercentOff, Period, Price, Seats }
+import ./problems { Problem, contract_problem }
 import ./quotes
-
-// A mistake in the file.
-pub data Problem { line: Int, message: Text }
 
 pub data Subscription {
   line: Int,
@@ -19,6 +17,10 @@ pub data Subscription {
 
 // A row about a contract that has a subscription row of its own, anywhere in the file.
 pub data Amendment { line: Int, id: Text, customer: Text?, event: Event }
+
+pub fn Amendment.problem(self, complaint: Str) -> Problem {
+  contract_problem(@line, @id, complaint)
+}
 
 pub type Event =
   | change(day: Day, price: Price?, seats: Seats?)
