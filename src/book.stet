@@ -1,16 +1,12 @@
 // Puts the file's rows together as customers' accounts, and checks that they agree.
 import ./accounts { Account }
-import ./calendar { Day, Span, has_month_end }
-import ./contracts { Contract, Discount }
+import ./calendar { Day }
+import ./drafts { Draft, apply_amendments, index_by_id }
 import ./names { customer_key, is_same_customer }
 import ./overflow
 import ./problems { contract_problem }
 import ./renewals { Grace, Link }
 import ./rows { Amendment, Subscription }
-
-// A subscription whose other rows are still being applied. Its term stays as it was signed until
-// they all have been, so that their order doesn't matter.
-type Draft { subscription: Subscription, last_day: Int }
 
 // Returns the accounts in the order of their names.
 pub fn read_accounts(text: Str, grace: Grace) -> List<Account> {
@@ -18,7 +14,7 @@ pub fn read_accounts(text: Str, grace: Grace) -> List<Account> {
   claim if succeeds {
     rows.read_all never failed
       and index_by_id never failed
-      and Draft.amend never failed
+      and apply_amendments never failed
       and apply_replaces never failed
       and check_cancellations returned _
       and check_cancellations never failed
@@ -27,86 +23,12 @@ pub fn read_accounts(text: Str, grace: Grace) -> List<Account> {
 
   all = rows.read_all(text)
   var drafts = index_by_id(all.subscriptions)
-  for amendment in all.amendments {
-    edit draft = drafts.get(amendment.id) else fail amendment.problem("has no subscription row")
-    draft.amend(amendment)
-  }
-
+  apply_amendments(edit drafts, all.amendments)
   apply_replaces(edit drafts)
   check_cancellations(all.amendments, drafts)
   subscriptions = drafts.filter_map((_, draft) => draft.finish())
   overflow.check_amounts_fit(subscriptions)
   group_by_customer(subscriptions, grace)
-}
-
-fn index_by_id(subscriptions: [Subscription]) -> Map<Text, Draft> {
-  var drafts = Map<Text, Draft>()
-  for subscription in subscriptions {
-    if drafts.get(subscription.id) is some(earlier) {
-      complaint = "is already on line {earlier.subscription.line}"
-      fail contract_problem(subscription.line, subscription.id, complaint)
-    }
-
-    drafts[subscription.id] = Draft { subscription, last_day: subscription.contract.term.last }
-  }
-
-  drafts
-}
-
-fn Draft.amend(edit self, amendment: Amendment) {
-  // A discount or a pause that covers no month's last day changes nothing. If it were kept, it
-  // could still move a month, since renewals are paired by their values on their first and last
-  // days.
-  claim if amendment.event is :discount(Discount { span, .. }) | :pause(span) {
-    has_month_end(span) or identical(self, old self)
-  }
-
-  if amendment.customer is some(named) and not is_same_customer(named, @subscription.customer) {
-    fail amendment.problem("belongs to \"{@subscription.customer}\"")
-  }
-
-  edit contract = @subscription.contract
-  match amendment.event {
-    :change(day, price, seats) => {
-      check_in_term(contract, Span { first: day, last: day }, amendment)
-      if price is some(value) {
-        add_change(edit contract.price_changes, day, value, amendment)
-      }
-
-      if seats is some(value) {
-        add_change(edit contract.seat_changes, day, value, amendment)
-      }
-    }
-    :discount(discount) => {
-      check_in_term(contract, discount.span, amendment)
-      if discount.span.covers_a_month_end() { contract.discounts.push(discount) }
-    }
-    :pause(span) => {
-      check_in_term(contract, span, amendment)
-      if span.covers_a_month_end() { contract.pauses.push(span) }
-    }
-    :cancel(_, last_day) => @end_by(last_day)
-    :notice(day) if day < contract.term.first => @end_by(day)
-    :notice(day) => @end_by(contract.billing_period_end(day))
-  }
-}
-
-fn Draft.first_day(self) -> Day { @subscription.contract.term.first }
-
-fn Draft.signed_end(self) -> Day { @subscription.contract.term.last }
-
-fn Draft.replaces(self) -> Text? { @subscription.replaces }
-
-fn Draft.end_by(edit self, last_day: Int) { @last_day = min(@last_day, last_day) }
-
-// A contract that's canceled before its first day never begins.
-fn Draft.begins(self) -> Bool { @first_day() <= @last_day }
-
-fn Draft.finish(self) -> Subscription? {
-  if not @begins() { return none }
-  var subscription = @subscription
-  subscription.contract.term.last = @last_day
-  subscription
 }
 
 // Every `replaces` is checked as it was written, before any is followed.
@@ -316,20 +238,6 @@ spec fn are_first_replacements(
           and drafts.value_at(first).first_day() <= drafts.value_at(at).first_day()
       }
     }
-}
-
-// A row that misses its contract altogether most likely has the wrong date or the wrong contract.
-fn check_in_term(contract: Contract, span: Span, amendment: Amendment) {
-  if span.last < contract.term.first { fail amendment.problem("hasn't started by then") }
-  if span.first > contract.term.last { fail amendment.problem("has ended by then") }
-}
-
-fn add_change<T: Plain>(edit changes: Map<Day, T>, day: Day, value: T, amendment: Amendment) {
-  if changes.has(day) {
-    fail amendment.problem("already has such a change on that day")
-  }
-
-  changes[day] = value
 }
 
 // If "Acme" and "ACME" were kept apart, a renewal would look like one customer lost and one new.
