@@ -9,13 +9,14 @@ pub fn check_cancellations(amendments: [Amendment], drafts: Map<Text, Draft>) {
 
   replacements = first_replacements(drafts)
   for amendment in amendments {
-    date = amendment.event.cancellation_date() else continue
+    :cancel(cancellation) = amendment.event else continue
+    date = cancellation.date()
     if replacements.get(amendment.id) is some(at) and drafts.value_at(at).first_day() <= date {
       renewal = drafts.value_at(at).subscription.id
       fail amendment.problem("has been replaced by \"{renewal}\" by then")
     }
 
-    if amendment.event.notice_day() is some(day) and day > drafts[amendment.id].signed_end() {
+    if cancellation.notice is some(day) and day > drafts[amendment.id].signed_end() {
       fail amendment.problem("has ended by then")
     }
   }
@@ -23,12 +24,13 @@ pub fn check_cancellations(amendments: [Amendment], drafts: Map<Text, Draft>) {
 
 // Holds unless the row cancels a contract after its signed end, or once a replacement has started.
 spec fn is_in_time(amendment: Amendment, drafts: Map<Text, Draft>) -> Bool {
-  match amendment.event {
-    :notice(start) | :cancel(some(start), _) => drafts.get(amendment.id) is some(draft)
+  :cancel(cancellation) = amendment.event else return true
+  if cancellation.notice is some(start) {
+    drafts.get(amendment.id) is some(draft)
       and start <= draft.signed_end()
       and not is_replaced_by(start, amendment.id, drafts)
-    :cancel(none, end) => not is_replaced_by(end, amendment.id, drafts)
-    else => true
+  } else {
+    cancellation.last_day is some(end) and not is_replaced_by(end, amendment.id, drafts)
   }
 }
 

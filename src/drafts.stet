@@ -3,7 +3,7 @@ import ./calendar { Day, Span, has_month_end }
 import ./contracts { Contract, Discount }
 import ./names { is_same_customer }
 import ./problems { contract_problem }
-import ./rows { Amendment, Subscription }
+import ./rows { Amendment, Cancellation, Subscription }
 
 // A subscription whose other rows are still being applied. Its term stays as it was signed until
 // they all have been, so that their order doesn't matter.
@@ -82,10 +82,15 @@ fn Draft.amend(edit self, amendment: Amendment) {
       check_in_term(contract, span, amendment)
       if span.covers_a_month_end() { contract.pauses.push(span) }
     }
-    :cancel(_, last_day) => @end_by(last_day)
-    :notice(day) if day < contract.term.first => @end_by(day)
-    :notice(day) => @end_by(contract.billing_period_end(day))
+    :cancel(cancellation) => @end_by(last_day_after(cancellation, contract))
   }
+}
+
+// With only a day of notice, service stops when that billing period ends, if one has begun.
+fn last_day_after(cancellation: Cancellation, contract: Contract) -> Day {
+  if cancellation.last_day is some(last_day) { return last_day }
+  notice = cancellation.date()
+  if notice < contract.term.first { notice } else { contract.billing_period_end(notice) }
 }
 
 // A row that misses its contract altogether most likely has the wrong date or the wrong contract.

@@ -26,18 +26,13 @@ pub type Event =
   | change(day: Day, price: Price?, seats: Seats?)
   | discount(Discount)
   | pause(Span)
-  | cancel(notice: Day?, last_day: Day)
-  | notice(Day)  // a cancellation that takes effect when the billing period ends
+  | cancel(Cancellation)
 
-// Returns a cancellation's `start`, if it has one.
-pub fn Event.notice_day(self) -> Day? {
-  if self is :notice(day) | :cancel(some(day), _) { day } else { none }
-}
+// These are the row's `start` and `end`.
+pub data Cancellation { notice: Day?, last_day: Day? }
+  where notice is not none or last_day is not none
 
-// Returns a cancellation's `start`, or its `end` if that's blank.
-pub fn Event.cancellation_date(self) -> Day? {
-  if self is :cancel(none, last_day) { last_day } else { @notice_day() }
-}
+pub fn Cancellation.date(self) -> Day { @notice else @last_day else never }
 
 // There's no place here for one-time fees, so nothing that's worked out later can count one.
 pub data Rows { subscriptions: List<Subscription> = [], amendments: List<Amendment> = [] }
@@ -174,7 +169,7 @@ fn Rows.add(edit self, row: Row, kind: Kind) {
     :change => @amendments.push(row.amendment(row.change()))
     :discount => @amendments.push(row.amendment(:discount(row.discount())))
     :pause => @amendments.push(row.amendment(:pause(row.span())))
-    :cancel => @amendments.push(row.amendment(row.cancellation()))
+    :cancel => @amendments.push(row.amendment(:cancel(row.cancellation())))
     :fee => row.check_fee()
   }
 }
@@ -231,11 +226,11 @@ fn read_discount(text: Str) -> DiscountSize? {
   :percent(try PercentOff.of(try Percent.read(number)))
 }
 
-fn Row.cancellation(self) -> Event {
-  if @has(:start) and @has(:end) { return :cancel(@day(:start), @span().last) }
-  if @has(:start) { return :notice(@day(:start)) }
-  if @has(:end) { return :cancel(none, @day(:end)) }
-  fail @problem("a cancellation needs a start or an end")
+fn Row.cancellation(self) -> Cancellation {
+  if not @has(:start) and not @has(:end) { fail @problem("a cancellation needs a start or an end") }
+  if not @has(:start) { return Cancellation { notice: none, last_day: @day(:end) } }
+  span = @span()
+  Cancellation { notice: span.first, last_day: if @has(:end) { span.last } else { none } }
 }
 
 fn Row.check_fee(self) {
