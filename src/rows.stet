@@ -4,8 +4,10 @@ import time
 import unicode
 import ./calendar { Day, Span, forever }
 import ./contracts { Contract, Discount, DiscountSize, Percent, PercentOff, Period, Price, Seats }
+import ./kinds { Kind, kind_names }
 import ./problems { Problem, contract_problem }
 import ./quotes
+import ./scanner { Scanner }
 
 pub data Subscription {
   line: Int,
@@ -36,12 +38,6 @@ pub fn Cancellation.date(self) -> Day { @notice else @last_day else never }
 
 // There's no place here for one-time fees, so nothing that's worked out later can count one.
 pub data Rows { subscriptions: List<Subscription> = [], amendments: List<Amendment> = [] }
-
-type Kind = subscription | change | discount | pause | cancel | fee
-
-const kind_names: Text = Kind.all.map(kind => kind.name).join(", ")
-
-fn Kind.read(cell: Str) -> Kind? { Kind.from_name(unicode.trim(cell).lower_ascii()) }
 
 type Column =
   | kind
@@ -85,64 +81,23 @@ pub fn decode(input: [u8]) -> Str {
 }
 
 pub fn read_all(text: Str) -> Rows {
-  claim if succeeds { read_rows never failed and first_stray_quote returned none }
-
-  (row_line, stray) = first_stray_quote(text) else return read_rows(text)
-
-  // A mistake in an earlier row still comes first. From that row on, the quote is to blame.
-  _ = read_rows(text) catch problem {
-    if problem.line < row_line { fail problem }
-  }
-
-  fail stray
-}
-
-// Looks for a quote that has run on into later rows, and returns its row's first line too.
-fn first_stray_quote(text: Str) -> (Int, Problem)? {
-  header = csv.named_reader(text, ',').names catch _ { none }
-  for cell in quotes.long_cells(text) {
-    message: Str = if not cell.is_closed {
-      "a quote isn't closed, or there's text after its closing quote"
-    } else if header is some(names) and holds_rows(cell.text, names.size) {
-      "a quote opens here, and its cell seems to hold other rows"
-    } else {
-      continue
-    }
-
-    return (cell.row_line, Problem { line: cell.line, message })
-  }
-
-  none
-}
-
-const cell_end = ascii_set(",\r\n")
-
-// From one row's note to a later one's there are at least a row's commas, and some row's kind.
-fn holds_rows(cell: Str, column_count: Int) -> Bool {
-  cell.count(",") >= column_count - 1
-    and cell.split_in(cell_end).any(part => Kind.read(part) is not none)
-}
-
-fn read_rows(text: Str) -> Rows {
-  // A row that can't be read is never skipped.
+  // A row that can't be read is never skipped, and no file with a stray quote is accepted.
   claim if succeeds {
-    csv.Reader.next never failed and Row.kind never failed and Rows.add never failed
+    Scanner.next never failed and Row.kind never failed and Rows.add never failed
   }
 
-  {
-    var reader = csv.named_reader(text, ','), rows = Rows {}
-    reader.rename_columns(name => name.trim().lower_ascii())
-    check_header(reader.names, reader.line)
-    while reader.next() {
-      if reader.row.all(cell => cell.is_blank()) { continue }
-      row = Row { reader }
-      rows.add(row, row.kind())
-    }
-
-    rows
-  } catch csv.ParseError(error) {
-    fail Problem { line: error.line, message: "{error.kind.message()}" }
+  claim if succeeds {
+    csv.Reader.next never failed and quotes.first_stray returned none
   }
+
+  var scanner = Scanner(text), rows = Rows {}
+  check_header(scanner.reader.names, scanner.reader.line)
+  while scanner.next() {
+    row = Row { reader: scanner.reader }
+    if not row.is_blank() { rows.add(row, row.kind()) }
+  }
+
+  rows
 }
 
 // A misspelled column, if it were ignored, would give a wrong report that looks right.
@@ -176,6 +131,8 @@ fn Rows.add(edit self, row: Row, kind: Kind) {
 
 // The row that a reader is at.
 type Row { reader: read csv.Reader }
+
+fn Row.is_blank(self) -> Bool { @reader.row.all(cell => cell.is_blank()) }
 
 fn Row.kind(self) -> Kind {
   kind = Kind.read(@required(:kind)) else fail @misfit(:kind, "one of {kind_names}")
