@@ -79,8 +79,8 @@ pub fn tally(accounts: [Account], month_ends: [Day]) -> List<Month> {
 
   var months = List.filled(month_ends.size, Month {})
   for account in accounts {
-    History { first, steps } = movements.history(account, month_ends)
-    for age, step in steps { months[first + age].add(step) }
+    history = movements.history(account, month_ends)
+    for month in history.first..history.end() { months[month].add(history.at(month)) }
   }
 
   months
@@ -91,7 +91,7 @@ pub spec fn moved(accounts: [Account], month_ends: [Day], month: Int, movement: 
 }
 
 spec fn change_of_kind(history: History, month: Int, movement: Movement) -> Money {
-  step = history.steps.get(month - history.first)
+  step = history.get(month)
   if step is some(found) and found.movement == movement { found.closing - found.opening } else { 0 }
 }
 

@@ -2,6 +2,7 @@
 import ./accounts { Account, is_covered }
 import ./calendar { Day }
 import ./contracts { Money, Price }
+import ./series { Series }
 
 pub type Movement = new | expanded | reduced | lost | returning
 
@@ -27,25 +28,25 @@ pub fn Step.change(self) -> Money { @closing - @opening }
 // A prospect has never paid. A current customer may be paying nothing, as during a pause.
 type Standing = prospect | current | former
 
-// A customer's months, from the one at position `first` among those of the report.
-pub data History { first: Size, steps: List<Step> }
+// A customer's months, from that of their first contract.
+pub type History = Series<Step>
 
 // Nothing happens before a customer's own first contract. If those months were worked out, one very
 // early start in the file would cost time for every customer.
 pub fn history(account: Account, month_ends: [Day]) -> History {
   proved require month_ends.is_sorted()
 
-  claim result.first + result.steps.size == month_ends.size
+  claim result.end() == month_ends.size
   claim every i, day in month_ends { (i >= result.first) == account.has_started_by(day) }
   claim every i in 0..result.first { account.revenue_on(month_ends[i]) == 0 }
-  claim every age, step in result.steps {
-    step.closing == account.revenue_on(month_ends[result.first + age])
+  claim every i in result.first..result.end() {
+    result.at(i).closing == account.revenue_on(month_ends[i])
   }
 
-  claim result.steps == follow(account, month_ends[result.first..])
+  claim result.values == follow(account, month_ends[result.first..])
 
   first = month_ends.partition_point(day => not account.has_started_by(day))
-  History { first, steps: follow(account, month_ends[first..]) }
+  History { first, values: follow(account, month_ends[first..]) }
 }
 
 // Returns a step for each month. The customer is taken to have paid nothing before the first.

@@ -4,7 +4,7 @@ import ./samples { day, monthly, span }
 // Describes the customer's months from January to May 2026.
 fn story(take contracts: List<Contract>) -> Text {
   month_ends = ["01-31", "02-28", "03-31", "04-30", "05-31"].map(end => day("2026-{end}"))
-  History { first, steps } = history(Account("Acme", contracts, 30), month_ends)
+  History { first, values: steps } = history(Account("Acme", contracts, 30), month_ends)
   moves = steps.map(step => if step.movement is some(movement) {
     "{movement.name} {step.change()}"
   } else {

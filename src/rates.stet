@@ -60,10 +60,10 @@ spec fn share(column: Column, earlier: Money, now: Money, is_lost: Bool) -> Int 
   }
 }
 
-spec fn share_in(column: Column, history: History, month: Int, window: Int) -> Int {
-  (steps, age) = (history.steps, month - history.first)
-  now = steps.get(age) else return 0
-  share(column, steps.get(age - window)?.closing else 0, now.closing, is_away(steps, age + 1))
+spec fn share_in(column: Column, history: History, month: Int, window: Window) -> Int {
+  now = history.get(month) else return 0
+  is_lost = is_away(history.values, history.age_in(month) + 1)
+  share(column, history.get(month - window)?.closing else 0, now.closing, is_lost)
 }
 
 // The closing revenue is added up by itself, and isn't worked out from the other amounts.
@@ -112,17 +112,17 @@ pub fn compare(accounts: [Account], month_ends: [Day], window: Window) -> List<C
   for account in accounts {
     history = movements.history(account, month_ends)
     spec before = months
-    for age, step in history.steps {
+    for at in history.first..history.end() {
       invariant every i, month in months {
         every column: Column {
           month.total(column)
             == before[i].total(column)
-              + if i < history.first + age { share_in(column, history, i, window) } else { 0 }
+              + if i < at { share_in(column, history, i, window) } else { 0 }
         }
       }
 
-      earlier = if age < window { 0 } else { history.steps[age - window].closing }
-      months[history.first + age].add(earlier, step)
+      earlier = if history.age_in(at) < window { 0 } else { history.at(at - window).closing }
+      months[at].add(earlier, history.at(at))
     }
   }
 

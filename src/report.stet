@@ -101,7 +101,7 @@ fn retention_table(
 ) -> Text {
   last = timeline.months.size - 1
   var ages = List<Int>()
-  for age in 1..=last - cohorts[0].first {
+  for age in 1..cohorts[0].values.size {
     if age <= 12 or age % 12 == 0 { ages.push(age) }
   }
 
@@ -112,10 +112,10 @@ fn retention_table(
   for cohort in cohorts {
     var row: List<Text> = [
       "{timeline.months[cohort.first]}",
-      measure.describe(cohort.months[cohort.first], unit),
+      measure.describe(cohort.values[0], unit),
     ]
-    row += ages.map(age => retained(cohort, cohort.first + age, measure))
-    row.push(retained(cohort, last, measure))
+    row += ages.map(age => retained(cohort, age, measure))
+    row.push(retained(cohort, cohort.age_in(last), measure))
     rows.push(row)
   }
 
@@ -123,9 +123,9 @@ fn retention_table(
 }
 
 // The cell is blank for a month after the report's last.
-fn retained(cohort: Cohort, month: Int, measure: Measure) -> Text {
-  remaining = cohort.months.get(month) else return ""
-  "{retention.percent(measure.amount(remaining), measure.amount(cohort.months[cohort.first]))}%"
+fn retained(cohort: Cohort, age: Int, measure: Measure) -> Text {
+  remaining = cohort.values.get(age) else return ""
+  "{retention.percent(measure.amount(remaining), measure.amount(cohort.values[0]))}%"
 }
 
 fn money(amount: Money, unit: Rounding?) -> Text { rounding.cell(amount.units, unit).with_commas() }

@@ -3,24 +3,26 @@ import ./accounts { Account }
 import ./calendar { Day }
 import ./contracts { Money }
 import ./movements { History }
+import ./series { Series }
 
 pub data Remaining { revenue: Money = 0, paying_customers: Size = 0 }
 
-// `months` has every month of the report, and `first` is the position of the group's own.
-pub data Cohort { first: Size, months: List<Remaining> }
+// A group's months, from the one in which its customers first paid.
+pub type Cohort = Series<Remaining>
 
-fn Cohort.add(edit self, history: History) {
-  require history.first + history.steps.size == @months.size
+fn add_customer(edit cohort: Cohort, history: History) {
+  require history.first <= cohort.first and history.end() == cohort.end()
 
-  claim @first == old @first and @months.size == (old @months).size
-  claim every i, month in @months {
-    month.revenue
-      == (old @months)[i].revenue + (history.steps.get(i - history.first)?.closing else 0)
+  claim cohort.first == old cohort.first and cohort.end() == (old cohort).end()
+  claim every month in cohort.first..cohort.end() {
+    cohort.at(month).revenue == (old cohort).at(month).revenue + history.at(month).closing
   }
 
-  for age, step in history.steps {
-    @months[history.first + age].revenue += step.closing
-    if step.closing > 0 { @months[history.first + age].paying_customers += 1 }
+  for month in cohort.first..cohort.end() {
+    closing = history.at(month).closing
+    edit remaining = cohort.at(month)
+    remaining.revenue += closing
+    if closing > 0 { remaining.paying_customers += 1 }
   }
 }
 
@@ -28,11 +30,11 @@ fn Cohort.add(edit self, history: History) {
 pub fn cohorts(accounts: [Account], month_ends: [Day]) -> List<Cohort> {
   proved require month_ends.is_sorted()
 
-  claim every cohort in result { cohort.months.size == month_ends.size }
+  claim every cohort in result { cohort.end() == month_ends.size }
 
   // The groups add up to the closing revenue, every month.
   claim every i, day in month_ends {
-    result.sum(cohort => cohort.revenue_in(i)) == accounts.sum(account => account.revenue_on(day))
+    result.sum(cohort => revenue_in(cohort, i)) == accounts.sum(account => account.revenue_on(day))
   }
 
   // A month has at most one group, whose revenue is that of the customers who first paid in it.
@@ -49,7 +51,7 @@ pub fn cohorts(accounts: [Account], month_ends: [Day]) -> List<Cohort> {
   var groups = List<Cohort>()
   for done, account in accounts {
     invariant every i, day in month_ends {
-      groups.sum(cohort => cohort.revenue_in(i))
+      groups.sum(cohort => revenue_in(cohort, i))
         == accounts[..done].sum(each => each.revenue_on(day))
     }
 
@@ -61,14 +63,14 @@ pub fn cohorts(accounts: [Account], month_ends: [Day]) -> List<Cohort> {
     }
 
     history = movements.history(account, month_ends)
-    paid = history.steps.find_where(step => step.closing > 0).map(age => history.first + age)
+    paid = history.first_month_where(step => step.closing > 0)
     prove paid == first_paid(account, month_ends)
     first = paid else continue
     if groups.find_where(cohort => cohort.first == first) is some(at) {
-      groups[at].add(history)
+      add_customer(edit groups[at], history)
     } else {
-      var cohort = Cohort { first, months: List.filled(month_ends.size, Remaining {}) }
-      cohort.add(history)
+      var cohort = Cohort { first, values: List.filled(month_ends.size - first, Remaining {}) }
+      add_customer(edit cohort, history)
       groups.push(cohort)
     }
   }
@@ -90,10 +92,10 @@ spec fn starters_revenue(accounts: [Account], month_ends: [Day], first: Int, day
 }
 
 spec fn group_revenue(groups: [Cohort], first: Int, month: Int) -> Money {
-  groups.sum(cohort => if cohort.first == first { cohort.revenue_in(month) } else { 0 })
+  groups.sum(cohort => if cohort.first == first { revenue_in(cohort, month) } else { 0 })
 }
 
-spec fn Cohort.revenue_in(self, month: Int) -> Money { @months.get(month)?.revenue else 0 }
+spec fn revenue_in(cohort: Cohort, month: Int) -> Money { cohort.get(month)?.revenue else 0 }
 
 // Returns `part` as a percentage of `whole`, to the nearest whole number, with a half going up.
 pub fn percent(part: Int, whole: Int) -> i128 {

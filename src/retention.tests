@@ -12,9 +12,9 @@ test "customers are grouped by the month that they first paid in, and stay there
   ]
   groups = cohorts(customers, [day("2026-01-31"), day("2026-02-28"), day("2026-03-31")])
   expect groups.map(cohort => cohort.first) == [0, 1]
-  expect groups[0].months.map(month => month.revenue) == [120, 20, 150]
-  expect groups[0].months.map(month => month.paying_customers) == [2, 1, 2]
-  expect groups[1].months.map(month => month.revenue) == [0, 5, 5]
+  expect groups[0].values.map(month => month.revenue) == [120, 20, 150]
+  expect groups[0].values.map(month => month.paying_customers) == [2, 1, 2]
+  expect groups[1].values.map(month => month.revenue) == [5, 5]
 }
 
 expect percent(1, 3) == 33

@@ -96,8 +96,9 @@ fn write_customers(edit out: csv.Writer, customers: [Account], timeline: Timelin
   out.write_row(["customer", "month", "movement", "opening", "change", "closing"])
   for account in customers {
     history = movements.history(account, timeline.month_ends)
-    for age, step in history.steps {
-      month = timeline.months[history.first + age]
+    for at in history.first..history.end() {
+      month = timeline.months[at]
+      step = history.at(at)
       if timeline.shows(month) and step.movement is some(movement) {
         out.write_row([
           account.name,
@@ -115,11 +116,12 @@ fn write_customers(edit out: csv.Writer, customers: [Account], timeline: Timelin
 fn write_retention(edit out: csv.Writer, customers: [Account], timeline: Timeline) {
   out.write_row(["group", "month", "months_since", "revenue", "customers"])
   for cohort in retention.cohorts(customers, timeline.month_ends) {
-    for age, remaining in cohort.months[cohort.first..] {
+    for month in cohort.first..cohort.end() {
+      remaining = cohort.at(month)
       out.write_row([
         "{timeline.months[cohort.first]}",
-        "{timeline.months[cohort.first + age]}",
-        "{age}",
+        "{timeline.months[month]}",
+        "{cohort.age_in(month)}",
         "{remaining.revenue}",
         "{remaining.paying_customers}",
       ])
