@@ -6,15 +6,15 @@ pub type Money = Decimal(2)
 pub type Price = Money where it >= 0
 pub type Seats = Int where it >= 0
 
-pub type Period = weekly | months(MonthCount)
+pub type BillingPeriod = weekly | months(MonthCount)
 pub type MonthCount = Int where it >= 1
 
 // There are `bill_count` bills in every `month_count` months.
-fn Period.bill_count(self) -> Int {
+fn BillingPeriod.bill_count(self) -> Int {
   if self is :weekly { 52 } else { 1 }
 }
 
-fn Period.month_count(self) -> Int {
+fn BillingPeriod.month_count(self) -> Int {
   if self is :months(count) { count } else { 12 }
 }
 
@@ -27,7 +27,7 @@ pub data Discount { span: Span, size: DiscountSize }
 
 pub data Contract {
   term: Span,
-  period: Period,
+  period: BillingPeriod,
   price: Price,  // for one seat, for one billing period
   seats: Seats,
   price_changes: Map<Day, Price> = Map(),
@@ -77,7 +77,7 @@ spec fn Discount.worth_on(self, day: Day, bill_cents: Int) -> Int {
 }
 
 // Holds if `cents` is the nearest cent to a month's share of the bill, where half a cent goes up.
-spec fn is_monthly_share(cents: Int, bill: Int, period: Period) -> Bool {
+spec fn is_monthly_share(cents: Int, bill: Int, period: BillingPeriod) -> Bool {
   low = cents * 10_000 - 5_000
   high = cents * 10_000 + 5_000
   match period {
@@ -102,8 +102,9 @@ fn DiscountSize.taken_from(self, bill: Price) -> i128 {
   }
 }
 
-// This is the only place where money is rounded, so all that follows adds up to the cent.
-fn per_month(exact_bill: i128, period: Period) -> Price {
+// A contract's value is rounded to the cent here, and just once, so all that's worked out from it
+// adds up exactly. `--round` only changes how those amounts are shown.
+fn per_month(exact_bill: i128, period: BillingPeriod) -> Price {
   require exact_bill >= 0
 
   claim is_monthly_share(result.units, exact_bill, period)

@@ -1,6 +1,6 @@
 import ./samples { day, monthly, span }
 
-fn value(price: Price, seats: Seats, period: Period) -> Money {
+fn value(price: Price, seats: Seats, period: BillingPeriod) -> Money {
   Contract { ..monthly("2026-01-01", "2026-12-31", price), seats, period }.value_on(
     day("2026-06-30")
   )
@@ -14,7 +14,7 @@ test "a bill is spread over its period" {
 }
 
 test "a value is rounded once for the whole contract, with half a cent going up" {
-  yearly = Period.months(12)
+  yearly = BillingPeriod.months(12)
   expect value(100, 1, yearly) == 8.33
   expect value(100, 3, yearly) == 25
   expect value(0.06, 1, yearly) == 0.01
@@ -50,16 +50,16 @@ test "discounts never make a contract worth less than nothing" {
 
 test "the end of a billing period" {
   (start, period, date, end) = each(
-    ("2026-01-15", Period.months(1), "2026-01-15", "2026-02-14"),
-    ("2026-01-15", Period.months(1), "2026-03-14", "2026-03-14"),
-    ("2026-01-15", Period.months(1), "2026-03-15", "2026-04-14"),
-    ("2026-01-31", Period.months(1), "2026-02-27", "2026-02-27"),
-    ("2026-01-31", Period.months(1), "2026-02-28", "2026-03-30"),
-    ("2024-02-29", Period.months(12), "2026-07-01", "2027-02-27"),
-    ("2026-01-01", Period.weekly, "2026-01-14", "2026-01-14"),
-    ("2026-01-01", Period.weekly, "2026-01-15", "2026-01-21"),
-    ("9999-12-30", Period.weekly, "9999-12-31", "9999-12-31"),
-    ("2026-01-01", Period.months(Int.max_value()), "2026-01-15", "9999-12-31"),
+    ("2026-01-15", BillingPeriod.months(1), "2026-01-15", "2026-02-14"),
+    ("2026-01-15", BillingPeriod.months(1), "2026-03-14", "2026-03-14"),
+    ("2026-01-15", BillingPeriod.months(1), "2026-03-15", "2026-04-14"),
+    ("2026-01-31", BillingPeriod.months(1), "2026-02-27", "2026-02-27"),
+    ("2026-01-31", BillingPeriod.months(1), "2026-02-28", "2026-03-30"),
+    ("2024-02-29", BillingPeriod.months(12), "2026-07-01", "2027-02-27"),
+    ("2026-01-01", BillingPeriod.weekly, "2026-01-14", "2026-01-14"),
+    ("2026-01-01", BillingPeriod.weekly, "2026-01-15", "2026-01-21"),
+    ("9999-12-30", BillingPeriod.weekly, "9999-12-31", "9999-12-31"),
+    ("2026-01-01", BillingPeriod.months(Int.max_value()), "2026-01-15", "9999-12-31"),
   )
   expect Contract { ..monthly(start, "9999-12-31", 1), period }.billing_period_end(day(date))
     == day(end)

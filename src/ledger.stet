@@ -3,6 +3,7 @@ import ./accounts { Account }
 import ./calendar { Day }
 import ./contracts { Money }
 import ./movements { History, Movement, Step }
+import ./numbers { Cents }
 import ./timeline { Timeline }
 
 // Reductions and losses are negative.
@@ -94,9 +95,6 @@ spec fn change_of_kind(history: History, month: Int, movement: Movement) -> Mone
   step = history.get(month)
   if step is some(found) and found.movement == movement { found.closing - found.opening } else { 0 }
 }
-
-// A customer can come and go several times in a year, so its movements may not fit in Money.
-pub type Cents = i128
 
 // The account for one row of the movements, which is a run of months.
 pub type Summary {

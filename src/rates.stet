@@ -2,8 +2,8 @@
 import ./accounts { Account }
 import ./calendar { Day }
 import ./contracts { Money, Price }
-import ./ledger { Cents }
 import ./movements { History, Step, is_away }
+import ./numbers { Cents, parts_per }
 
 // How many months back a comparison looks.
 pub type Window = Int where 1 <= it <= 120
@@ -152,23 +152,16 @@ pub fn Comparison.rates(self) -> Rates? {
   if @base_customers == 0 { return none }
   kept = @base + @reduced + @lost
   Rates {
-    net: per_thousand((kept + @expanded).units, @base.units),
-    gross: per_thousand(kept.units, @base.units),
-    churn: per_thousand(-@lost.units, @base.units),
-    customer_churn: per_thousand(@lost_customers, @base_customers),
+    net: parts_per(1000, (kept + @expanded).units, @base.units),
+    gross: parts_per(1000, kept.units, @base.units),
+    churn: parts_per(1000, -@lost.units, @base.units),
+    customer_churn: parts_per(1000, @lost_customers, @base_customers),
   }
 }
 
 // Holds if `tenths` is the nearest tenth of a percent to `part` over `whole`, where a half goes up.
 spec fn is_rounded(tenths: Int, part: Int, whole: Int) -> Bool {
   (2 * tenths - 1) * whole <= 2000 * part < (2 * tenths + 1) * whole
-}
-
-// Rounds to the nearest whole number, with a half going up.
-fn per_thousand(part: Int, whole: Int) -> i128 {
-  require part >= 0, whole > 0
-
-  (i128(part) * 2000 + whole) / (i128(whole) * 2)
 }
 
 // A customer who paid nothing in the earlier month changes no rate, wherever they come in the list.

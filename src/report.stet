@@ -9,9 +9,9 @@ import ./retention { Cohort, Remaining }
 import ./rounding { Rounding }
 import ./timeline { Timeline }
 
-pub fn text(customers: [Account], timeline: Timeline, window: Window, unit: Rounding?) -> Text {
-  title = "Monthly recurring revenue{if unit == :thousands { ", in thousands" } else { "" }}\n"
-  var sections: List<Text> = [title, movements_table(customers, timeline, unit)]
+pub fn text(customers: [Account], timeline: Timeline, window: Window, round: Rounding?) -> Text {
+  title = "Monthly recurring revenue{if round == :thousands { ", in thousands" } else { "" }}\n"
+  var sections: List<Text> = [title, movements_table(customers, timeline, round)]
   covered = timeline.months[timeline.periods[0].first..]
   if covered.first_where(month => timeline.is_provisional(month)) is some(month) {
     grace = timeline.grace
@@ -20,7 +20,7 @@ pub fn text(customers: [Account], timeline: Timeline, window: Window, unit: Roun
     )
   }
 
-  if rates_table(customers, timeline, window, unit) is some(laid_out) {
+  if rates_table(customers, timeline, window, round) is some(laid_out) {
     sections.push("{window}-month retention and churn\n")
     sections.push(laid_out)
   }
@@ -28,22 +28,22 @@ pub fn text(customers: [Account], timeline: Timeline, window: Window, unit: Roun
   cohorts = retention.cohorts(customers, timeline.month_ends)
   if not cohorts.is_empty() {
     sections.push("Revenue retained, by first month and months since\n")
-    sections.push(retention_table(cohorts, timeline, :revenue, unit))
+    sections.push(retention_table(cohorts, timeline, :revenue, round))
     sections.push("Paying customers retained, by first month and months since\n")
-    sections.push(retention_table(cohorts, timeline, :customers, unit))
+    sections.push(retention_table(cohorts, timeline, :customers, round))
   }
 
   sections.join("\n")
 }
 
-fn movements_table(customers: [Account], timeline: Timeline, unit: Rounding?) -> Text {
+fn movements_table(customers: [Account], timeline: Timeline, round: Rounding?) -> Text {
   span = if timeline.is_monthly() { "Month" } else { "Period" }
   var rows: List<List<Text>> = [
     [span, "Opening", "New", "Expanded", "Reduced", "Lost", "Returning", "Closing", "Customers"],
   ]
   for i, summary in ledger.summarize(customers, timeline) {
     label = timeline.label(timeline.periods[i])
-    amounts = rounding.row(summary.amounts(), unit).map(amount => amount.with_commas())
+    amounts = rounding.row(summary.amounts(), round).map(amount => amount.with_commas())
     rows.push([label] + amounts + [summary.paying_customers.with_commas()])
   }
 
@@ -51,7 +51,12 @@ fn movements_table(customers: [Account], timeline: Timeline, unit: Rounding?) ->
 }
 
 // Leaves out the rows that have no base, and returns none if that's all of them.
-fn rates_table(customers: [Account], timeline: Timeline, window: Window, unit: Rounding?) -> Text? {
+fn rates_table(
+  customers: [Account],
+  timeline: Timeline,
+  window: Window,
+  round: Rounding?,
+) -> Text? {
   var rows: List<List<Text>> = [
     ["Month", "Base", "Net", "Gross", "Churn", "Customers", "Customer churn"],
   ]
@@ -61,7 +66,7 @@ fn rates_table(customers: [Account], timeline: Timeline, window: Window, unit: R
     found = month.rates() else continue
     rows.push([
       "{timeline.months[period.last]}",
-      money(month.base, unit),
+      money(month.base, round),
       percentage(found.net),
       percentage(found.gross),
       percentage(found.churn),
@@ -85,9 +90,9 @@ fn Measure.amount(self, remaining: Remaining) -> Int {
   }
 }
 
-fn Measure.describe(self, remaining: Remaining, unit: Rounding?) -> Text {
+fn Measure.describe(self, remaining: Remaining, round: Rounding?) -> Text {
   match self {
-    :revenue => money(remaining.revenue, unit)
+    :revenue => money(remaining.revenue, round)
     :customers => remaining.paying_customers.with_commas()
   }
 }
@@ -97,7 +102,7 @@ fn retention_table(
   cohorts: [Cohort],
   timeline: Timeline,
   measure: Measure,
-  unit: Rounding?,
+  round: Rounding?,
 ) -> Text {
   last = timeline.months.size - 1
   var ages = List<Int>()
@@ -112,7 +117,7 @@ fn retention_table(
   for cohort in cohorts {
     var row: List<Text> = [
       "{timeline.months[cohort.first]}",
-      measure.describe(cohort.values[0], unit),
+      measure.describe(cohort.values[0], round),
     ]
     row += ages.map(age => retained(cohort, age, measure))
     row.push(retained(cohort, cohort.age_in(last), measure))
@@ -125,10 +130,12 @@ fn retention_table(
 // The cell is blank for a month after the report's last.
 fn retained(cohort: Cohort, age: Int, measure: Measure) -> Text {
   remaining = cohort.values.get(age) else return ""
-  "{retention.percent(measure.amount(remaining), measure.amount(cohort.values[0]))}%"
+  "{numbers.parts_per(100, measure.amount(remaining), measure.amount(cohort.values[0]))}%"
 }
 
-fn money(amount: Money, unit: Rounding?) -> Text { rounding.cell(amount.units, unit).with_commas() }
+fn money(amount: Money, round: Rounding?) -> Text {
+  rounding.cell(amount.units, round).with_commas()
+}
 
 fn percentage(tenths: i128) -> Text { "{numbers.with_places(tenths, 1)}%" }
 

@@ -96,10 +96,3 @@ spec fn group_revenue(groups: [Cohort], first: Int, month: Int) -> Money {
 }
 
 spec fn revenue_in(cohort: Cohort, month: Int) -> Money { cohort.get(month)?.revenue else 0 }
-
-// Returns `part` as a percentage of `whole`, to the nearest whole number, with a half going up.
-pub fn percent(part: Int, whole: Int) -> i128 {
-  require part >= 0, whole > 0
-
-  (i128(part) * 200 + whole) / (i128(whole) * 2)
-}

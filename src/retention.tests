@@ -16,7 +16,3 @@ test "customers are grouped by the month that they first paid in, and stay there
   expect groups[0].values.map(month => month.paying_customers) == [2, 1, 2]
   expect groups[1].values.map(month => month.revenue) == [5, 5]
 }
-
-expect percent(1, 3) == 33
-expect percent(1, 8) == 13
-expect percent(Int.max_value(), 1) == i128(Int.max_value()) * 100

@@ -1,6 +1,5 @@
 // Writes amounts of money, either to the cent or rounded for a slide.
-import ./ledger { Cents }
-import ./numbers
+import ./numbers { Cents }
 
 pub table Rounding | cents: Int {
   units            | 100
@@ -8,16 +7,16 @@ pub table Rounding | cents: Int {
 }
 
 // Writes an amount that stands by itself.
-pub fn cell(amount: Cents, rounding: Rounding?) -> Text {
-  unit = rounding else return numbers.with_places(amount, 2)
+pub fn cell(amount: Cents, round: Rounding?) -> Text {
+  unit = round else return numbers.with_places(amount, 2)
   "{unit.nearest(amount)}"
 }
 
 // Writes a row whose last amount is the sum of the others, so that it still is.
-pub fn row(amounts: [Cents], rounding: Rounding?) -> List<Text> {
+pub fn row(amounts: [Cents], round: Rounding?) -> List<Text> {
   proved require is_account(amounts)
 
-  unit = rounding else return amounts.map(amount => cell(amount, none))
+  unit = round else return amounts.map(amount => cell(amount, none))
   unit.balance(amounts).map(count => "{count}")
 }
 

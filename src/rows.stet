@@ -3,7 +3,9 @@ import csv
 import time
 import unicode
 import ./calendar { Day, Span, forever }
-import ./contracts { Contract, Discount, DiscountSize, Percent, PercentOff, Period, Price, Seats }
+import ./contracts {
+  Contract, Discount, DiscountSize, Percent, PercentOff, BillingPeriod, Price, Seats,
+}
 import ./kinds { Kind, kind_names }
 import ./problems { Problem, contract_problem }
 import ./quotes
@@ -64,7 +66,7 @@ table has_use_for(kind: Kind, column: Column) -> Bool {
   _                 | _                      => false
 }
 
-table NamedPeriod | period: Period {
+table NamedPeriod | period: BillingPeriod {
   weekly          | :weekly
   monthly         | :months(1)
   quarterly       | :months(3)
@@ -208,7 +210,7 @@ fn Row.day(self, column: Column) -> Day {
   date.day_number()
 }
 
-fn Row.period(self) -> Period {
+fn Row.period(self) -> BillingPeriod {
   cell = @required(:period).lower_ascii()
   if NamedPeriod.from_name(cell) is some(named) { return named.period }
   if cell.to_int() is some(months) and months >= 1 { return :months(months) }

@@ -18,7 +18,7 @@ pub fn text(
   customers: [Account],
   timeline: Timeline,
   window: Window,
-  unit: Rounding?,
+  round: Rounding?,
 ) -> Text {
   // Only customers' names are outside text, which a spreadsheet mustn't run as a formula. The
   // writer that sees to that also quotes every cell of a row that has a negative amount.
@@ -28,10 +28,10 @@ pub fn text(
   }
 
   match sheet {
-    :movements => write_movements(edit out, customers, timeline, unit)
+    :movements => write_movements(edit out, customers, timeline, round)
     :customers => write_customers(edit out, customers, timeline)
     :retention => write_retention(edit out, customers, timeline)
-    :rates => write_rates(edit out, customers, timeline, window, unit)
+    :rates => write_rates(edit out, customers, timeline, window, round)
   }
 
   out.take_text()
@@ -41,7 +41,7 @@ fn write_movements(
   edit out: csv.Writer,
   customers: [Account],
   timeline: Timeline,
-  unit: Rounding?,
+  round: Rounding?,
 ) {
   var heading: List<Text> = [if timeline.is_monthly() { "month" } else { "period" }, "opening"]
   for movement in Movement.all { heading.push(movement.name) }
@@ -50,7 +50,7 @@ fn write_movements(
   for i, summary in ledger.summarize(customers, timeline) {
     period = timeline.periods[i]
     var row: List<Text> = [timeline.label(period)]
-    row += rounding.row(summary.amounts(), unit)
+    row += rounding.row(summary.amounts(), round)
     row.push("{summary.paying_customers}")
     row.push(provisional_cell(timeline, period))
     out.write_row(row)
@@ -62,7 +62,7 @@ fn write_rates(
   customers: [Account],
   timeline: Timeline,
   window: Window,
-  unit: Rounding?,
+  round: Rounding?,
 ) {
   out.write_row([
     "month", "base", "expanded", "reduced", "lost", "others", "closing", "base_customers",
@@ -72,7 +72,7 @@ fn write_rates(
   for period in timeline.periods {
     month = comparisons[period.last]
     var row: List<Text> = ["{timeline.months[period.last]}"]
-    row += rounding.row(month.amounts(), unit)
+    row += rounding.row(month.amounts(), round)
     row += ["{month.base_customers}", "{month.lost_customers}"]
     if month.rates() is some(found) {
       row += [found.net, found.gross, found.churn, found.customer_churn].map(
