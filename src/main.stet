@@ -81,7 +81,7 @@ fn report_error(exit_code: u8, message: Str) -> u8 {
   io.report(exit_code, "mrr: {system.unquoted_line(message)}")
 }
 
-fn main() -> u8 {
+pub fn main() -> u8 {
   // A mistake in the file ends with exit code 1, and a report is only written once it's been read.
   claim if book.read_accounts failed _ or rows.decode failed _ { result == 1 }
   claim before io.with_stdout(_) { book.read_accounts returned _ }

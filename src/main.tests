@@ -1,27 +1,12 @@
 // These tests run the real main on a simulated machine.
-import csv
 import server/scenarios { CommandResult, run_command }
+import ./command { failure, printed, rows_of, run_on, table_of, with_tool }
 import ./deals {
   Company, Deal, GraceDays, Lateness, Offset, Position, Sketch, amount, date, file, file_lines,
 }
 import ./mistakes { bad_rows, place_in }
 import ./model { Group, Layout, Scale, ShortWindow }
-
-const small = """
-  kind,customer,contract,start,end,period,price,seats
-  subscription,Acme,A1,2026-01-15,,annual,1200,12
-  fee,Acme,,2026-01-15,,,5000,
-  subscription,Birch,B1,2026-01-01,2026-01-31,monthly,49.99,
-  subscription,Birch,B2,2026-04-01,,quarterly,100,
-  """
-
-fn with_tool(scene: fn()) {
-  scenarios.run(main, autostart: false, files: [("small.csv", small)], scene)
-}
-
-fn failure(exit_code: u8, message: Str) -> CommandResult {
-  CommandResult { exit_code, stderr: "mrr: {message}\n" }
-}
+import ./samples { nine_customers, signed_again, small, three_customers, with_note }
 
 test "the report runs from the first contract to last month" with scenarios {
   with_tool(() => {
@@ -165,14 +150,6 @@ test "the README's example, which has every kind of row" with scenarios {
   })
 }
 
-// Runs the command on a drawn company's file, and returns what it printed.
-fn printed(company: Company, options: Str) -> Text {
-  months = "--from {company.from()} --to {company.to()} --grace {company.grace}"
-  result = run_command("- {months} {options}", input: file(file_lines(company.deals())))
-  expect result.exit_code == 0 and result.stderr == ""
-  result.stdout
-}
-
 test "the exported movements and retention match the model" (company: Company, layout: Layout)
     with scenarios {
   var retention = "group,month,months_since,revenue,customers\n"
@@ -183,8 +160,8 @@ test "the exported movements and retention match the model" (company: Company, l
   }
 
   with_tool(() => {
-    movements = csv.rows(printed(company, "{layout.options()} --csv movements"), ',')
-    expect movements[1..].map(row => copy row[..9]) == model.expected_movements(company, layout)
+    movements = rows_of(printed(company, "{layout.options()} --csv movements"))
+    expect movements.map(row => copy row[..9]) == model.expected_movements(company, layout)
     expect printed(company, "{layout.options()} --csv retention") == retention
   })
 }
@@ -216,16 +193,6 @@ test "the report's tables match the model" (company: Company, layout: Layout, wi
   })
 }
 
-// Returns the rows of `--csv movements` for these contracts, as of that day.
-fn movements_on(today: Int, deals: [Deal], company: Company) -> List<List<Text>> {
-  options =
-    "--from {company.from()} --to {company.to()} --grace {company.grace} --today {date(today)}"
-  copy csv.rows(
-    run_command("- {options} --csv movements", input: file(file_lines(deals))).stdout,
-    ',',
-  )[1..]
-}
-
 const plain = Sketch {
   length: :open,
   billing: :every_few_months(1),
@@ -242,9 +209,11 @@ test "a past month is provisional just when a renewal that starts today would sa
   month_end = company.from().last_day().day_number()
   today = month_end + max(company.grace + lateness / 8, 1)
   ended = Deal { ..plain.deal(0, :ann, month_end - 99), end: month_end - 1 }
+  renewal = plain.deal(1, :ann, today)
+  options = "--today {date(today)} --csv movements"
   with_tool(() => {
-    before = movements_on(today, [ended], company)[0]
-    after = movements_on(today, [ended, plain.deal(1, :ann, today)], company)[0]
+    before = rows_of(printed(company, options, file_lines([ended])))[0]
+    after = rows_of(printed(company, options, file_lines([ended, renewal])))[0]
     expect before[9] == if after == before { "no" } else { "yes" }
   })
 }
@@ -255,7 +224,7 @@ test "the report names the first month that the export marks as provisional" (
 ) with scenarios {
   today = company.first_day() + 5 * days
   with_tool(() => {
-    rows = movements_on(today, company.deals(), company)
+    rows = rows_of(printed(company, "--today {date(today)} --csv movements"))
     marked = company.from()
       .through(company.to())
       .filter(month => today <= month.last_day().day_number() + company.grace)
@@ -281,9 +250,11 @@ test "a new contract with no rival changes only provisional months" (
   // These started too long ago to renew anything that the new contract could. See the next test.
   deals = all.filter(deal => deal.start < today - 2 * company.grace)
   added = sketch.deal(7, all[near].customer, today + wait / 10)
+  options = "--today {date(today)} --csv movements"
   with_tool(() => {
-    settled = movements_on(today, deals, company).filter(row => row[9] == "no")
-    expect movements_on(today, deals + [added], company).filter(row => row[9] == "no") == settled
+    before = rows_of(printed(company, options, file_lines(deals)))
+    after = rows_of(printed(company, options, file_lines(deals + [added])))
+    expect after.filter(row => row[9] == "no") == before.filter(row => row[9] == "no")
   })
 }
 
@@ -323,30 +294,9 @@ test "a bad row anywhere gives its line, and no table" (
   })
 }
 
-// Runs the command on these rows, by default so long after June 2026 that no month is provisional.
-fn run_on(
-  rows: Str,
-  options: Str = "--to 2026-06 --csv customers",
-  today: Str = "2026-09-01",
-) -> CommandResult {
-  header = "kind,customer,contract,start,end,period,price,seats,discount,replaces"
-  run_command("- --today {today} {options}", input: "{header}\n{rows}")
-}
-
-fn customer_table(rows: [Str]) -> CommandResult {
-  CommandResult { stdout: "customer,month,movement,opening,change,closing\n{rows.join("\n")}\n" }
-}
-
-const signed_again = """
-  subscription,A,A1,2025-01-01,,monthly,100,,,
-  subscription,A,A2,2026-01-01,,monthly,120,,,A1
-  cancel,,A2,2025-12-10,,,,,,
-  subscription,A,A3,2026-02-01,,monthly,110,,,A2
-  """
-
 test "a renewal that was signed again counts once" with scenarios {
   with_tool(() => {
-    expect run_on(signed_again) == customer_table([
+    expect run_on(signed_again) == table_of(:customers, [
       "A,2025-01,new,0.00,100.00,100.00", "A,2026-02,expanded,100.00,10.00,110.00",
     ])
   })
@@ -363,7 +313,7 @@ test "a renewal that was signed three times is still paired before an add-on" wi
     subscription,A,A1,2024-12-21,2025-12-20,annual,1200,,,
     """
   with_tool(() => {
-    expect run_on(rows) == customer_table([
+    expect run_on(rows) == table_of(:customers, [
       "A,2024-12,new,0.00,100.00,100.00", "A,2025-12,expanded,100.00,40.00,140.00",
     ])
   })
@@ -380,7 +330,7 @@ test "a contract that never began ends nothing, and passes on only what it named
     cancel,,B2,2026-02-10,,,,,,
     """
   with_tool(() => {
-    expect run_on(rows) == customer_table([
+    expect run_on(rows) == table_of(:customers, [
       "A,2025-01,new,0.00,100.00,100.00",
       "A,2026-02,expanded,100.00,25.00,125.00",
       "B,2025-03,new,0.00,70.00,70.00",
@@ -417,15 +367,10 @@ test "a cancellation may end on its day of notice, or on any day if it has none"
   notice = each("2025-09-30", "")
   with_tool(() => {
     expect run_on("{contract}\ncancel,,A1,{notice},2025-09-30,,,,,").stdout.replace(`"`, "")
-      == customer_table([
+      == table_of(:customers, [
         "A,2025-06,new,0.00,100.00,100.00", "A,2025-10,lost,100.00,-100.00,0.00",
       ]).stdout
   })
-}
-
-fn movements_table(rows: [Str]) -> CommandResult {
-  header = "month,opening,new,expanded,reduced,lost,returning,closing,customers,provisional"
-  CommandResult { stdout: "{header}\n{rows.join("\n")}\n" }
 }
 
 test "a merge that's written as README.md says moves nothing" with scenarios {
@@ -438,7 +383,7 @@ test "a merge that's written as README.md says moves nothing" with scenarios {
     cancel,,C1,2025-12-31,2025-12-31,,,,,
     """
   with_tool(() => {
-    expect run_on(rows, "--from 2025-12 --to 2026-01 --csv movements") == movements_table([
+    expect run_on(rows, "--from 2025-12 --to 2026-01 --csv movements") == table_of(:months, [
       "2025-12,175.00,0.00,0.00,0.00,0.00,0.00,175.00,1,no",
       "2026-01,175.00,0.00,0.00,0.00,0.00,0.00,175.00,1,no",
     ])
@@ -453,50 +398,14 @@ test "a merge that names nothing is guessed from its dates" with scenarios {
     """
   with_tool(() => {
     expect run_on(rows, "--from 2026-01 --to 2026-01 --csv movements")
-      == movements_table(["2026-01,100.00,0.00,0.00,0.00,0.00,0.00,100.00,1,no"])
+      == table_of(:months, ["2026-01,100.00,0.00,0.00,0.00,0.00,0.00,100.00,1,no"])
   })
-}
-
-const three_customers = """
-  subscription,Acme,A1,2026-02-01,,monthly,1000,,,
-  change,,A1,2026-05-01,,,1200,,,
-  subscription,Birch,B1,2026-02-01,2026-04-15,monthly,400,,,
-  subscription,Birch,B2,2026-06-01,,monthly,300,,,
-  subscription,Cedar,C1,2026-03-01,2026-07-15,monthly,200,,,
-  """
-
-const nine_customers = """
-  subscription,Acme,A1,2025-01-01,,monthly,100,,,
-  change,,A1,2026-02-01,,,150,,,
-  subscription,Birch,B1,2025-01-01,,monthly,200,,,
-  change,,B1,2025-09-01,,,300,,,
-  change,,B1,2026-03-01,,,160,,,
-  subscription,Cedar,C1,2025-01-01,,monthly,80,,,
-  change,,C1,2025-08-01,,,120,,,
-  pause,,C1,2025-11-01,,,,,,
-  cancel,,C1,,2026-01-31,,,,,
-  subscription,Dune,D1,2025-01-01,2025-09-30,monthly,60,,,
-  subscription,Dune,D2,2026-04-01,,monthly,70,,,
-  subscription,Elm,E1,2025-07-01,,monthly,500,,,
-  fee,Elm,,2025-07-01,,,5000,,,
-  subscription,Fir,F1,2025-08-01,2025-12-31,monthly,900,,,
-  subscription,Gum,G1,2025-06-21,2026-06-20,annual,1200,,,
-  subscription,Gum,G2,2026-07-10,,annual,1200,,,G1
-  subscription,Holly,H1,2025-01-01,,monthly,40,,,
-  pause,,H1,2026-06-01,2026-08-31,,,,,
-  subscription,Ivy,I1,2025-01-01,,monthly,30,,,
-  pause,,I1,2025-06-01,2025-06-30,,,,,
-  """
-
-fn periods_table(rows: [Str]) -> CommandResult {
-  header = "period,opening,new,expanded,reduced,lost,returning,closing,customers,provisional"
-  CommandResult { stdout: "{header}\n{rows.join("\n")}\n" }
 }
 
 test "the first quarter is whole, and the last stops at --to" with scenarios {
   options = "--from 2026-05 --to 2026-08 --by quarter --csv movements"
   with_tool(() => {
-    expect run_on(three_customers, options, today: "2026-09-05") == periods_table([
+    expect run_on(three_customers, options, today: "2026-09-05") == table_of(:periods, [
       "2026-04..2026-06,1600.00,0.00,200.00,0.00,-400.00,300.00,1700.00,3,no",
       "2026-07..2026-08,1700.00,0.00,0.00,0.00,-200.00,0.00,1500.00,2,yes",
     ])
@@ -506,7 +415,7 @@ test "the first quarter is whole, and the last stops at --to" with scenarios {
 test "a financial year may end in any month, and begin before the first contract" with scenarios {
   with_tool(() => {
     expect run_on(nine_customers, "--to 2026-06 --by year --year-end 1 --csv movements")
-      == periods_table([
+      == table_of(:periods, [
         "2024-02..2025-01,0.00,510.00,0.00,0.00,0.00,0.00,510.00,6,no",
         "2025-02..2026-01,510.00,1500.00,170.00,-150.00,-960.00,0.00,1070.00,6,no",
         "2026-02..2026-06,1070.00,0.00,50.00,-180.00,0.00,70.00,1010.00,6,no",
@@ -519,8 +428,9 @@ test "periods stop at both ends of the calendar" with scenarios {
   zeros = "0.00,0.00,0.00,0.00,0.00,0.00,0.00,0"
   with_tool(() => {
     expect run_on("", "--from 0000-02 --to 0000-04 {options}")
-      == periods_table(["0000-01..0000-03,{zeros},no", "0000-04..0000-04,{zeros},no"])
-    expect run_on("", "--to 9999-12 {options}") == periods_table(["9999-04..9999-12,{zeros},yes"])
+      == table_of(:periods, ["0000-01..0000-03,{zeros},no", "0000-04..0000-04,{zeros},no"])
+    expect run_on("", "--to 9999-12 {options}")
+      == table_of(:periods, ["9999-04..9999-12,{zeros},yes"])
   })
 }
 
@@ -533,10 +443,10 @@ test "a year's movements may come to more than the largest amount in a file" wit
     """
   with_tool(() => {
     expect run_on(rows, "--to 2025-12 --by year --csv movements")
-      == periods_table(["2025-01..2025-12,0.00,{most},{twice},-{twice},0.00,0.00,{most},1,no"])
+      == table_of(:periods, ["2025-01..2025-12,0.00,{most},{twice},-{twice},0.00,0.00,{most},1,no"])
     (whole, doubled) = ("92233720368547758", "184467440737095516")
     expect run_on(rows, "--to 2025-12 --by year --round units --csv movements")
-      == periods_table(["2025-01..2025-12,0,{whole},{doubled},-{doubled},0,0,{whole},1,no"])
+      == table_of(:periods, ["2025-01..2025-12,0,{whole},{doubled},-{doubled},0,0,{whole},1,no"])
   })
 }
 
@@ -552,11 +462,11 @@ test "a row is provisional by its last month, and the report names the first tha
     .filter(month => today <= month.last_day().day_number() + company.grace)
   options = "{layout.options()} --today {date(today)}"
   with_tool(() => {
-    movements = csv.rows(printed(company, "{options} --csv movements"), ',')
-    rates = csv.rows(printed(company, "{options} --csv rates"), ',')
+    movements = rows_of(printed(company, "{options} --csv movements"))
+    rates = rows_of(printed(company, "{options} --csv rates"))
     marks = rows.map(months => if marked.has(months[months.size - 1]) { "yes" } else { "no" })
-    expect movements[1..].map(row => row[9][..]) == marks
-    expect rates[1..].map(row => row[13][..]) == marks
+    expect movements.map(row => row[9][..]) == marks
+    expect rates.map(row => row[13][..]) == marks
     notes = printed(company, options).lines().filter(line => line.starts_with("Provisional"))
     expect notes.map(note => copy note.cut(':').0)
       == marked.first_items(1).map(month => "Provisional from {month}")
@@ -569,7 +479,7 @@ test "the table of customers still begins at --from when the rows are years" wit
       three_customers,
       "--from 2026-05 --to 2026-06 --by year --window 3 --csv customers",
     )
-      == customer_table([
+      == table_of(:customers, [
         "Acme,2026-05,expanded,1000.00,200.00,1200.00",
         "Birch,2026-06,returning,0.00,300.00,300.00",
       ])
@@ -594,16 +504,11 @@ test "a bad value names its option" with scenarios {
   })
 }
 
-fn rates_table(rows: [Str]) -> CommandResult {
-  header = "month,base,expanded,reduced,lost,others,closing,base_customers,lost_customers,net,gross,churn,customer_churn,provisional"
-  CommandResult { stdout: "{header}\n{rows.join("\n")}\n" }
-}
-
 test "the rates look back twelve months, past --from, at each customer's two amounts"
     with scenarios {
   with_tool(() => {
     expect run_on(nine_customers, "--from 2026-06 --to 2026-06 --csv rates", today: "2026-07-06")
-      == rates_table([
+      == table_of(:rates, [
         "2026-06,580.00,60.00,-80.00,-80.00,530.00,1010.00,6,1,82.8,72.4,13.8,16.7,yes",
       ])
   })
@@ -612,7 +517,7 @@ test "the rates look back twelve months, past --from, at each customer's two amo
 test "each quarter has a row of rates, which are blank with no base" with scenarios {
   options = "--to 2026-07 --by quarter --year-end 1 --window 3 --csv rates"
   with_tool(() => {
-    expect run_on(three_customers, options) == rates_table([
+    expect run_on(three_customers, options) == table_of(:rates, [
       "2026-04,0.00,0.00,0.00,0.00,1200.00,1200.00,0,0,,,,,no",
       "2026-07,1200.00,200.00,0.00,-200.00,300.00,1500.00,2,1,100.0,83.3,16.7,50.0,no",
     ])
@@ -627,7 +532,7 @@ test "a lost customer on a free plan is still lost, and each rate's half rounds 
     subscription,Birch,B0,2026-03-20,2026-03-31,monthly,0,,,
     """
   with_tool(() => {
-    expect run_on(rows, "--from 2026-02 --to 2026-04 --window 2 --csv rates") == rates_table([
+    expect run_on(rows, "--from 2026-02 --to 2026-04 --window 2 --csv rates") == table_of(:rates, [
       "2026-02,0.00,0.00,0.00,0.00,1975.00,1975.00,0,0,,,,,no",
       "2026-03,2000.00,0.00,0.00,-25.00,0.00,1975.00,2,1,98.8,98.8,1.3,50.0,no",
       "2026-04,1975.00,0.00,0.00,0.00,5.00,1980.00,1,0,100.0,100.0,0.0,0.0,no",
@@ -639,18 +544,19 @@ test "the longest window, from the smallest base to the largest amount" with sce
   most = "92233720368547758.07"
   rows = "subscription,A,A1,2016-01-01,,monthly,0.01,,,\nchange,,A1,2016-02-01,,,{most},,,"
   with_tool(() => {
-    expect run_on(rows, "--from 2025-12 --to 2026-01 --window 120 --csv rates") == rates_table([
-      "2025-12,0.00,0.00,0.00,0.00,{most},{most},0,0,,,,,no",
-      "2026-01,0.01,92233720368547758.06,0.00,0.00,0.00,{most},1,0,922337203685477580700.0,100.0,0.0,0.0,no",
-    ])
+    expect run_on(rows, "--from 2025-12 --to 2026-01 --window 120 --csv rates")
+      == table_of(:rates, [
+        "2025-12,0.00,0.00,0.00,0.00,{most},{most},0,0,,,,,no",
+        "2026-01,0.01,92233720368547758.06,0.00,0.00,0.00,{most},1,0,922337203685477580700.0,100.0,0.0,0.0,no",
+      ])
   })
 }
 
 test "the exported rates match the model" (company: Company, layout: Layout, window: ShortWindow)
     with scenarios {
   with_tool(() => {
-    rates = csv.rows(printed(company, "{layout.options()} --window {window} --csv rates"), ',')
-    expect rates[1..].map(row => copy row[..13]) == model.expected_rates(company, layout, window)
+    rates = rows_of(printed(company, "{layout.options()} --window {window} --csv rates"))
+    expect rates.map(row => copy row[..13]) == model.expected_rates(company, layout, window)
   })
 }
 
@@ -712,12 +618,13 @@ const small_changes = """
 
 test "the exported movements in whole units, where a small reduction is never -0" with scenarios {
   with_tool(() => {
-    expect run_on(small_changes, "--to 2026-04 --round units --csv movements") == movements_table([
-      "2026-01,0,1101,0,0,0,0,1101,1,no",
-      "2026-02,1101,0,0,0,0,0,1101,1,no",
-      "2026-03,1101,0,0,0,0,0,1101,1,no",
-      "2026-04,1101,0,0,-3,0,0,1098,1,no",
-    ])
+    expect run_on(small_changes, "--to 2026-04 --round units --csv movements")
+      == table_of(:months, [
+        "2026-01,0,1101,0,0,0,0,1101,1,no",
+        "2026-02,1101,0,0,0,0,0,1101,1,no",
+        "2026-03,1101,0,0,0,0,0,1101,1,no",
+        "2026-04,1101,0,0,-3,0,0,1098,1,no",
+      ])
   })
 }
 
@@ -728,7 +635,7 @@ test "the exported movements in thousands" with scenarios {
     subscription,Birch,B1,2026-03-01,2026-03-31,monthly,500,,,
     """
   with_tool(() => {
-    expect run_on(rows, "--to 2026-04 --round thousands --csv movements") == movements_table([
+    expect run_on(rows, "--to 2026-04 --round thousands --csv movements") == table_of(:months, [
       "2026-01,0,1,0,0,0,0,1,1,no",
       "2026-02,1,0,2,0,0,0,3,1,no",
       "2026-03,3,1,0,0,0,0,4,2,no",
@@ -747,7 +654,7 @@ const small_base = """
 test "a base that's exported as 0 still has its rates" with scenarios {
   with_tool(() => {
     expect run_on(small_base, "--to 2026-02 --window 1 --round thousands --csv rates")
-      == rates_table([
+      == table_of(:rates, [
         "2026-01,0,0,0,0,0,0,0,0,,,,,no",
         "2026-02,0,0,0,0,12,12,2,1,90.0,75.0,25.0,50.0,no",
       ])
@@ -764,16 +671,16 @@ test "exported rows add up even if their nearest amounts don't" with scenarios {
   options = "--from 2026-02 --to 2026-02 --window 1 --round units"
   with_tool(() => {
     expect run_on(two_halves_short, "{options} --csv movements")
-      == movements_table(["2026-02,100,101,0,0,0,0,201,2,no"])
+      == table_of(:months, ["2026-02,100,101,0,0,0,0,201,2,no"])
     expect run_on(two_halves_short, "{options} --csv rates")
-      == rates_table(["2026-02,100,0,0,0,101,201,1,0,100.0,100.0,0.0,0.0,no"])
+      == table_of(:rates, ["2026-02,100,0,0,0,101,201,1,0,100.0,100.0,0.0,0.0,no"])
   })
 }
 
 test "the tables of customers and retention keep their cents" with scenarios {
   with_tool(() => {
     expect run_on(small_changes, "--to 2026-04 --round thousands --csv customers")
-      == customer_table([
+      == table_of(:customers, [
         "Acme,2026-01,new,0.00,1100.50,1100.50",
         "Acme,2026-02,expanded,1100.50,0.30,1100.80",
         `"Acme","2026-03","reduced","1100.80","-0.20","1100.60"`,
@@ -911,13 +818,13 @@ test "rounded exports match the model" (
 ) with scenarios {
   options = "{layout.options()} --window {window} --round {scale.name}"
   with_tool(() => {
-    movements = csv.rows(printed(company, "{options} --csv movements"), ',')
-    expect movements[1..].map(row => copy row[..9])
+    movements = rows_of(printed(company, "{options} --csv movements"))
+    expect movements.map(row => copy row[..9])
       == model.expected_movements(company, layout).map(row => scale.rounded(row, 1, 7))
-    for i in 2..movements.size { expect movements[i][1] == movements[i - 1][7] }
+    for i in 1..movements.size { expect movements[i][1] == movements[i - 1][7] }
 
-    rates = csv.rows(printed(company, "{options} --csv rates"), ',')
-    expect rates[1..].map(row => copy row[..13])
+    rates = rows_of(printed(company, "{options} --csv rates"))
+    expect rates.map(row => copy row[..13])
       == model.expected_rates(company, layout, window).map(row => scale.rounded(row, 1, 6))
     for sheet in ["customers", "retention"] {
       expect printed(company, "{options} --csv {sheet}") == printed(company, "--csv {sheet}")
@@ -994,7 +901,7 @@ test "a cancellation in time is accepted, and so is a change of a replaced contr
     cancel,,D1,2026-04-10,,,,,,
     """
   with_tool(() => {
-    expect run_on(rows) == customer_table([
+    expect run_on(rows) == table_of(:customers, [
       "Acme,2026-01,new,0.00,100.00,100.00",
       `"Acme","2026-04","lost","100.00","-100.00","0.00"`,
       "Birch,2026-01,new,0.00,200.00,200.00",
@@ -1007,11 +914,6 @@ test "a cancellation in time is accepted, and so is a change of a replaced contr
   })
 }
 
-fn run_with_notes(rows: Str) -> CommandResult {
-  header = "kind,customer,contract,start,end,period,price,note"
-  run_command("- --to 2026-06 --today 2026-09-01 --csv customers", input: "{header}\n{rows}")
-}
-
 const swallows_rows = "a quote opens here, and its cell seems to hold other rows"
 
 test "two stray quotes are refused, and don't drop the rows between them" with scenarios {
@@ -1021,7 +923,7 @@ test "two stray quotes are refused, and don't drop the rows between them" with s
     subscription,Cedar,C1,2026-01-01,,monthly,100,screen 27"
     """
   with_tool(() => {
-    expect run_with_notes(rows) == failure(1, "line 2: {swallows_rows}")
+    expect run_on(rows, header: with_note) == failure(1, "line 2: {swallows_rows}")
   })
 }
 
@@ -1032,7 +934,7 @@ test "an unclosed quote isn't blamed on a later row that has a quoted cell" with
     subscription,"Cedar, Inc",C1,2026-01-01,,monthly,100,
     """
   with_tool(() => {
-    expect run_with_notes(rows)
+    expect run_on(rows, header: with_note)
       == failure(1, "line 2: a quote isn't closed, or there's text after its closing quote")
   })
 }
@@ -1045,7 +947,7 @@ test "a note of several lines may have a kind of row, or many commas" with scena
     Konya, Mersin, Samsun, Van, and one more subscription to come"
     """
   with_tool(() => {
-    expect run_with_notes(rows) == customer_table([
+    expect run_on(rows, header: with_note) == table_of(:customers, [
       "Acme,2026-01,new,0.00,50.00,50.00", "Birch,2026-02,new,0.00,100.00,100.00",
     ])
   })
@@ -1059,7 +961,7 @@ test "a free first week in one part of a split doesn't make the old contract cou
     discount,,A2,2026-03-15,2026-03-21,,,,100%,
     """
   with_tool(() => {
-    expect run_on(rows) == customer_table([
+    expect run_on(rows) == table_of(:customers, [
       "Acme,2025-01,new,0.00,100.00,100.00", "Acme,2026-04,expanded,100.00,60.00,160.00",
     ])
   })
@@ -1075,7 +977,7 @@ test "a few free days on either side of a gap don't empty it" with scenarios {
     subscription,Cedar,C2,2026-04-10,,monthly,100,,,C1
     """
   with_tool(() => {
-    expect run_on(rows) == customer_table([
+    expect run_on(rows) == table_of(:customers, [
       "Birch,2024-12,new,0.00,100.00,100.00", "Cedar,2025-01,new,0.00,100.00,100.00",
     ])
   })
@@ -1098,7 +1000,7 @@ test "any other way to lower a renewal's first day lowers the gap before it" wit
     ),
   )
   with_tool(() => {
-    expect run_on("{first}\n{renewal}") == customer_table([
+    expect run_on("{first}\n{renewal}") == table_of(:customers, [
       "Dune,2025-01,new,0.00,100.00,100.00",
       `"Dune","2026-03","reduced","100.00","-25.00","75.00"`,
       later,
@@ -1114,7 +1016,7 @@ test "a Turkish name in capitals is the same customer" with scenarios {
     subscription,YILMAZ,B2,2026-04-01,,monthly,100,,,
     """
   with_tool(() => {
-    expect run_on(rows) == customer_table([
+    expect run_on(rows) == table_of(:customers, [
       "İzmir,2025-04,new,0.00,50.00,50.00", "Yılmaz,2025-04,new,0.00,100.00,100.00",
     ])
   })
