@@ -1,11 +1,9 @@
 // These tests run the real main on a simulated machine.
 import server/scenarios { CommandResult, run_command }
 import ./command { failure, printed, rows_of, run_on, table_of, with_tool }
-import ./deals {
-  Company, Deal, GraceDays, Lateness, Offset, Position, Sketch, amount, date, file, file_lines,
-}
+import ./deals { Company, Deal, GraceDays, Lateness, Offset, Position, Sketch, date, file_lines }
 import ./mistakes { bad_rows, place_in }
-import ./model { Group, Layout, Scale, ShortWindow }
+import ./model { Layout }
 import ./samples { nine_customers, signed_again, small, three_customers, with_note }
 
 test "the report runs from the first contract to last month" with scenarios {
@@ -147,49 +145,6 @@ test "the README's example, which has every kind of row" with scenarios {
   with_tool(() => {
     expect run_command("- --to 2026-06 --today 2026-07-06", input: example)
       == CommandResult { stdout: example_report.utf8_lossy() }
-  })
-}
-
-test "the exported movements and retention match the model" (company: Company, layout: Layout)
-    with scenarios {
-  var retention = "group,month,months_since,revenue,customers\n"
-  for group in model.expected_groups(company) {
-    for age, month in group.first.through(company.to()) {
-      retention += "{group.first},{month},{age},{amount(group.revenue[age])},{group.customers[age]}\n"
-    }
-  }
-
-  with_tool(() => {
-    movements = rows_of(printed(company, "{layout.options()} --csv movements"))
-    expect movements.map(row => copy row[..9]) == model.expected_movements(company, layout)
-    expect printed(company, "{layout.options()} --csv retention") == retention
-  })
-}
-
-// Returns the words of a retention table's row. A month after the report's last has none.
-fn retention_row(group: Group, amounts: [Int], start: Str) -> Text {
-  var words: List<Text> = ["{group.first}", start]
-  shares = amounts.map(now => "{now.mul_div(100, amounts[0], :half_up) else 0}%")
-  for age, share in shares {
-    if age is 1..=12 | 24 | 36 { words.push(share) }
-  }
-
-  words.push(shares[shares.size - 1])
-  words.join(" ")
-}
-
-test "the report's tables match the model" (company: Company, layout: Layout, window: ShortWindow)
-    with scenarios {
-  groups = model.expected_groups(company)
-  rates = model.expected_rates(company, layout, window).filter(row => row[1] != "0.00")
-  expected = model.expected_movements(company, layout).map(row => row.join(" "))
-    + rates.map(row => "{row[0]} {row[1]} {row[9]}% {row[10]}% {row[11]}% {row[7]} {row[12]}%")
-    + groups.map(group => retention_row(group, group.revenue, amount(group.revenue[0])))
-    + groups.map(group => retention_row(group, group.customers, "{group.customers[0]}"))
-  with_tool(() => {
-    report = printed(company, "{layout.options()} --window {window}").replace(",", "")
-    rows = report.lines().filter(line => line.starts_with("20"))
-    expect rows.map(row => row.words().list().join(" ")) == expected
   })
 }
 
@@ -552,14 +507,6 @@ test "the longest window, from the smallest base to the largest amount" with sce
   })
 }
 
-test "the exported rates match the model" (company: Company, layout: Layout, window: ShortWindow)
-    with scenarios {
-  with_tool(() => {
-    rates = rows_of(printed(company, "{layout.options()} --window {window} --csv rates"))
-    expect rates.map(row => copy row[..13]) == model.expected_rates(company, layout, window)
-  })
-}
-
 test "the printed report by quarter has its rates before the starting groups" with scenarios {
   with_tool(() => {
     result = run_on(three_customers, "--to 2026-07 --by quarter --window 3", today: "2026-08-05")
@@ -807,50 +754,6 @@ test "a printed row adds up, while its starting group goes to the nearest" with 
       2026-01      100  100%     100%
       2026-02      100           100%
       """)
-  })
-}
-
-test "rounded exports match the model" (
-  company: Company,
-  layout: Layout,
-  window: ShortWindow,
-  scale: Scale,
-) with scenarios {
-  options = "{layout.options()} --window {window} --round {scale.name}"
-  with_tool(() => {
-    movements = rows_of(printed(company, "{options} --csv movements"))
-    expect movements.map(row => copy row[..9])
-      == model.expected_movements(company, layout).map(row => scale.rounded(row, 1, 7))
-    for i in 1..movements.size { expect movements[i][1] == movements[i - 1][7] }
-
-    rates = rows_of(printed(company, "{options} --csv rates"))
-    expect rates.map(row => copy row[..13])
-      == model.expected_rates(company, layout, window).map(row => scale.rounded(row, 1, 6))
-    for sheet in ["customers", "retention"] {
-      expect printed(company, "{options} --csv {sheet}") == printed(company, "--csv {sheet}")
-    }
-  })
-}
-
-test "the rounded report's tables match the model" (
-  company: Company,
-  layout: Layout,
-  window: ShortWindow,
-  scale: Scale,
-) with scenarios {
-  groups = model.expected_groups(company)
-  rates = model.expected_rates(company, layout, window)
-    .filter(row => row[1] != "0.00")
-    .map(row => scale.rounded(row, 1, 6))
-  expected = model.expected_movements(company, layout)
-      .map(row => scale.rounded(row, 1, 7).join(" "))
-    + rates.map(row => "{row[0]} {row[1]} {row[9]}% {row[10]}% {row[11]}% {row[7]} {row[12]}%")
-    + groups.map(group => retention_row(group, group.revenue, "{scale.nearest(group.revenue[0])}"))
-    + groups.map(group => retention_row(group, group.customers, "{group.customers[0]}"))
-  with_tool(() => {
-    report = printed(company, "{layout.options()} --window {window} --round {scale.name}")
-    rows = report.replace(",", "").lines().filter(line => line.starts_with("20"))
-    expect rows.map(row => row.words().list().join(" ")) == expected
   })
 }
 

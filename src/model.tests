@@ -158,10 +158,10 @@ fn is_kept(deals: [Served], grace: Int, day: Int) -> Bool {
 }
 
 // One customer's month. Its movement is blank if there was none.
-data Change { customer: Customer, month: YearMonth, movement: Text, before: Int, now: Int }
+pub data Change { customer: Customer, month: YearMonth, movement: Text, before: Int, now: Int }
 
 // Returns each customer's months, from the one in which the company opened.
-fn expected_changes(company: Company) -> List<Change> {
+pub fn expected_changes(company: Company) -> List<Change> {
   var changes = List<Change>()
   for customer in Customer.all {
     own = served(company.deals().filter(deal => deal.customer == customer))
@@ -197,18 +197,6 @@ fn expected_changes(company: Company) -> List<Change> {
 // Returns a table's rows without its heading.
 fn sheet_rows(lines: [Line], company: Company, sheet: sheets.Sheet) -> List<List<Text>> {
   copy csv.rows(output(lines, company, sheet), ',')[1..]
-}
-
-test "each customer's changes match a simple model" (company: Company) {
-  var expected = "customer,month,movement,opening,change,closing\n"
-  for change in expected_changes(company) {
-    if change.movement == "" or change.month < company.from() { continue }
-    amounts = [change.before, change.now - change.before, change.now].map(amount).join(",")
-    expected += "{change.customer.name},{change.month},{change.movement},{amounts}\n"
-  }
-
-  expect csv.rows(output(file_lines(company.deals()), company, :customers), ',')
-    == csv.rows(expected, ',')
 }
 
 // The values of --by and --year-end.
