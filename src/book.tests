@@ -1,23 +1,8 @@
 import random
-import ./samples { day }
-
-const header = "kind,customer,contract,start,end,period,price,seats\n"
-
-fn refusal(lines: [Str], head: Str = header) -> Text {
-  _ = read_accounts("{head}{lines.join("\n")}", 30) catch problem {
-    return "{problem.line}: {problem.message}"
-  }
-
-  "accepted"
-}
+import ./reading { refusal, revenue_on_days }
+import ./samples { day, with_replaces, with_seats }
 
 const acme = "subscription,Acme,A1,2026-01-01,2026-12-31,monthly,10,2"
-
-// Returns the first customer's revenue on each of these days of 2026.
-fn revenue(lines: [Str], days: [Str], head: Str = header) -> Text {
-  account = read_accounts("{head}{lines.join("\n")}", 30)[0]
-  days.map(date => "{account.revenue_on(day("2026-{date}"))}").join(" ")
-}
 
 test "contracts are grouped by customer, whatever the name's case" {
   lines = [
@@ -26,7 +11,7 @@ test "contracts are grouped by customer, whatever the name's case" {
     "subscription,Acme,A1,2026-01-01,,monthly,10,",
     "subscription,ÉMILE ,E2,2026-01-01,,monthly,10,",
   ]
-  customers = read_accounts("{header}{lines.join("\n")}", 30)
+  customers = read_accounts("{with_seats}{lines.join("\n")}", 30)
   expect "{customers.map(account => "{account.name} {account.holdings.size}").join(", ")}"
     == "Acme 1, Zeta 1, Émile 2"
 }
@@ -61,9 +46,9 @@ test "names are one customer's just when they have the same letters, wherever th
   first = "subscription,{name},A1,2026-01-01,,monthly,10,"
   second = "subscription,{other},A2,2026-02-01,,monthly,10,"
   is_same = letters == others
-  expect read_accounts("{linked}{first}\n{second}", 30).size == if is_same { 1 } else { 2 }
+  expect read_accounts("{with_replaces}{first}\n{second}", 30).size == if is_same { 1 } else { 2 }
   for row in ["{second}A1", "change,{other},A1,2026-02-01,,,5,"] {
-    expect refusal([first, row], linked)
+    expect refusal([first, row], with_replaces)
       == if is_same { "accepted" } else { "3: contract \"A1\" belongs to \"{name}\"" }
   }
 }
@@ -96,7 +81,7 @@ test "the latest change of seats or of price applies, in whatever order they're 
     "change,ACME,A1,2026-02-01,,,,5",
     "change,,A1,2026-03-01,,,12,",
   ]
-  expect revenue(lines, ["01-31", "02-01", "03-01", "04-01"]) == "20.00 50.00 60.00 12.00"
+  expect revenue_on_days(lines, ["01-31", "02-01", "03-01", "04-01"]) == "20.00 50.00 60.00 12.00"
 }
 
 test "a row has to fit its contract" {
@@ -124,15 +109,16 @@ test "a discount applies from its first day through its last" {
 
 test "a paused contract is worth nothing until it resumes" {
   lines = [acme, "pause,,A1,2026-02-01,2026-02-28,,,", "pause,,A1,2026-06-30,,,,"]
-  expect revenue(lines, ["01-31", "02-01", "02-28", "03-01", "06-30", "12-31"])
+  expect revenue_on_days(lines, ["01-31", "02-01", "02-28", "03-01", "06-30", "12-31"])
     == "20.00 0.00 0.00 20.00 0.00 0.00"
 }
 
 test "a cancellation ends the contract on its end date, or else with the billing period" {
   days = ["03-10", "03-11", "03-31", "04-01"]
-  expect revenue([acme, "cancel,,A1,,2026-03-10,,,"], days) == "20.00 0.00 0.00 0.00"
-  expect revenue([acme, "cancel,,A1,2026-01-05,2026-03-10,,,"], days) == "20.00 0.00 0.00 0.00"
-  expect revenue([acme, "cancel,,A1,2026-03-10,,,,"], days) == "20.00 20.00 20.00 0.00"
+  expect revenue_on_days([acme, "cancel,,A1,,2026-03-10,,,"], days) == "20.00 0.00 0.00 0.00"
+  expect revenue_on_days([acme, "cancel,,A1,2026-01-05,2026-03-10,,,"], days)
+    == "20.00 0.00 0.00 0.00"
+  expect revenue_on_days([acme, "cancel,,A1,2026-03-10,,,,"], days) == "20.00 20.00 20.00 0.00"
 }
 
 test "a cancellation never makes a contract longer" {
@@ -142,12 +128,12 @@ test "a cancellation never makes a contract longer" {
     "cancel,,A1,,2027-06-30,,,",
     "change,,A1,2026-05-01,,,,9",
   ]
-  expect revenue(lines, ["03-31", "04-01", "05-01"]) == "20.00 0.00 0.00"
+  expect revenue_on_days(lines, ["03-31", "04-01", "05-01"]) == "20.00 0.00 0.00"
 }
 
 test "a contract that's canceled before it begins is left out" {
   cancellation = each("cancel,,A1,2025-12-31,,,,", "cancel,,A1,,2025-12-31,,,")
-  expect read_accounts("{header}{acme}\n{cancellation}", 30).is_empty()
+  expect read_accounts("{with_seats}{acme}\n{cancellation}", 30).is_empty()
 }
 
 test "the larger contract counts in an overlap, even if a value changes during it" {
@@ -156,13 +142,19 @@ test "the larger contract counts in an overlap, even if a value changes during i
     "subscription,Acme,A2,2026-02-20,,monthly,100,",
   ]
   days = ["02-19", "02-28", "03-06"]
-  expect revenue(both + ["pause,,A1,2026-03-01,,,,"], days) == "100.00 100.00 100.00"
-  expect revenue(both + ["pause,,A2,2026-02-20,2026-02-25,,,"], days) == "100.00 100.00 100.00"
-  expect revenue(both + ["change,,A2,2026-02-20,,,0,", "change,,A2,2026-02-26,,,100,"], days)
+  expect revenue_on_days(both + ["pause,,A1,2026-03-01,,,,"], days) == "100.00 100.00 100.00"
+  expect revenue_on_days(both + ["pause,,A2,2026-02-20,2026-02-25,,,"], days)
     == "100.00 100.00 100.00"
-  expect revenue(both + ["pause,,A2,2026-02-25,2026-03-05,,,"], days) == "100.00 100.00 100.00"
-  expect revenue(both + ["change,,A1,2026-02-25,,,120,", "change,,A2,2026-02-25,,,120,"], days)
-    == "100.00 120.00 120.00"
+  expect revenue_on_days(
+    both + ["change,,A2,2026-02-20,,,0,", "change,,A2,2026-02-26,,,100,"],
+    days,
+  ) == "100.00 100.00 100.00"
+  expect revenue_on_days(both + ["pause,,A2,2026-02-25,2026-03-05,,,"], days)
+    == "100.00 100.00 100.00"
+  expect revenue_on_days(
+    both + ["change,,A1,2026-02-25,,,120,", "change,,A2,2026-02-25,,,120,"],
+    days,
+  ) == "100.00 120.00 120.00"
 }
 
 test "a renewal of two contracts stands in for no more than it's worth" {
@@ -172,7 +164,7 @@ test "a renewal of two contracts stands in for no more than it's worth" {
     "subscription,Acme,B2,2026-02-20,,monthly,100,",
     "pause,,A1,2026-03-01,,,,",
   ]
-  expect revenue(lines, ["01-31", "02-28", "03-31"]) == "200.00 200.00 100.00"
+  expect revenue_on_days(lines, ["01-31", "02-28", "03-31"]) == "200.00 200.00 100.00"
 }
 
 test "a change in March to one of two merged contracts doesn't move February" {
@@ -182,7 +174,7 @@ test "a change in March to one of two merged contracts doesn't move February" {
     "subscription,Acme,both,2026-02-20,,monthly,100,",
     "change,,A1,2026-03-01,,,80,",
   ]
-  expect revenue(lines, ["01-31", "02-28", "03-31"]) == "100.00 100.00 100.00"
+  expect revenue_on_days(lines, ["01-31", "02-28", "03-31"]) == "100.00 100.00 100.00"
 }
 
 // NOTES.md lists this among the limits of the guess.
@@ -193,16 +185,15 @@ test "a renewal takes over no contract that it had no room for on its first day"
     "subscription,Acme,A2,2026-02-20,,monthly,60,",
     "change,,A2,2026-02-25,,,100,",
   ]
-  expect revenue(lines, ["01-31", "02-28", "03-31"]) == "100.00 140.00 100.00"
+  expect revenue_on_days(lines, ["01-31", "02-28", "03-31"]) == "100.00 140.00 100.00"
 }
-
-const linked = "kind,customer,contract,start,end,period,price,replaces\n"
 
 test "a contract ends when the one that replaces it starts, unless that never does" {
   first = "subscription,Acme,A1,2026-01-01,,monthly,100,"
   upgrade = "subscription,Acme,A2,2026-03-15,,monthly,150,A1"
-  expect revenue([upgrade, first], ["03-14", "03-15"], linked) == "100.00 150.00"
-  expect revenue([upgrade, first, "cancel,,A2,2026-03-01,,,,"], ["03-15"], linked) == "100.00"
+  expect revenue_on_days([upgrade, first], ["03-14", "03-15"], with_replaces) == "100.00 150.00"
+  expect revenue_on_days([upgrade, first, "cancel,,A2,2026-03-01,,,,"], ["03-15"], with_replaces)
+    == "100.00"
 }
 
 test "a named renewal is paired before a closer one" {
@@ -212,7 +203,8 @@ test "a named renewal is paired before a closer one" {
     "subscription,Acme,A2,2026-03-01,,monthly,100,A1",
     "subscription,Acme,B2,2026-03-25,,monthly,100,B1",
   ]
-  expect revenue(lines, ["02-28", "03-10", "03-31"], linked) == "200.00 200.00 200.00"
+  expect revenue_on_days(lines, ["02-28", "03-10", "03-31"], with_replaces)
+    == "200.00 200.00 200.00"
 }
 
 test "a named downgrade is a reduction, whatever else starts near it" {
@@ -221,16 +213,22 @@ test "a named downgrade is a reduction, whatever else starts near it" {
     "subscription,Acme,A2,2026-03-15,,monthly,60,A1",
   ]
   days = ["02-28", "03-31", "04-30"]
-  expect revenue(downgrade + ["subscription,Acme,extra,2026-04-10,,monthly,40,"], days, linked)
-    == "100.00 60.00 100.00"
-  expect revenue(downgrade + ["subscription,Acme,extra,2026-02-20,,monthly,40,"], days, linked)
-    == "140.00 100.00 100.00"
+  expect revenue_on_days(
+    downgrade + ["subscription,Acme,extra,2026-04-10,,monthly,40,"],
+    days,
+    with_replaces,
+  ) == "100.00 60.00 100.00"
+  expect revenue_on_days(
+    downgrade + ["subscription,Acme,extra,2026-02-20,,monthly,40,"],
+    days,
+    with_replaces,
+  ) == "140.00 100.00 100.00"
 
   upgrade = [
     "subscription,Acme,B1,2026-01-01,,monthly,100,",
     "subscription,Acme,B2,2026-04-10,,monthly,140,B1",
   ]
-  expect revenue(downgrade[..] + upgrade, days, linked) == "200.00 160.00 200.00"
+  expect revenue_on_days(downgrade[..] + upgrade, days, with_replaces) == "200.00 160.00 200.00"
 }
 
 test "a contract is split among all that name it" {
@@ -239,7 +237,8 @@ test "a contract is split among all that name it" {
     "subscription,Acme,A2,2026-03-15,,monthly,60,A1",
     "subscription,Acme,A3,2026-04-10,,monthly,40,A1",
   ]
-  expect revenue(lines, ["02-28", "03-31", "04-30"], linked) == "100.00 100.00 100.00"
+  expect revenue_on_days(lines, ["02-28", "03-31", "04-30"], with_replaces)
+    == "100.00 100.00 100.00"
 }
 
 // README.md gives this limit.
@@ -250,7 +249,8 @@ test "a part of a split that's raised by a change took over only its first day's
     "change,,A2,2026-03-22,,,60,",
     "subscription,Acme,A3,2026-04-10,,monthly,100,A1",
   ]
-  expect revenue(lines, ["02-28", "03-31", "04-30"], linked) == "100.00 160.00 160.00"
+  expect revenue_on_days(lines, ["02-28", "03-31", "04-30"], with_replaces)
+    == "100.00 160.00 160.00"
 }
 
 test "a pause that covers a month's last day only after its contract's end lowers a gap" {
@@ -258,8 +258,10 @@ test "a pause that covers a month's last day only after its contract's end lower
     "subscription,Acme,A1,2026-01-01,2026-03-20,monthly,100,",
     "subscription,Acme,A2,2026-04-10,,monthly,100,A1",
   ]
-  expect revenue(lines + ["pause,,A1,2026-03-18,2026-03-30,,,"], ["03-31"], linked) == "100.00"
-  expect revenue(lines + ["pause,,A1,2026-03-18,2026-03-31,,,"], ["03-31"], linked) == "0.00"
+  expect revenue_on_days(lines + ["pause,,A1,2026-03-18,2026-03-30,,,"], ["03-31"], with_replaces)
+    == "100.00"
+  expect revenue_on_days(lines + ["pause,,A1,2026-03-18,2026-03-31,,,"], ["03-31"], with_replaces)
+    == "0.00"
 }
 
 test "naming a renewal doesn't lengthen the grace period" {
@@ -267,7 +269,7 @@ test "naming a renewal doesn't lengthen the grace period" {
     "subscription,Acme,A1,2026-01-01,2026-01-31,monthly,100,",
     "subscription,Acme,A2,2026-03-04,,monthly,100,A1",
   ]
-  expect revenue(lines, ["02-28"], linked) == "0.00"
+  expect revenue_on_days(lines, ["02-28"], with_replaces) == "0.00"
 }
 
 test "only an earlier contract of the same customer can be replaced" {
@@ -279,7 +281,7 @@ test "only an earlier contract of the same customer can be replaced" {
       `"A2" has to start before the one that replaces it`,
     ),
   )
-  expect refusal(["subscription,Acme,A1,2026-01-01,,monthly,1,", row], linked)
+  expect refusal(["subscription,Acme,A1,2026-01-01,,monthly,1,", row], with_replaces)
     == "3: contract {message}"
 }
 
@@ -291,9 +293,9 @@ test "short contracts that interleave are separate subscriptions, unless they na
     "subscription,Acme,C2,2026-01-13,2026-01-23,monthly,10,",
     "subscription,Acme,C3,2026-01-19,2026-01-29,monthly,10,",
   ]
-  expect revenue(lines, ["01-12", "01-18"], linked) == "20.00 20.00"
+  expect revenue_on_days(lines, ["01-12", "01-18"], with_replaces) == "20.00 20.00"
   named = ["{lines[0]}", "{lines[1]}C0", "{lines[2]}C1", "{lines[3]}C2"]
-  expect revenue(named, ["01-12", "01-18"], linked) == "10.00 10.00"
+  expect revenue_on_days(named, ["01-12", "01-18"], with_replaces) == "10.00 10.00"
 }
 
 // NOTES.md lists these limits of the guess. A2 is given without its link to A1, and then with it.
@@ -320,6 +322,6 @@ test "`replaces` settles a renewal that dates alone leave in doubt" {
   )
   lines = others.map(row => "subscription,Acme,{row}")
   days = ["02-28", "03-31", "04-30"]
-  expect revenue(lines + ["subscription,Acme,{renewal}"], days, linked) == guessed
-  expect revenue(lines + ["subscription,Acme,{renewal}A1"], days, linked) == named
+  expect revenue_on_days(lines + ["subscription,Acme,{renewal}"], days, with_replaces) == guessed
+  expect revenue_on_days(lines + ["subscription,Acme,{renewal}A1"], days, with_replaces) == named
 }

@@ -1,8 +1,7 @@
 // Puts one bad row in a drawn file, to check that it's refused and that its line is named.
 import random
-import ./book
 import ./deals { Company, Line, Offset, Position, date, file, file_lines, header }
-import ./problems { Problem }
+import ./reading { problem_in }
 import ./samples { day }
 
 // This is README.md's table of the kinds of row, with a good row of each. They're about contract X.
@@ -113,10 +112,7 @@ pub fn place_in(company: Company, seed: u64) -> Place {
 
 pub fn Place.line(self) -> Int { @before.count("\n") + 1 }
 
-fn Place.refused_line(self, row: Str) -> Int? {
-  _ = book.read_accounts(@before + row + @after, 30) catch problem { return problem.line }
-  none
-}
+fn Place.refused_line(self, row: Str) -> Int? { problem_in(@before + row + @after)?.line }
 
 test "every bad row is refused with its line, and the good ones aren't" (
   company: Company,
@@ -145,11 +141,6 @@ test "a row of any kind that ends before it starts is refused" (
       expect place.refused_line(ending.replace("END", "{date(start)}")) is none
     }
   }
-}
-
-pub fn problem_in(text: Str) -> Problem? {
-  _ = book.read_accounts(text, 30) catch problem { return problem }
-  none
 }
 
 // Each contract is canceled in all three ways, around its end and around every contract's start.

@@ -10,6 +10,7 @@ import ./deals {
   Sketch, amount, date, file, file_lines,
 }
 import ./periods { Grouping }
+import ./reading { account_of }
 import ./report
 import ./sheets
 import ./timeline { Timeline }
@@ -130,7 +131,7 @@ fn renewals(deals: [Served], grace: Int) -> List<(Int, Int, Int)> {
 }
 
 // Adds what's in a gap to what's billed, and takes off what an overlap would count twice.
-fn revenue(deals: [Served], renewed: [(Int, Int, Int)], day: Int) -> Int {
+fn counted_on(deals: [Served], renewed: [(Int, Int, Int)], day: Int) -> Int {
   gaps = renewed.filter(((from, to, _)) => deals[from].last < day < deals[to].start)
   overlaps = renewed.filter(((from, to, _)) => deals[to].start <= day <= deals[from].last)
   var total = deals.sum(deal => deal.worth(day)) + gaps.sum(renewal => renewal.2)
@@ -169,7 +170,7 @@ pub fn expected_changes(company: Company) -> List<Change> {
     var before = 0, has_paid = false, is_gone = true
     for month in date(company.first_day()).year_month().through(company.to()) {
       day = month.last_day().day_number()
-      now = revenue(own, renewed, day)
+      now = counted_on(own, renewed, day)
       var movement: Str = ""
       if is_gone {
         if now > 0 {
@@ -443,10 +444,6 @@ test "discounts and pauses that cover no month's last day change no figure" (
     expect output(file_lines(with_extras), company, sheet)
       == output(file_lines(all), company, sheet)
   }
-}
-
-fn account_of(deals: [Deal], grace: GraceDays) -> Account {
-  book.read_accounts(file(file_lines(deals)), grace)[0]
 }
 
 // This is what README.md promises of a renewal, and has none of the steps that pair contracts.

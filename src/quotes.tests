@@ -1,7 +1,8 @@
 // Puts stray quotes and notes of several lines in drawn files.
 import random
 import ./deals { Company, Line, file_lines, header }
-import ./mistakes { place_in, problem_in }
+import ./mistakes { place_in }
+import ./reading { problem_in }
 
 // The next quote in the file may be in any of these cells.
 table Later | note: Str        | customer: Str {

@@ -1,13 +1,7 @@
-import ./samples { day, monthly }
+import ./reading { refusal }
+import ./samples { day, monthly, with_seats }
 
-const header = "kind,customer,contract,start,end,period,price,seats\n"
-
-fn refusal(text: Str) -> Text {
-  _ = read_all(text) catch problem { return "{problem.line}: {problem.message}" }
-  "accepted"
-}
-
-fn contract_in(row: Str) -> Contract { read_all("{header}{row}").subscriptions[0].contract }
+fn contract_in(row: Str) -> Contract { read_all("{with_seats}{row}").subscriptions[0].contract }
 
 test "a subscription is read whatever its columns' order, case and padding" {
   text = "\u{feff}Price, Kind ,start,end,contract,customer,period,note\r\n"
@@ -37,14 +31,14 @@ test "each billing period" {
 }
 
 test "a fee leaves nothing behind" {
-  expect read_all("{header}fee,Acme,,2026-01-01,,,5000,") == Rows {}
+  expect read_all("{with_seats}fee,Acme,,2026-01-01,,,5000,") == Rows {}
 }
 
 test "a bad header is refused" {
-  expect refusal("") == "1: the header has no kind column"
-  expect refusal("customer,price\n") == "1: the header has no kind column"
-  expect refusal("kind,seat\n").starts_with(`1: unknown column "seat": the columns are kind, `)
-  expect refusal("kind,price,Price\n").starts_with("1: ")
+  expect refusal([], "") == "1: the header has no kind column"
+  expect refusal([], "customer,price\n") == "1: the header has no kind column"
+  expect refusal([], "kind,seat\n").starts_with(`1: unknown column "seat": the columns are kind, `)
+  expect refusal([], "kind,price,Price\n").starts_with("1: ")
 }
 
 test "a bad row is refused, with its line" {
@@ -70,7 +64,7 @@ test "a bad row is refused, with its line" {
     ("cancel,,A1,,,,,", "a cancellation needs a start or an end"),
     ("fee,Acme", ""),
   )
-  expect refusal("{header}\n{row}\n").starts_with("3: {message}")
+  expect refusal(["", row, ""]).starts_with("3: {message}")
 }
 
 test "an amount may have an exponent, but is never rounded" {
