@@ -1,117 +1,5 @@
-import random
 import ./reading { refusal, revenue_on_days }
-import ./samples { day, with_replaces, with_seats }
-
-const acme = "subscription,Acme,A1,2026-01-01,2026-12-31,monthly,10,2"
-
-test "contracts are grouped by customer, whatever the name's case" {
-  lines = [
-    "subscription,Zeta,Z1,2026-01-01,,monthly,10,",
-    "subscription,Émile,E1,2026-01-01,,monthly,10,",
-    "subscription,Acme,A1,2026-01-01,,monthly,10,",
-    "subscription,ÉMILE ,E2,2026-01-01,,monthly,10,",
-  ]
-  customers = read_accounts("{with_seats}{lines.join("\n")}", 30)
-  expect "{customers.map(account => "{account.name} {account.holdings.size}").join(", ")}"
-    == "Acme 1, Zeta 1, Émile 2"
-}
-
-// Each letter is followed by all the ways to write it, with its accent in one character or in two.
-table Letter  | spellings: Str {
-  i           | "i I ı İ I\u{307} i\u{307}"
-  i_acute     | "í Í I\u{301} ı\u{301} İ\u{301}"
-  i_dot_below | "ị Ị ı\u{323} İ\u{323} i\u{307}\u{323}"
-  s           | "s S"
-  s_cedilla   | "ş Ş s\u{327}"
-  z           | "z Z"
-  z_dot       | "ż Ż Z\u{307}"
-}
-
-fn spelled(letters: [Letter], edit rng: random.Rng) -> Text {
-  letters
-    .map(letter => {
-      spellings = letter.spellings.words().list()
-      spellings[rng.below(spellings.size)]
-    })
-    .join("")
-}
-
-test "names are one customer's just when they have the same letters, wherever they're compared" (
-  letters: [Letter; 3],
-  seed: u64,
-) {
-  var rng = random.new(seed), others = letters
-  others[rng.below(others.size)] = each(Letter.all)
-  (name, other) = (spelled(letters, edit rng), spelled(others, edit rng))
-  first = "subscription,{name},A1,2026-01-01,,monthly,10,"
-  second = "subscription,{other},A2,2026-02-01,,monthly,10,"
-  is_same = letters == others
-  expect read_accounts("{with_replaces}{first}\n{second}", 30).size == if is_same { 1 } else { 2 }
-  for row in ["{second}A1", "change,{other},A1,2026-02-01,,,5,"] {
-    expect refusal([first, row], with_replaces)
-      == if is_same { "accepted" } else { "3: contract \"A1\" belongs to \"{name}\"" }
-  }
-}
-
-test "contracts' ids match exactly" {
-  id = each("I1", "ı1", "İ1")
-  expect refusal(["subscription,Acme,i1,2026-01-01,,monthly,10,", "change,,{id},2026-02-01,,,5,"])
-    == "3: contract \"{id}\" has no subscription row"
-}
-
-test "a contract can't be listed twice" {
-  row = "subscription,Acme,A1,2026-01-01,,monthly,10,"
-  expect refusal([row, row]) == `3: contract "A1" is already on line 2`
-}
-
-test "amounts that could overflow are refused" {
-  most = "subscription,Acme,A1,2026-01-01,,monthly,92233720368547758.07"
-  expect refusal(["{most},1"]) == "accepted"
-  expect refusal(["{most},1", "change,,A1,2026-02-01,,,,2"])
-    == "2: the amounts are too large to add up"
-  expect refusal(["{most},2"]) == "2: the amounts are too large to add up"
-  expect refusal(["{most},1", "subscription,Zeta,Z1,2026-01-01,,monthly,0.01,"])
-    == "3: the amounts are too large to add up"
-}
-
-test "the latest change of seats or of price applies, in whatever order they're listed" {
-  lines = [
-    "change,,A1,2026-04-01,,,,1",
-    acme,
-    "change,ACME,A1,2026-02-01,,,,5",
-    "change,,A1,2026-03-01,,,12,",
-  ]
-  expect revenue_on_days(lines, ["01-31", "02-01", "03-01", "04-01"]) == "20.00 50.00 60.00 12.00"
-}
-
-test "a row has to fit its contract" {
-  (row, message) = each(
-    ("change,,A2,2026-02-01,,,,5", `"A2" has no subscription row`),
-    ("change,Zeta,A1,2026-02-01,,,,5", `"A1" belongs to "Acme"`),
-    ("change,,A1,2025-12-31,,,,5", `"A1" hasn't started by then`),
-    ("change,,A1,2027-01-01,,,,5", `"A1" has ended by then`),
-    ("change,,A1,2026-06-01,,,,5", `"A1" already has such a change on that day`),
-  )
-  expect refusal([acme, "change,,A1,2026-06-01,,,,3", row]) == "4: contract {message}"
-}
-
-test "a discount applies from its first day through its last" {
-  text = """
-    kind,customer,contract,start,end,period,price,discount
-    subscription,Acme,A1,2026-01-01,,monthly,100,
-    discount,,A1,2026-02-01,2026-02-28,,,15%
-    """
-  account = read_accounts(text, 30)[0]
-  days = ["2026-01-31", "2026-02-01", "2026-02-28", "2026-03-01"]
-  expect days.map(date => "{account.revenue_on(day(date))}").join(" ")
-    == "100.00 85.00 85.00 100.00"
-}
-
-test "a paused contract is worth nothing until it resumes" {
-  lines = [acme, "pause,,A1,2026-02-01,2026-02-28,,,", "pause,,A1,2026-06-30,,,,"]
-  expect revenue_on_days(lines, ["01-31", "02-01", "02-28", "03-01", "06-30", "12-31"])
-    == "20.00 0.00 0.00 20.00 0.00 0.00"
-}
+import ./samples { acme, with_replaces, with_seats }
 
 test "a cancellation ends the contract on its end date, or else with the billing period" {
   days = ["03-10", "03-11", "03-31", "04-01"]

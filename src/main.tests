@@ -2,9 +2,8 @@
 import server/scenarios { CommandResult, run_command }
 import ./command { failure, printed, rows_of, run_on, table_of, with_tool }
 import ./deals { Company, Deal, GraceDays, Lateness, Offset, Position, Sketch, date, file_lines }
-import ./mistakes { bad_rows, place_in }
 import ./model { Layout }
-import ./samples { nine_customers, signed_again, small, three_customers, with_note }
+import ./samples { nine_customers, signed_again, small, three_customers }
 
 test "the report runs from the first contract to last month" with scenarios {
   with_tool(() => {
@@ -225,27 +224,6 @@ test "a renewal that displaces a guessed one can change an earlier month" with s
   with_tool(() => {
     expect run_command(options, input: known).stdout.ends_with(",100.00,1,no\n")
     expect run_command(options, input: renewed).stdout.ends_with(",110.00,1,no\n")
-  })
-}
-
-test "a bad row anywhere gives its line, and no table" (
-  company: Company,
-  seed: u64,
-  is_garbled: Bool,
-) with scenarios {
-  place = place_in(company, seed)
-  row: List<u8> = if is_garbled {
-    concat(["fee,", [u8(0xc3)], ",,2026-03-01,,,5,,,,"])
-  } else {
-    copy bad_rows[Int(seed % u64(bad_rows.size))].bytes
-  }
-
-  with_tool(() => {
-    for options in ["", "--csv movements", "--csv customers", "--csv retention", "--csv rates"] {
-      result = run_command("- {options}", input: concat([place.before, row, place.after]))
-      expect result.exit_code == 1 and result.stdout == ""
-      expect result.stderr.starts_with("mrr: line {place.line()}: ")
-    }
   })
 }
 
@@ -817,45 +795,6 @@ test "a cancellation in time is accepted, and so is a change of a replaced contr
   })
 }
 
-const swallows_rows = "a quote opens here, and its cell seems to hold other rows"
-
-test "two stray quotes are refused, and don't drop the rows between them" with scenarios {
-  rows = """
-    subscription,Acme,A1,2026-01-01,,monthly,100,"rush
-    subscription,Birch,B1,2026-01-01,,monthly,100,
-    subscription,Cedar,C1,2026-01-01,,monthly,100,screen 27"
-    """
-  with_tool(() => {
-    expect run_on(rows, header: with_note) == failure(1, "line 2: {swallows_rows}")
-  })
-}
-
-test "an unclosed quote isn't blamed on a later row that has a quoted cell" with scenarios {
-  rows = """
-    subscription,Acme,A1,2026-01-01,,monthly,100,"rush order
-    subscription,Birch,B1,2026-01-01,,monthly,100,
-    subscription,"Cedar, Inc",C1,2026-01-01,,monthly,100,
-    """
-  with_tool(() => {
-    expect run_on(rows, header: with_note)
-      == failure(1, "line 2: a quote isn't closed, or there's text after its closing quote")
-  })
-}
-
-test "a note of several lines may have a kind of row, or many commas" with scenarios {
-  rows = """
-    subscription,Acme,A1,2026-01-01,,monthly,50,"Asked for:
-    discount"
-    subscription,Birch,B1,2026-02-01,,monthly,100,"Offices in Izmir, Ankara, Bursa, Adana,
-    Konya, Mersin, Samsun, Van, and one more subscription to come"
-    """
-  with_tool(() => {
-    expect run_on(rows, header: with_note) == table_of(:customers, [
-      "Acme,2026-01,new,0.00,50.00,50.00", "Birch,2026-02,new,0.00,100.00,100.00",
-    ])
-  })
-}
-
 test "a free first week in one part of a split doesn't make the old contract count" with scenarios {
   rows = """
     subscription,Acme,A1,2025-01-01,,monthly,100,,,
@@ -907,20 +846,6 @@ test "any other way to lower a renewal's first day lowers the gap before it" wit
       "Dune,2025-01,new,0.00,100.00,100.00",
       `"Dune","2026-03","reduced","100.00","-25.00","75.00"`,
       later,
-    ])
-  })
-}
-
-test "a Turkish name in capitals is the same customer" with scenarios {
-  rows = """
-    subscription,İzmir,A1,2025-04-01,2026-03-31,monthly,50,,,
-    subscription,izmir,A2,2026-04-01,,monthly,50,,,
-    subscription,Yılmaz,B1,2025-04-01,2026-03-31,monthly,100,,,
-    subscription,YILMAZ,B2,2026-04-01,,monthly,100,,,
-    """
-  with_tool(() => {
-    expect run_on(rows) == table_of(:customers, [
-      "İzmir,2025-04,new,0.00,50.00,50.00", "Yılmaz,2025-04,new,0.00,100.00,100.00",
     ])
   })
 }

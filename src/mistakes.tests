@@ -1,5 +1,7 @@
 // Puts one bad row in a drawn file, to check that it's refused and that its line is named.
 import random
+import server/scenarios { run_command }
+import ./command { with_tool }
 import ./deals { Company, Line, Offset, Position, date, file, file_lines, header }
 import ./reading { problem_in }
 import ./samples { day }
@@ -177,4 +179,25 @@ test "a cancellation is refused just when it's too late, and the error names the
       }
     }
   }
+}
+
+test "a bad row anywhere gives its line, and no table" (
+  company: Company,
+  seed: u64,
+  is_garbled: Bool,
+) with scenarios {
+  place = place_in(company, seed)
+  row: List<u8> = if is_garbled {
+    concat(["fee,", [u8(0xc3)], ",,2026-03-01,,,5,,,,"])
+  } else {
+    copy bad_rows[Int(seed % u64(bad_rows.size))].bytes
+  }
+
+  with_tool(() => {
+    for options in ["", "--csv movements", "--csv customers", "--csv retention", "--csv rates"] {
+      result = run_command("- {options}", input: concat([place.before, row, place.after]))
+      expect result.exit_code == 1 and result.stdout == ""
+      expect result.stderr.starts_with("mrr: line {place.line()}: ")
+    }
+  })
 }

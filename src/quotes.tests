@@ -1,8 +1,50 @@
-// Puts stray quotes and notes of several lines in drawn files.
+// Stray quotes and notes of several lines, in written files and then in drawn ones.
 import random
+import server/scenarios
+import ./command { failure, run_on, table_of, with_tool }
 import ./deals { Company, Line, file_lines, header }
 import ./mistakes { place_in }
 import ./reading { problem_in }
+import ./samples { with_note }
+
+const swallows_rows = "a quote opens here, and its cell seems to hold other rows"
+
+test "two stray quotes are refused, and don't drop the rows between them" with scenarios {
+  rows = """
+    subscription,Acme,A1,2026-01-01,,monthly,100,"rush
+    subscription,Birch,B1,2026-01-01,,monthly,100,
+    subscription,Cedar,C1,2026-01-01,,monthly,100,screen 27"
+    """
+  with_tool(() => {
+    expect run_on(rows, header: with_note) == failure(1, "line 2: {swallows_rows}")
+  })
+}
+
+test "an unclosed quote isn't blamed on a later row that has a quoted cell" with scenarios {
+  rows = """
+    subscription,Acme,A1,2026-01-01,,monthly,100,"rush order
+    subscription,Birch,B1,2026-01-01,,monthly,100,
+    subscription,"Cedar, Inc",C1,2026-01-01,,monthly,100,
+    """
+  with_tool(() => {
+    expect run_on(rows, header: with_note)
+      == failure(1, "line 2: a quote isn't closed, or there's text after its closing quote")
+  })
+}
+
+test "a note of several lines may have a kind of row, or many commas" with scenarios {
+  rows = """
+    subscription,Acme,A1,2026-01-01,,monthly,50,"Asked for:
+    discount"
+    subscription,Birch,B1,2026-02-01,,monthly,100,"Offices in Izmir, Ankara, Bursa, Adana,
+    Konya, Mersin, Samsun, Van, and one more subscription to come"
+    """
+  with_tool(() => {
+    expect run_on(rows, header: with_note) == table_of(:customers, [
+      "Acme,2026-01,new,0.00,50.00,50.00", "Birch,2026-02,new,0.00,100.00,100.00",
+    ])
+  })
+}
 
 // The next quote in the file may be in any of these cells.
 table Later | note: Str        | customer: Str {

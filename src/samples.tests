@@ -22,6 +22,9 @@ pub const with_replaces: Text = "{first_columns},replaces\n"
 pub const with_note: Text = "{first_columns},note\n"
 pub const with_all_terms: Text = "{first_columns},seats,discount,replaces\n"
 
+// This is a row to go under `with_seats`.
+pub const acme = "subscription,Acme,A1,2026-01-01,2026-12-31,monthly,10,2"
+
 pub const small = """
   kind,customer,contract,start,end,period,price,seats
   subscription,Acme,A1,2026-01-15,,annual,1200,12
