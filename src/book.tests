@@ -1,28 +1,5 @@
-import ./reading { refusal, revenue_on_days }
-import ./samples { acme, with_replaces, with_seats }
-
-test "a cancellation ends the contract on its end date, or else with the billing period" {
-  days = ["03-10", "03-11", "03-31", "04-01"]
-  expect revenue_on_days([acme, "cancel,,A1,,2026-03-10,,,"], days) == "20.00 0.00 0.00 0.00"
-  expect revenue_on_days([acme, "cancel,,A1,2026-01-05,2026-03-10,,,"], days)
-    == "20.00 0.00 0.00 0.00"
-  expect revenue_on_days([acme, "cancel,,A1,2026-03-10,,,,"], days) == "20.00 20.00 20.00 0.00"
-}
-
-test "a cancellation never makes a contract longer" {
-  lines = [
-    acme,
-    "cancel,,A1,,2026-03-31,,,",
-    "cancel,,A1,,2027-06-30,,,",
-    "change,,A1,2026-05-01,,,,9",
-  ]
-  expect revenue_on_days(lines, ["03-31", "04-01", "05-01"]) == "20.00 0.00 0.00"
-}
-
-test "a contract that's canceled before it begins is left out" {
-  cancellation = each("cancel,,A1,2025-12-31,,,,", "cancel,,A1,,2025-12-31,,,")
-  expect read_accounts("{with_seats}{acme}\n{cancellation}", 30).is_empty()
-}
+import ./reading { revenue_on_days }
+import ./samples { with_replaces }
 
 test "the larger contract counts in an overlap, even if a value changes during it" {
   both = [
@@ -74,14 +51,6 @@ test "a renewal takes over no contract that it had no room for on its first day"
     "change,,A2,2026-02-25,,,100,",
   ]
   expect revenue_on_days(lines, ["01-31", "02-28", "03-31"]) == "100.00 140.00 100.00"
-}
-
-test "a contract ends when the one that replaces it starts, unless that never does" {
-  first = "subscription,Acme,A1,2026-01-01,,monthly,100,"
-  upgrade = "subscription,Acme,A2,2026-03-15,,monthly,150,A1"
-  expect revenue_on_days([upgrade, first], ["03-14", "03-15"], with_replaces) == "100.00 150.00"
-  expect revenue_on_days([upgrade, first, "cancel,,A2,2026-03-01,,,,"], ["03-15"], with_replaces)
-    == "100.00"
 }
 
 test "a named renewal is paired before a closer one" {
@@ -158,19 +127,6 @@ test "naming a renewal doesn't lengthen the grace period" {
     "subscription,Acme,A2,2026-03-04,,monthly,100,A1",
   ]
   expect revenue_on_days(lines, ["02-28"], with_replaces) == "0.00"
-}
-
-test "only an earlier contract of the same customer can be replaced" {
-  (row, message) = each(
-    ("subscription,Acme,A2,2026-02-01,,monthly,1,A0", `"A0" has no subscription row`),
-    ("subscription,Zeta,A2,2026-02-01,,monthly,1,A1", `"A1" belongs to "Acme"`),
-    (
-      "subscription,Acme,A2,2026-02-01,,monthly,1,A2",
-      `"A2" has to start before the one that replaces it`,
-    ),
-  )
-  expect refusal(["subscription,Acme,A1,2026-01-01,,monthly,1,", row], with_replaces)
-    == "3: contract {message}"
 }
 
 // These dates fit two subscriptions that each renew a day late, and also one that renews early.

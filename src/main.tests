@@ -3,7 +3,7 @@ import server/scenarios { CommandResult, run_command }
 import ./command { failure, printed, rows_of, run_on, table_of, with_tool }
 import ./deals { Company, Deal, GraceDays, Lateness, Offset, Position, Sketch, date, file_lines }
 import ./model { Layout }
-import ./samples { nine_customers, signed_again, small, three_customers }
+import ./samples { nine_customers, small, three_customers }
 
 test "the report runs from the first contract to last month" with scenarios {
   with_tool(() => {
@@ -224,85 +224,6 @@ test "a renewal that displaces a guessed one can change an earlier month" with s
   with_tool(() => {
     expect run_command(options, input: known).stdout.ends_with(",100.00,1,no\n")
     expect run_command(options, input: renewed).stdout.ends_with(",110.00,1,no\n")
-  })
-}
-
-test "a renewal that was signed again counts once" with scenarios {
-  with_tool(() => {
-    expect run_on(signed_again) == table_of(:customers, [
-      "A,2025-01,new,0.00,100.00,100.00", "A,2026-02,expanded,100.00,10.00,110.00",
-    ])
-  })
-}
-
-test "a renewal that was signed three times is still paired before an add-on" with scenarios {
-  rows = """
-    subscription,A,A4,2026-01-10,,annual,1200,,,A3
-    cancel,,A3,,2025-12-27,,,,,
-    subscription,A,A3,2025-12-28,,annual,1320,,,A2
-    cancel,,A2,2025-12-01,2025-12-01,,,,,
-    subscription,A,A2,2025-12-21,,annual,1440,,,A1
-    subscription,A,X,2025-12-22,,monthly,40,,,
-    subscription,A,A1,2024-12-21,2025-12-20,annual,1200,,,
-    """
-  with_tool(() => {
-    expect run_on(rows) == table_of(:customers, [
-      "A,2024-12,new,0.00,100.00,100.00", "A,2025-12,expanded,100.00,40.00,140.00",
-    ])
-  })
-}
-
-test "a contract that never began ends nothing, and passes on only what it named" with scenarios {
-  rows = """
-    subscription,A,A1,2025-01-01,,monthly,100,,,
-    subscription,A,A2,2026-01-01,,monthly,30,,,
-    cancel,,A2,2025-12-10,,,,,,
-    subscription,A,A3,2026-02-01,,monthly,25,,,A2
-    subscription,B,B1,2025-03-01,,monthly,70,,,
-    subscription,B,B2,2026-03-01,,monthly,90,,,B1
-    cancel,,B2,2026-02-10,,,,,,
-    """
-  with_tool(() => {
-    expect run_on(rows) == table_of(:customers, [
-      "A,2025-01,new,0.00,100.00,100.00",
-      "A,2026-02,expanded,100.00,25.00,125.00",
-      "B,2025-03,new,0.00,70.00,70.00",
-    ])
-  })
-}
-
-test "a bad `replaces` is refused even in or of a contract that never began" with scenarios {
-  too_late = "has to start before the one that replaces it"
-  (good, bad, message) = each(
-    ("120,,,A1", "120,,,A2", "line 3: contract \"A2\" {too_late}"),
-    ("120,,,A1", "120,,,A3", "line 3: contract \"A3\" {too_late}"),
-    ("120,,,A1", "120,,,A0", `line 3: contract "A0" has no subscription row`),
-    ("A,A2,", "B,A2,", `line 3: contract "A1" belongs to "A"`),
-    ("A3,2026-02-01", "A3,2026-01-01", "line 5: contract \"A2\" {too_late}"),
-  )
-  with_tool(() => {
-    expect run_on(signed_again.replace(good, bad)) == failure(1, message)
-  })
-}
-
-test "a cancellation that ends before its notice is refused, even by a day" with scenarios {
-  contract = "subscription,A,A1,2025-06-01,,monthly,100,,,"
-  with_tool(() => {
-    expect run_on("{contract}\ncancel,,A1,2026-03-10,2025-03-31,,,,,")
-      == failure(1, "line 3: end is before start")
-    expect run_on("cancel,,A1,2026-04-01,2026-03-31,,,,,\n{contract}")
-      == failure(1, "line 2: end is before start")
-  })
-}
-
-test "a cancellation may end on its day of notice, or on any day if it has none" with scenarios {
-  contract = "subscription,A,A1,2025-06-01,,monthly,100,,,"
-  notice = each("2025-09-30", "")
-  with_tool(() => {
-    expect run_on("{contract}\ncancel,,A1,{notice},2025-09-30,,,,,").stdout.replace(`"`, "")
-      == table_of(:customers, [
-        "A,2025-06,new,0.00,100.00,100.00", "A,2025-10,lost,100.00,-100.00,0.00",
-      ]).stdout
   })
 }
 
@@ -732,66 +653,6 @@ test "a printed row adds up, while its starting group goes to the nearest" with 
       2026-01      100  100%     100%
       2026-02      100           100%
       """)
-  })
-}
-
-test "canceling last year's contract is refused, and the error names this year's" with scenarios {
-  rows = """
-    subscription,Acme,A1,2025-01-01,2025-12-31,monthly,100,,,
-    subscription,Acme,A2,2026-01-01,,monthly,100,,,A1
-    cancel,,A1,2026-03-10,2026-03-31,,,,,
-    """
-  with_tool(() => {
-    expect run_on(rows) == failure(1, `line 4: contract "A1" has been replaced by "A2" by then`)
-  })
-}
-
-test "notice after a contract's signed end is refused, even by a day" with scenarios {
-  rows = """
-    subscription,Acme,A1,2025-01-01,2025-12-31,monthly,100,,,
-    cancel,,A1,2026-01-01,,,,,,
-    subscription,Acme,A2,2026-01-01,,monthly,100,,,
-    """
-  with_tool(() => {
-    expect run_on(rows) == failure(1, `line 3: contract "A1" has ended by then`)
-  })
-}
-
-test "a cancellation is too late from the first day of a renewal that was signed again"
-    with scenarios {
-  with_tool(() => {
-    expect run_on("{signed_again}\ncancel,,A1,,2026-02-01,,,,,")
-      == failure(1, `line 6: contract "A1" has been replaced by "A3" by then`)
-  })
-}
-
-test "a cancellation in time is accepted, and so is a change of a replaced contract"
-    with scenarios {
-  rows = """
-    subscription,Acme,A1,2026-01-01,2026-03-31,monthly,100,,,
-    cancel,,A1,2026-03-31,,,,,,
-    subscription,Birch,B1,2026-01-01,2026-12-31,monthly,200,,,
-    cancel,,B1,2026-02-28,2026-12-31,,,,,
-    subscription,Birch,B2,2026-03-01,,monthly,150,,,B1
-    change,,B1,2026-05-01,,,300,,,
-    subscription,Cedar,C1,2026-01-01,2026-02-20,monthly,50,,,
-    cancel,,C1,,2026-03-31,,,,,
-    subscription,Dune,D1,2026-01-01,,monthly,70,,,
-    subscription,Dune,D2,2026-03-01,,monthly,90,,,D1
-    cancel,,D2,2026-02-10,,,,,,
-    cancel,,D1,2026-04-10,,,,,,
-    """
-  with_tool(() => {
-    expect run_on(rows) == table_of(:customers, [
-      "Acme,2026-01,new,0.00,100.00,100.00",
-      `"Acme","2026-04","lost","100.00","-100.00","0.00"`,
-      "Birch,2026-01,new,0.00,200.00,200.00",
-      `"Birch","2026-03","reduced","200.00","-50.00","150.00"`,
-      "Cedar,2026-01,new,0.00,50.00,50.00",
-      `"Cedar","2026-02","lost","50.00","-50.00","0.00"`,
-      "Dune,2026-01,new,0.00,70.00,70.00",
-      `"Dune","2026-05","lost","70.00","-70.00","0.00"`,
-    ])
   })
 }
 

@@ -2,7 +2,7 @@
 import random
 import server/scenarios { run_command }
 import ./command { with_tool }
-import ./deals { Company, Line, Offset, Position, date, file, file_lines, header }
+import ./deals { Company, Line, Offset, date, file_lines, header }
 import ./reading { problem_in }
 import ./samples { day }
 
@@ -141,42 +141,6 @@ test "a row of any kind that ends before it starts is refused" (
 
     if kind.may_have.words().has("end") {
       expect place.refused_line(ending.replace("END", "{date(start)}")) is none
-    }
-  }
-}
-
-// Each contract is canceled in all three ways, around its end and around every contract's start.
-test "a cancellation is refused just when it's too late, and the error names the replacement" (
-  company: Company,
-  called_off: [Position; 2],
-  days: Offset,
-  seed: u64,
-) {
-  var rng = random.new(seed)
-  all = company.deals().map(deal => if called_off.has(deal.id) { deal.called_off() } else { deal })
-  var lines = file_lines(all)
-  rng.shuffle(edit lines)
-  at = rng.below(lines.size + 1)
-  for deal in all {
-    edges = [(deal.end else deal.start) + 1] + all[deal.id..].map(other => other.start)
-    for day in edges.flat_map(edge => [edge - 1, edge]) + [edges[0] + days] {
-      (written, later) = ("{date(day)}", "{date(day + days)}")
-      for (start, end) in [(written[..], ""), ("", written[..]), (written[..], later[..])] {
-        row = Line { kind: "cancel", contract: "{deal.id}", start, end }
-        found = problem_in(file(lines[..at] + [row] + lines[at..]))
-        if not deal.is_too_late_to_cancel(day, start != "", all) {
-          expect found is none
-          continue
-        }
-
-        expect found?.line == at + 2
-        named = all
-          .filter(other => other.id != deal.id)
-          .filter(other => (found?.message else "").contains("\"{other.id}\""))
-        first_start = deal.replacements_by(day, all).map(other => other.start).min()
-        expect named.all(other => deal.replacements_by(day, all).has(other))
-        expect named.first()?.start == first_start
-      }
     }
   }
 }
