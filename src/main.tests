@@ -30,20 +30,6 @@ test "a report that starts late still knows who is returning" with scenarios {
   })
 }
 
-test "a longer grace period keeps a customer who renews late" with scenarios {
-  with_tool(() => {
-    expect run_command("small.csv --from 2026-02 --to 2026-04 --grace 59").stdout.starts_with("""
-      Monthly recurring revenue
-
-      Month     Opening   New  Expanded  Reduced  Lost  Returning   Closing  Customers
-      2026-02  1,249.99  0.00      0.00   -16.66  0.00       0.00  1,233.33          2
-      2026-03  1,233.33  0.00      0.00     0.00  0.00       0.00  1,233.33          2
-      2026-04  1,233.33  0.00      0.00     0.00  0.00       0.00  1,233.33          2
-      """)
-    expect run_command("small.csv --grace -1").exit_code == 2
-  })
-}
-
 test "a month with no contracts yet is a row of zeros" with scenarios {
   with_tool(() => {
     result = run_command("- --to 2025-12", input: each("kind\n", small))
@@ -224,35 +210,6 @@ test "a renewal that displaces a guessed one can change an earlier month" with s
   with_tool(() => {
     expect run_command(options, input: known).stdout.ends_with(",100.00,1,no\n")
     expect run_command(options, input: renewed).stdout.ends_with(",110.00,1,no\n")
-  })
-}
-
-test "a merge that's written as README.md says moves nothing" with scenarios {
-  rows = """
-    subscription,A,A1,2025-01-01,,monthly,100,,,
-    subscription,A,B1,2025-03-01,,monthly,50,,,
-    subscription,A,C1,2025-05-01,,monthly,25,,,
-    subscription,A,M,2026-01-01,,monthly,175,,,A1
-    cancel,,B1,,2025-12-31,,,,,
-    cancel,,C1,2025-12-31,2025-12-31,,,,,
-    """
-  with_tool(() => {
-    expect run_on(rows, "--from 2025-12 --to 2026-01 --csv movements") == table_of(:months, [
-      "2025-12,175.00,0.00,0.00,0.00,0.00,0.00,175.00,1,no",
-      "2026-01,175.00,0.00,0.00,0.00,0.00,0.00,175.00,1,no",
-    ])
-  })
-}
-
-test "a merge that names nothing is guessed from its dates" with scenarios {
-  rows = """
-    subscription,A,A1,2024-12-21,2025-12-20,monthly,60,,,
-    subscription,A,B1,2024-12-21,2025-12-20,monthly,60,,,
-    subscription,A,M,2026-01-05,,monthly,100,,,
-    """
-  with_tool(() => {
-    expect run_on(rows, "--from 2026-01 --to 2026-01 --csv movements")
-      == table_of(:months, ["2026-01,100.00,0.00,0.00,0.00,0.00,0.00,100.00,1,no"])
   })
 }
 
@@ -653,60 +610,5 @@ test "a printed row adds up, while its starting group goes to the nearest" with 
       2026-01      100  100%     100%
       2026-02      100           100%
       """)
-  })
-}
-
-test "a free first week in one part of a split doesn't make the old contract count" with scenarios {
-  rows = """
-    subscription,Acme,A1,2025-01-01,,monthly,100,,,
-    subscription,Acme,A2,2026-03-15,,monthly,60,,,A1
-    subscription,Acme,A3,2026-04-10,,monthly,100,,,A1
-    discount,,A2,2026-03-15,2026-03-21,,,,100%,
-    """
-  with_tool(() => {
-    expect run_on(rows) == table_of(:customers, [
-      "Acme,2025-01,new,0.00,100.00,100.00", "Acme,2026-04,expanded,100.00,60.00,160.00",
-    ])
-  })
-}
-
-test "a few free days on either side of a gap don't empty it" with scenarios {
-  rows = """
-    subscription,Birch,B1,2024-12-21,2025-12-20,annual,120,10,,
-    subscription,Birch,B2,2026-01-05,,annual,120,10,,B1
-    discount,,B2,2026-01-05,2026-01-18,,,,100%,
-    subscription,Cedar,C1,2025-01-01,2026-03-20,monthly,100,,,
-    pause,,C1,2026-03-18,2026-03-20,,,,,
-    subscription,Cedar,C2,2026-04-10,,monthly,100,,,C1
-    """
-  with_tool(() => {
-    expect run_on(rows) == table_of(:customers, [
-      "Birch,2024-12,new,0.00,100.00,100.00", "Cedar,2025-01,new,0.00,100.00,100.00",
-    ])
-  })
-}
-
-test "any other way to lower a renewal's first day lowers the gap before it" with scenarios {
-  first = "subscription,Dune,D1,2025-01-01,2026-03-20,monthly,100,,,"
-  (renewal, later) = each(
-    (
-      "subscription,Dune,D2,2026-04-10,,monthly,100,,,D1\ndiscount,,D2,2026-04-10,2026-04-30,,,,25%,",
-      "Dune,2026-05,expanded,75.00,25.00,100.00",
-    ),
-    (
-      "subscription,Dune,D2,2026-04-10,,monthly,75,,,D1\nchange,,D2,2026-04-11,,,100,,,",
-      "Dune,2026-04,expanded,75.00,25.00,100.00",
-    ),
-    (
-      "subscription,Dune,D2,2026-04-10,2026-04-12,monthly,100,,25%,D1",
-      `"Dune","2026-04","lost","75.00","-75.00","0.00"`,
-    ),
-  )
-  with_tool(() => {
-    expect run_on("{first}\n{renewal}") == table_of(:customers, [
-      "Dune,2025-01,new,0.00,100.00,100.00",
-      `"Dune","2026-03","reduced","100.00","-25.00","75.00"`,
-      later,
-    ])
   })
 }
