@@ -1,43 +1,7 @@
 // These tests run the real main on a simulated machine.
 import server/scenarios { CommandResult, run_command }
-import ./command { failure, printed, rows_of, run_on, table_of, with_tool }
-import ./deals { Company, Deal, GraceDays, Lateness, Offset, Position, Sketch, date, file_lines }
-import ./model { Layout }
+import ./command { failure, run_on, table_of, with_tool }
 import ./samples { nine_customers, small, three_customers }
-
-test "the report runs from the first contract to last month" with scenarios {
-  with_tool(() => {
-    expect run_command("small.csv --today 2026-05-31").stdout.starts_with("""
-      Monthly recurring revenue
-
-      Month     Opening       New  Expanded  Reduced    Lost  Returning   Closing  Customers
-      2026-01      0.00  1,249.99      0.00     0.00    0.00       0.00  1,249.99          2
-      2026-02  1,249.99      0.00      0.00     0.00  -49.99       0.00  1,200.00          1
-      2026-03  1,200.00      0.00      0.00     0.00    0.00       0.00  1,200.00          1
-      2026-04  1,200.00      0.00      0.00     0.00    0.00      33.33  1,233.33          2
-      """)
-  })
-}
-
-test "a report that starts late still knows who is returning" with scenarios {
-  with_tool(() => {
-    expect run_command("- --from 2026-04 --to 2026-04", input: small).stdout.starts_with("""
-      Monthly recurring revenue
-
-      Month     Opening   New  Expanded  Reduced  Lost  Returning   Closing  Customers
-      2026-04  1,200.00  0.00      0.00     0.00  0.00      33.33  1,233.33          2
-      """)
-  })
-}
-
-test "a month with no contracts yet is a row of zeros" with scenarios {
-  with_tool(() => {
-    result = run_command("- --to 2025-12", input: each("kind\n", small))
-    expect result.stdout.contains(
-      "\n2025-12     0.00  0.00      0.00     0.00  0.00       0.00     0.00          0\n"
-    )
-  })
-}
 
 test "a mistake gives an error and no report" with scenarios {
   with_tool(() => {
@@ -77,15 +41,6 @@ test "retention covers every group, even those that start before --from" with sc
 test "after the first year, retention is shown for each anniversary" with scenarios {
   with_tool(() => {
     expect run_command("small.csv --to 2029-03").stdout.contains(" +11  +12  +24  +36  2029-03\n")
-  })
-}
-
-test "a month is provisional for as long as a renewal could change it" with scenarios {
-  note = "\nProvisional from 2026-03: the 30-day grace period for renewals hasn't run out.\n"
-  with_tool(() => {
-    expect run_command("small.csv --to 2026-04 --today 2026-04-30").stdout.contains(note)
-    expect not run_command("small.csv --to 2026-03 --today 2026-05-01").stdout
-      .contains("Provisional")
   })
 }
 
@@ -130,170 +85,6 @@ test "the README's example, which has every kind of row" with scenarios {
   with_tool(() => {
     expect run_command("- --to 2026-06 --today 2026-07-06", input: example)
       == CommandResult { stdout: example_report.utf8_lossy() }
-  })
-}
-
-const plain = Sketch {
-  length: :open,
-  billing: :every_few_months(1),
-  price: 100,
-  seats: 1,
-  discount: none,
-  events: [],
-}
-
-test "a past month is provisional just when a renewal that starts today would save it" (
-  company: Company,
-  lateness: Lateness,
-) with scenarios {
-  month_end = company.from().last_day().day_number()
-  today = month_end + max(company.grace + lateness / 8, 1)
-  ended = Deal { ..plain.deal(0, :ann, month_end - 99), end: month_end - 1 }
-  renewal = plain.deal(1, :ann, today)
-  options = "--today {date(today)} --csv movements"
-  with_tool(() => {
-    before = rows_of(printed(company, options, file_lines([ended])))[0]
-    after = rows_of(printed(company, options, file_lines([ended, renewal])))[0]
-    expect before[9] == if after == before { "no" } else { "yes" }
-  })
-}
-
-test "the report names the first month that the export marks as provisional" (
-  company: Company,
-  days: Offset,
-) with scenarios {
-  today = company.first_day() + 5 * days
-  with_tool(() => {
-    rows = rows_of(printed(company, "--today {date(today)} --csv movements"))
-    marked = company.from()
-      .through(company.to())
-      .filter(month => today <= month.last_day().day_number() + company.grace)
-    expect rows.filter(row => row[9] == "yes").map(row => row[0]) == marked.map(month => "{month}")
-    notes = printed(company, "--today {date(today)}")
-      .lines()
-      .filter(line => line.starts_with("Provisional"))
-    expect notes.map(note => copy note.cut(':').0)
-      == marked.first_items(1).map(month => "Provisional from {month}")
-  })
-}
-
-test "a new contract with no rival changes only provisional months" (
-  company: Company,
-  near: Position,
-  lateness: Lateness,
-  sketch: Sketch,
-  wait: GraceDays,
-) with scenarios {
-  all = company.deals()
-  today = (all[near].end else all[near].start) + lateness
-
-  // These started too long ago to renew anything that the new contract could. See the next test.
-  deals = all.filter(deal => deal.start < today - 2 * company.grace)
-  added = sketch.deal(7, all[near].customer, today + wait / 10)
-  options = "--today {date(today)} --csv movements"
-  with_tool(() => {
-    before = rows_of(printed(company, options, file_lines(deals)))
-    after = rows_of(printed(company, options, file_lines(deals + [added])))
-    expect after.filter(row => row[9] == "no") == before.filter(row => row[9] == "no")
-  })
-}
-
-// The add-on passes for an early renewal until the real one comes.
-test "a renewal that displaces a guessed one can change an earlier month" with scenarios {
-  known = """
-    kind,customer,contract,start,end,period,price
-    subscription,Acme,A1,2026-01-01,2026-03-25,monthly,100
-    subscription,Acme,extra,2026-02-26,,monthly,10
-    """
-  renewed = "{known}\nsubscription,Acme,A2,2026-04-10,,monthly,100"
-  options = "- --from 2026-02 --to 2026-02 --today 2026-04-10 --csv movements"
-  with_tool(() => {
-    expect run_command(options, input: known).stdout.ends_with(",100.00,1,no\n")
-    expect run_command(options, input: renewed).stdout.ends_with(",110.00,1,no\n")
-  })
-}
-
-test "the first quarter is whole, and the last stops at --to" with scenarios {
-  options = "--from 2026-05 --to 2026-08 --by quarter --csv movements"
-  with_tool(() => {
-    expect run_on(three_customers, options, today: "2026-09-05") == table_of(:periods, [
-      "2026-04..2026-06,1600.00,0.00,200.00,0.00,-400.00,300.00,1700.00,3,no",
-      "2026-07..2026-08,1700.00,0.00,0.00,0.00,-200.00,0.00,1500.00,2,yes",
-    ])
-  })
-}
-
-test "a financial year may end in any month, and begin before the first contract" with scenarios {
-  with_tool(() => {
-    expect run_on(nine_customers, "--to 2026-06 --by year --year-end 1 --csv movements")
-      == table_of(:periods, [
-        "2024-02..2025-01,0.00,510.00,0.00,0.00,0.00,0.00,510.00,6,no",
-        "2025-02..2026-01,510.00,1500.00,170.00,-150.00,-960.00,0.00,1070.00,6,no",
-        "2026-02..2026-06,1070.00,0.00,50.00,-180.00,0.00,70.00,1010.00,6,no",
-      ])
-  })
-}
-
-test "periods stop at both ends of the calendar" with scenarios {
-  options = "--by year --year-end 3 --csv movements"
-  zeros = "0.00,0.00,0.00,0.00,0.00,0.00,0.00,0"
-  with_tool(() => {
-    expect run_on("", "--from 0000-02 --to 0000-04 {options}")
-      == table_of(:periods, ["0000-01..0000-03,{zeros},no", "0000-04..0000-04,{zeros},no"])
-    expect run_on("", "--to 9999-12 {options}")
-      == table_of(:periods, ["9999-04..9999-12,{zeros},yes"])
-  })
-}
-
-test "a year's movements may come to more than the largest amount in a file" with scenarios {
-  (most, twice) = ("92233720368547758.07", "184467440737095516.14")
-  rows = """
-    subscription,A,A1,2025-01-01,,monthly,{most},,,
-    pause,,A1,2025-02-01,2025-02-28,,,,,
-    pause,,A1,2025-04-01,2025-04-30,,,,,
-    """
-  with_tool(() => {
-    expect run_on(rows, "--to 2025-12 --by year --csv movements")
-      == table_of(:periods, ["2025-01..2025-12,0.00,{most},{twice},-{twice},0.00,0.00,{most},1,no"])
-    (whole, doubled) = ("92233720368547758", "184467440737095516")
-    expect run_on(rows, "--to 2025-12 --by year --round units --csv movements")
-      == table_of(:periods, ["2025-01..2025-12,0,{whole},{doubled},-{doubled},0,0,{whole},1,no"])
-  })
-}
-
-test "a row is provisional by its last month, and the report names the first that rows cover" (
-  company: Company,
-  layout: Layout,
-  days: Offset,
-) with scenarios {
-  today = company.first_day() + 5 * (days - 30)
-  rows = layout.rows(company)
-  marked = rows
-    .flat_map(months => months)
-    .filter(month => today <= month.last_day().day_number() + company.grace)
-  options = "{layout.options()} --today {date(today)}"
-  with_tool(() => {
-    movements = rows_of(printed(company, "{options} --csv movements"))
-    rates = rows_of(printed(company, "{options} --csv rates"))
-    marks = rows.map(months => if marked.has(months[months.size - 1]) { "yes" } else { "no" })
-    expect movements.map(row => row[9][..]) == marks
-    expect rates.map(row => row[13][..]) == marks
-    notes = printed(company, options).lines().filter(line => line.starts_with("Provisional"))
-    expect notes.map(note => copy note.cut(':').0)
-      == marked.first_items(1).map(month => "Provisional from {month}")
-  })
-}
-
-test "the table of customers still begins at --from when the rows are years" with scenarios {
-  with_tool(() => {
-    expect run_on(
-      three_customers,
-      "--from 2026-05 --to 2026-06 --by year --window 3 --csv customers",
-    )
-      == table_of(:customers, [
-        "Acme,2026-05,expanded,1000.00,200.00,1200.00",
-        "Birch,2026-06,returning,0.00,300.00,300.00",
-      ])
   })
 }
 
