@@ -46,3 +46,8 @@ pub fn printed(company: Company, options: Str, take lines: List<Line>? = none) -
 
 // Returns the rows of a CSV table, without its heading.
 pub fn rows_of(printed_table: Str) -> List<List<Text>> { copy csv.rows(printed_table, ',')[1..] }
+
+// Returns the printed report for these rows. Its window is short, so that it has some rates.
+pub fn report_for(company: Company, take lines: List<Line>) -> Text {
+  printed(company, "--window 3", lines)
+}

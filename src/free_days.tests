@@ -1,6 +1,8 @@
 // A discount or a pause that covers no month's last day changes no figure, though other rows can.
 import server/scenarios
-import ./command { run_on, table_of, with_tool }
+import ./command { printed, report_for, run_on, table_of, with_tool }
+import ./deals { Company, Event, Off, Offset, date, file_lines }
+import ./model { served }
 import ./reading { revenue_on_days }
 import ./samples { with_replaces }
 
@@ -68,4 +70,36 @@ test "a pause that covers a month's last day only after its contract's end lower
     == "100.00"
   expect revenue_on_days(lines + ["pause,,A1,2026-03-18,2026-03-31,,,"], ["03-31"], with_replaces)
     == "0.00"
+}
+
+// The rows cover each contract's first and last days, which are the ones that pair it, unless
+// that's a month's last day.
+test "discounts and pauses that cover no month's last day change no figure" (
+  company: Company,
+  extras: [(Off?, Offset, Offset); 7],
+) with scenarios {
+  all = company.deals()
+  var with_extras = copy all
+  for deal in served(all) {
+    (off, before, after) = extras[deal.deal.id]
+    for day in [deal.start, deal.last] {
+      month = date(day).year_month()
+      first = max(day - before, month.first_day().day_number())
+      last = min(day + after, month.last_day().day_number() - 1)
+      if last < day { continue }
+      event: Event = if off is some(size) {
+        :discount(size, last - first)
+      } else {
+        :pause(last - first)
+      }
+
+      with_extras[deal.deal.id].events.push((first, event))
+    }
+  }
+
+  lines = file_lines(with_extras)
+  with_tool(() => {
+    expect report_for(company, lines) == report_for(company, file_lines(all))
+    expect printed(company, "--csv customers", lines) == printed(company, "--csv customers")
+  })
 }

@@ -1,6 +1,8 @@
 // Net and gross retention, and churn.
 import server/scenarios
-import ./command { run_on, table_of, with_tool }
+import ./command { printed, rows_of, run_on, table_of, with_tool }
+import ./deals { Company, file_lines }
+import ./model { months_before }
 import ./samples { nine_customers, three_customers }
 
 test "the rates look back twelve months, past --from, at each customer's two amounts"
@@ -97,5 +99,22 @@ test "the printed rates and their title are left out until a row has a base" wit
 
       Revenue retained
       """)
+  })
+}
+
+test "a customer outside the base changes no rate" (company: Company) with scenarios {
+  window = 3
+  options = "--window {window} --csv rates"
+  others = company.deals().filter(deal => deal.customer != :bob)
+  paid =
+    model.expected_changes(company).filter(change => change.customer == :bob and change.now > 0)
+  with_tool(() => {
+    with_bob = rows_of(printed(company, options))
+    without = rows_of(printed(company, options, file_lines(others)))
+    for i, month in company.from().through(company.to()) {
+      if not paid.any(change => change.month == months_before(month, window)) {
+        expect with_bob[i][9..13] == without[i][9..13]
+      }
+    }
   })
 }

@@ -2,9 +2,13 @@
 // or an overlap.
 import server/scenarios { run_command }
 import ./accounts { Account }
-import ./command { run_on, table_of, with_tool }
-import ./reading { revenue_on_days }
-import ./samples { day, monthly, small, with_replaces }
+import ./command { printed, rows_of, run_on, table_of, with_tool }
+import ./deals {
+  Cents, Company, Deal, Event, GraceDays, Lateness, Line, Offset, Sketch, amount, date,
+}
+import ./model { last_paid_day, served }
+import ./reading { account_of, revenue_on_days }
+import ./samples { day, monthly, with_replaces }
 
 // ---- Renewals that are guessed from their dates
 
@@ -295,5 +299,155 @@ test "a merge that's written as README.md says moves nothing" with scenarios {
       "2025-12,175.00,0.00,0.00,0.00,0.00,0.00,175.00,1,no",
       "2026-01,175.00,0.00,0.00,0.00,0.00,0.00,175.00,1,no",
     ])
+  })
+}
+
+// ---- Drawn contracts
+
+// This is what README.md promises of a renewal, and has none of the steps that pair contracts.
+test "the smaller of two contracts counts in a gap, and the larger in an overlap" (
+  sketches: [Sketch; 2],
+  lateness: Lateness,
+  is_named: Bool,
+  grace: GraceDays,
+) {
+  first = sketches[0].deal(0, :ann, 19_700)
+  start = max(min(last_paid_day(first), 21_000) + 1 + lateness, first.start + 1)
+  second = Deal { ..sketches[1].deal(1, :ann, start), replaces: if is_named { 0 } else { none } }
+  [earlier, later] = served([first, second]) else return
+  account = account_of([first, second], grace)
+  is_renewal = earlier.last < later.last and (start - earlier.last - 1).abs() <= grace
+  for day in start - 75..start + 75 {
+    expected = if is_renewal and earlier.last < day < start {
+      min(earlier.worth(earlier.last), later.worth(start))
+    } else if is_renewal {
+      max(earlier.worth(day), later.worth(day))
+    } else {
+      earlier.worth(day) + later.worth(day)
+    }
+
+    expect account.revenue_on(day).units == expected
+  }
+}
+
+type Prices = [Cents; 4]
+
+// Returns a contract of 40 days, with a new price for every ten.
+fn changing(id: Int, start: Int, prices: Prices) -> Deal {
+  Deal {
+    id,
+    customer: :ann,
+    start,
+    end: start + 39,
+    billing: :every_few_months(1),
+    price: 0,
+    seats: 1,
+    discount: none,
+    events: List.filled_by(prices.size, i => (start + 10 * i, Event.price(prices[i]))),
+  }
+}
+
+test "the larger side counts in the overlap of a merge or a split" (
+  whole_prices: Prices,
+  part_prices: [Prices; 3],
+  is_merge: Bool,
+) {
+  (whole_start, parts_start) = if is_merge { (19_720, 19_700) } else { (19_700, 19_720) }
+  whole = Deal { ..changing(3, whole_start, whole_prices), seats: 3 }
+  parts = List.filled_by(3, id => changing(id, parts_start, part_prices[id]))
+
+  // If two parts could use the whole up, the third might be no part of it, as tested above.
+  shares = part_prices.map(prices => prices[if is_merge { 3 } else { 0 }]).sorted()
+  if 3 * whole_prices[if is_merge { 0 } else { 3 }] <= shares[1] + shares[2] { return }
+
+  account = account_of(parts + [whole], 30)
+  for day in 19_700..19_760 {
+    one = served([whole])[0].worth(day)
+    several = served(parts).sum(part => part.worth(day))
+    expect account.revenue_on(day).units == max(one, several)
+  }
+}
+
+// These limits hold whichever contract renews which.
+test "renewals neither make up revenue nor hide it" (company: Company) {
+  own = company.deals().map(deal => Deal { ..deal, customer: :ann })
+  all = served(own)
+  if all.is_empty() { return }
+  account = account_of(own, company.grace)
+  for day in company.first_day()..company.first_day() + 400 {
+    billed = all.sum(deal => deal.worth(day))
+    ended = all.filter(deal => 0 < day - deal.last <= company.grace)
+    awaited = all.filter(deal => 0 < deal.start - day <= company.grace)
+    ending = all.filter(deal => 0 <= deal.last - day < company.grace)
+    started = all.filter(deal => 0 <= day - deal.start < company.grace)
+    bridged =
+      min(ended.sum(deal => deal.worth(deal.last)), awaited.sum(deal => deal.worth(deal.start)))
+    doubled = min(ending.sum(deal => deal.worth(day)), started.sum(deal => deal.worth(day)))
+    expect billed - doubled <= account.revenue_on(day).units <= billed + bridged
+  }
+}
+
+// However their dates cross, subscriptions that name their renewals leave nothing to guess.
+test "subscriptions with named renewals count for the same together as apart" (
+  subscriptions: [(Sketch, Offset, Sketch, Lateness); 3],
+  grace: GraceDays,
+) {
+  var all = List<Deal>(), apart = List<Account>()
+  for i, (first, days, second, lateness) in subscriptions {
+    // All the old contracts start on one day, and no renewal ends, so neither renews its own kind.
+    end = 19_800 + days / 3
+    earlier = Deal { ..first.deal(2 * i, :ann, 19_700), end, events: [] }
+    start = end + 1 + lateness % (grace + 1)
+    later = Deal {
+      ..second.deal(2 * i + 1, :ann, start),
+      end: none,
+      events: [],
+      replaces: earlier.id,
+    }
+
+    apart.push(account_of([earlier, later], grace))
+    all += [earlier, later]
+  }
+
+  together = account_of(all, grace)
+  for day in 19_700..19_930 {
+    expect together.revenue_on(day) == apart.sum(account => account.revenue_on(day))
+  }
+}
+
+type Percentage = Int where 0 <= it <= 100
+
+// Each term is a contract's extra days, and how late its renewal is within the grace period, where
+// half way is on time.
+test "renewals at the same price move nothing" (
+  company: Company,
+  terms: [(Offset, Percentage); 6],
+  price: Cents,
+  is_named: Bool,
+) with scenarios {
+  // Below three grace periods, a contract can end closer to the renewal of its renewal than to its
+  // own. Only `replaces` can then tell one run of contracts from two, as tested above.
+  grace = company.grace
+  shortest = if is_named { grace } else { 3 * grace }
+  var lines = List<Line>(), start = company.first_day()
+  for id, (days, lateness) in terms {
+    last = start + shortest + days
+    lines.push(Line {
+      kind: "subscription",
+      customer: "ann",
+      contract: "{id}",
+      start: "{date(start)}",
+      end: if id == terms.size - 1 { "" } else { "{date(last)}" },
+      period: "monthly",
+      price: amount(price + 1),
+      replaces: if is_named and id > 0 { "{id - 1}" } else { "" },
+    })
+
+    start = last + 1 - grace + grace * lateness / 50
+  }
+
+  every_month = Company { ..company, months_hidden: 0, months_shown: 30 }
+  with_tool(() => {
+    expect rows_of(printed(every_month, "--csv customers", lines)).map(row => row[2]) == ["new"]
   })
 }

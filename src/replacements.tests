@@ -1,8 +1,11 @@
 // Which contract `replaces` ends, and when it's refused. What the two then count for in a gap is in
 // renewals.tests.
+import random
 import server/scenarios
-import ./command { failure, run_on, table_of, with_tool }
-import ./reading { refusal, revenue_on_days }
+import ./command { failure, report_for, run_on, table_of, with_tool }
+import ./deals { Company, Deal, GraceDays, Position, Sketch, file_lines }
+import ./model { served }
+import ./reading { account_of, refusal, revenue_on_days }
 import ./samples { signed_again, with_replaces }
 
 test "a contract ends when the one that replaces it starts, unless that never does" {
@@ -82,4 +85,62 @@ test "a bad `replaces` is refused even in or of a contract that never began" wit
   with_tool(() => {
     expect run_on(signed_again.replace(good, bad)) == failure(1, message)
   })
+}
+
+test "naming a contract that never began is the same as naming what it was to replace" (
+  company: Company,
+  choices: [(Position, Bool); 7],
+  seed: u64,
+) with scenarios {
+  // Most of the contracts name one of the last few, and about half never begin.
+  var all = List<Deal>()
+  for deal in company.deals().sorted_by(deal => deal.start) {
+    (back, is_called_off) = choices[deal.id]
+    earlier = all.filter(other => other.start < deal.start).reversed()
+    linked = Deal { ..deal, customer: :ann, replaces: earlier.get(back / 3)?.id }
+    all.push(if is_called_off { linked.called_off() } else { linked })
+  }
+
+  var rng = random.new(seed)
+  rng.shuffle(edit all)
+  with_tool(() => {
+    expected = report_for(company, file_lines(all))
+    for skipped in all.filter(deal => not deal.began()) {
+      direct = all.map(deal => {
+        if deal.replaces == skipped.id { Deal { ..deal, replaces: skipped.replaces } } else { deal }
+      })
+
+      expect report_for(company, file_lines(direct)) == expected
+    }
+  })
+}
+
+// Each contract names the one before, whether or not that one began.
+test "of contracts that replace one another, only one counts on any day" (
+  run: [(Sketch, GraceDays, Bool); 6],
+  grace: GraceDays,
+  seed: u64,
+) {
+  var all = List<Deal>(), start = 19_700
+  for id, (sketch, wait, is_called_off) in run {
+    start += 1 + wait
+    deal = Deal { ..sketch.deal(id, :ann, start), replaces: all.last()?.id }
+    all.push(if is_called_off { deal.called_off() } else { deal })
+  }
+
+  // Each is taken by itself, so that the model's reading of `replaces` plays no part.
+  alone = all.flat_map(deal => served([deal]))
+  if alone.is_empty() { return }
+  var rng = random.new(seed)
+  rng.shuffle(edit all)
+  account = account_of(all, grace)
+  for day in 19_700..start + 75 {
+    latest = alone.last_where(deal => deal.start <= day) else continue
+    counted = account.revenue_on(day).units
+    if day <= latest.last {
+      expect counted == latest.worth(day)
+    } else {
+      expect counted <= latest.worth(latest.last)
+    }
+  }
 }

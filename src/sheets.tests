@@ -1,5 +1,7 @@
 import server/scenarios { run_command }
-import ./command { with_tool }
+import ./command { printed, rows_of, with_tool }
+import ./deals { Company }
+import ./model { cents, months_before }
 import ./samples { small }
 
 test "each table as CSV" with scenarios {
@@ -33,5 +35,31 @@ test "a customer's name can't run as a formula" with scenarios {
   with_tool(() => {
     result = run_command("- --to 2026-01 --csv customers", input: small.replace("Acme", "=1+1"))
     expect result.stdout.contains("'=1+1")
+  })
+}
+
+test "the printed tables balance, and agree with each other" (company: Company) with scenarios {
+  with_tool(() => {
+    changes = rows_of(printed(company, "--csv customers"))
+    groups = rows_of(printed(company, "--csv retention"))
+
+    // The retention table has the months before --from too.
+    month_before = "{months_before(company.from(), 1)}"
+    var closing = groups.filter(group => group[1] == month_before).sum(group => cents(group[3]))
+    for row in rows_of(printed(company, "--csv movements")) {
+      expect cents(row[1]) == closing
+      for i, movement in ["new", "expanded", "reduced", "lost", "returning"] {
+        listed = changes.filter(change => change[1] == row[0] and change[2] == movement)
+        expect cents(row[2 + i]) == listed.sum(change => cents(change[4]))
+        closing += cents(row[2 + i])
+      }
+
+      expect cents(row[7]) == closing
+      this_month = groups.filter(group => group[1] == row[0])
+      expect this_month.sum(group => cents(group[3])) == closing
+      expect "{this_month.sum(group => cents(group[4]))}" == row[8]
+      expect this_month.filter(group => group[2] == "0").sum(group => cents(group[3]))
+        == cents(row[2])
+    }
   })
 }
