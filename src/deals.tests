@@ -141,8 +141,13 @@ pub data Company {
 }
 
 // The years from 2023 on have a leap day in them.
-pub fn Company.first_day(self) -> Int { 19_358 + @opened }
-expect "{date(19_358)}" == "2023-01-01"
+const first_opening: Int = Date { year: 2023, month: 1, day: 1 }.day_number()
+expect "{date(first_opening)}" == "2023-01-01"
+
+// Tests that draw no company start here, shortly before a year's end and a leap day.
+pub const start_day: Int = Date { year: 2023, month: 12, day: 9 }.day_number()
+
+pub fn Company.first_day(self) -> Int { first_opening + @opened }
 
 // These are the values of --from and --to.
 pub fn Company.from(self) -> YearMonth { months_after(date(@first_day()), @months_hidden) }

@@ -1,12 +1,13 @@
 // A slow, plain model of the program, which agreement.tests compares with what the command prints.
 // It's written from README.md, and imports none of the program's code.
-import time { YearMonth }
+import time { Date, YearMonth }
 import ./deals { Company, Customer, Deal, Off, amount, date }
 
 // A contract that began, with its last day once it has been canceled or replaced.
 pub data Served { deal: Deal, start: Int, last: Int }
 
-const no_end = 99_999
+// This stands for the end of a contract that has none. No drawn day comes near it.
+const no_end: Int = Date { year: 2200, month: 1, day: 15 }.day_number()
 
 // Returns the contracts that began, in the order of their starts.
 pub fn served(all: [Deal]) -> List<Served> {
@@ -121,14 +122,17 @@ fn counted_on(deals: [Served], renewed: [(Int, Int, Int)], day: Int) -> Int {
   total
 }
 
+const longer_than_any_grace = 99
+
 // Counts the days without a contract on each side of `day`, as far as it takes to tell.
 fn is_kept(deals: [Served], grace: Int, day: Int) -> Bool {
+  (earliest, latest) = (day - longer_than_any_grace, day + longer_than_any_grace)
   var before = day, after = day
-  while before > day - 99 and not deals.any(deal => deal.start <= before <= deal.last) {
+  while before > earliest and not deals.any(deal => deal.start <= before <= deal.last) {
     before -= 1
   }
 
-  while after < day + 99 and not deals.any(deal => deal.start <= after <= deal.last) { after += 1 }
+  while after < latest and not deals.any(deal => deal.start <= after <= deal.last) { after += 1 }
   after - before - 1 <= grace
 }
 

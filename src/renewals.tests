@@ -4,7 +4,7 @@ import server/scenarios { run_command }
 import ./accounts { Account }
 import ./command { printed, rows_of, run_on, table_of, with_tool }
 import ./deals {
-  Cents, Company, Deal, Event, GraceDays, Lateness, Line, Offset, Sketch, amount, date,
+  Cents, Company, Deal, Event, GraceDays, Lateness, Line, Offset, Sketch, amount, date, start_day,
 }
 import ./model { last_paid_day, served }
 import ./reading { account_of, revenue_on_days }
@@ -311,8 +311,9 @@ test "the smaller of two contracts counts in a gap, and the larger in an overlap
   is_named: Bool,
   grace: GraceDays,
 ) {
-  first = sketches[0].deal(0, :ann, 19_700)
-  start = max(min(last_paid_day(first), 21_000) + 1 + lateness, first.start + 1)
+  first = sketches[0].deal(0, :ann, start_day)
+  latest_end = start_day + 1300  // Every drawn contract that ends has done so by then.
+  start = max(min(last_paid_day(first), latest_end) + 1 + lateness, first.start + 1)
   second = Deal { ..sketches[1].deal(1, :ann, start), replaces: if is_named { 0 } else { none } }
   [earlier, later] = served([first, second]) else return
   account = account_of([first, second], grace)
@@ -352,7 +353,8 @@ test "the larger side counts in the overlap of a merge or a split" (
   part_prices: [Prices; 3],
   is_merge: Bool,
 ) {
-  (whole_start, parts_start) = if is_merge { (19_720, 19_700) } else { (19_700, 19_720) }
+  halfway = start_day + 20
+  (whole_start, parts_start) = if is_merge { (halfway, start_day) } else { (start_day, halfway) }
   whole = Deal { ..changing(3, whole_start, whole_prices), seats: 3 }
   parts = List.filled_by(3, id => changing(id, parts_start, part_prices[id]))
 
@@ -361,7 +363,7 @@ test "the larger side counts in the overlap of a merge or a split" (
   if 3 * whole_prices[if is_merge { 0 } else { 3 }] <= shares[1] + shares[2] { return }
 
   account = account_of(parts + [whole], 30)
-  for day in 19_700..19_760 {
+  for day in start_day..start_day + 60 {
     one = served([whole])[0].worth(day)
     several = served(parts).sum(part => part.worth(day))
     expect account.revenue_on(day).units == max(one, several)
@@ -395,8 +397,8 @@ test "subscriptions with named renewals count for the same together as apart" (
   var all = List<Deal>(), apart = List<Account>()
   for i, (first, days, second, lateness) in subscriptions {
     // All the old contracts start on one day, and no renewal ends, so neither renews its own kind.
-    end = 19_800 + days / 3
-    earlier = Deal { ..first.deal(2 * i, :ann, 19_700), end, events: [] }
+    end = start_day + 100 + days / 3
+    earlier = Deal { ..first.deal(2 * i, :ann, start_day), end, events: [] }
     start = end + 1 + lateness % (grace + 1)
     later = Deal {
       ..second.deal(2 * i + 1, :ann, start),
@@ -410,7 +412,7 @@ test "subscriptions with named renewals count for the same together as apart" (
   }
 
   together = account_of(all, grace)
-  for day in 19_700..19_930 {
+  for day in start_day..start_day + 230 {
     expect together.revenue_on(day) == apart.sum(account => account.revenue_on(day))
   }
 }

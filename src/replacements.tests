@@ -3,7 +3,7 @@
 import random
 import server/scenarios
 import ./command { failure, report_for, run_on, table_of, with_tool }
-import ./deals { Company, Deal, GraceDays, Position, Sketch, file_lines }
+import ./deals { Company, Deal, GraceDays, Position, Sketch, file_lines, start_day }
 import ./model { served }
 import ./reading { account_of, refusal, revenue_on_days }
 import ./samples { signed_again, with_replaces }
@@ -121,7 +121,7 @@ test "of contracts that replace one another, only one counts on any day" (
   grace: GraceDays,
   seed: u64,
 ) {
-  var all = List<Deal>(), start = 19_700
+  var all = List<Deal>(), start = start_day
   for id, (sketch, wait, is_called_off) in run {
     start += 1 + wait
     deal = Deal { ..sketch.deal(id, :ann, start), replaces: all.last()?.id }
@@ -134,7 +134,7 @@ test "of contracts that replace one another, only one counts on any day" (
   var rng = random.new(seed)
   rng.shuffle(edit all)
   account = account_of(all, grace)
-  for day in 19_700..start + 75 {
+  for day in start_day..start + 75 {
     latest = alone.last_where(deal => deal.start <= day) else continue
     counted = account.revenue_on(day).units
     if day <= latest.last {
