@@ -30,6 +30,30 @@ test "a contract that's canceled before it begins is left out" {
   expect read_accounts("{with_seats}{acme}\n{cancellation}", 30).is_empty()
 }
 
+test "a customer is lost when service stops, even during a pause" with scenarios {
+  rows = """
+    subscription,Acme,A1,2026-01-31,,monthly,100,,,
+    cancel,,A1,2026-02-27,,,,,,
+    subscription,Birch,B1,2026-01-31,,monthly,200,,,
+    cancel,,B1,2026-02-28,,,,,,
+    subscription,Cedar,C1,2026-01-15,,quarterly,900,,,
+    cancel,,C1,2026-01-20,2026-05-31,,,,,
+    subscription,Dune,D1,2026-01-01,,monthly,50,,,
+    pause,,D1,2026-03-01,,,,,,
+    cancel,,D1,,2026-04-30,,,,,
+    """
+  options = "--from 2026-02 --to 2026-06 --csv customers"
+  with_tool(() => {
+    expect run_on(rows, options) == table_of(:customers, [
+      `"Acme","2026-02","lost","100.00","-100.00","0.00"`,
+      `"Birch","2026-03","lost","200.00","-200.00","0.00"`,
+      `"Cedar","2026-06","lost","300.00","-300.00","0.00"`,
+      `"Dune","2026-03","reduced","50.00","-50.00","0.00"`,
+      "Dune,2026-05,lost,0.00,0.00,0.00",
+    ])
+  })
+}
+
 test "a cancellation may end on its day of notice, or on any day if it has none" with scenarios {
   contract = "subscription,A,A1,2025-06-01,,monthly,100,,,"
   notice = each("2025-09-30", "")

@@ -1,3 +1,5 @@
+import server/scenarios
+import ./command { run_on, table_of, with_tool }
 import ./samples { day, monthly, span }
 
 fn value(price: Price, seats: Seats, period: BillingPeriod) -> Money {
@@ -46,6 +48,28 @@ test "discounts come off the full bill, before it's spread or rounded" {
 test "discounts never make a contract worth less than nothing" {
   expect discounted(50, 1, [:amount(100.01)]) == 0
   expect discounted(50, 1, [:percent(60), :percent(60)]) == 0
+}
+
+test "the command spreads each kind of bill over its period, less its discounts" with scenarios {
+  rows = """
+    subscription,Acme,A1,2026-01-01,,weekly,25,2,,
+    subscription,Birch,B1,2026-01-01,,semiannual,1000,3,12.5%,
+    subscription,Cedar,C1,2026-01-01,,18,900,2,90.00,
+    subscription,Dune,D1,2026-01-01,,yearly,100.02,,,
+    subscription,Elm,E1,2026-01-01,,monthly,200,,10%,
+    discount,,E1,2026-01-01,2026-01-31,,,,20%,
+    """
+  options = "--to 2026-02 --csv customers"
+  with_tool(() => {
+    expect run_on(rows, options) == table_of(:customers, [
+      "Acme,2026-01,new,0.00,216.67,216.67",
+      "Birch,2026-01,new,0.00,437.50,437.50",
+      "Cedar,2026-01,new,0.00,95.00,95.00",
+      "Dune,2026-01,new,0.00,8.34,8.34",
+      "Elm,2026-01,new,0.00,140.00,140.00",
+      "Elm,2026-02,expanded,140.00,40.00,180.00",
+    ])
+  })
 }
 
 test "the end of a billing period" {

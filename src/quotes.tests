@@ -32,6 +32,22 @@ test "an unclosed quote isn't blamed on a later row that has a quoted cell" with
   })
 }
 
+test "a bad row after a note of several lines comes before a stray quote" with scenarios {
+  rows = """
+    subscription,Acme,A1,2026-01-01,monthly,100,"two
+    lines"
+    fee,Acme,,2026-01-01,monthly,500,
+    subscription,Birch,B1,2026-01-01,monthly,100,"rush
+    subscription,Cedar,C1,2026-01-01,monthly,100,screen 27"
+    """
+  options = "--to 2026-06"
+  columns = "kind,customer,contract,start,period,price,note\n"
+  with_tool(() => {
+    expect run_on(rows, options, header: columns)
+      == failure(1, "line 4: period has to be blank in a fee row")
+  })
+}
+
 test "a note of several lines may have a kind of row, or many commas" with scenarios {
   rows = """
     subscription,Acme,A1,2026-01-01,,monthly,50,"Asked for:

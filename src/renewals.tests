@@ -97,6 +97,26 @@ test "two renewals whose dates cross move nothing" {
   ]) == "110 110 110"
 }
 
+test "--grace limits both a gap and an overlap" with scenarios {
+  rows = """
+    subscription,Acme,A1,2026-01-01,2026-02-18,monthly,100,,,
+    subscription,Acme,A2,2026-03-01,,monthly,100,,,
+    subscription,Birch,B1,2026-01-01,2026-02-17,monthly,20,,,
+    subscription,Birch,B2,2026-03-01,,monthly,20,,,
+    subscription,Cedar,C1,2026-01-01,2026-03-09,monthly,3000,,,
+    subscription,Cedar,C2,2026-02-28,,monthly,3000,,,
+    subscription,Dune,D1,2026-01-01,2026-03-10,monthly,4,,,
+    subscription,Dune,D2,2026-02-28,,monthly,4,,,
+    """
+  options = "--from 2026-02 --to 2026-03 --grace 10 --csv movements"
+  with_tool(() => {
+    expect run_on(rows, options, today: "2026-04-10") == table_of(:months, [
+      "2026-02,3124.00,0.00,4.00,0.00,-20.00,0.00,3108.00,3,no",
+      "2026-03,3108.00,0.00,0.00,-4.00,0.00,20.00,3124.00,4,yes",
+    ])
+  })
+}
+
 test "a longer grace period keeps a customer who renews late" with scenarios {
   with_tool(() => {
     expect run_command("small.csv --from 2026-02 --to 2026-04 --grace 59").stdout.starts_with("""
@@ -247,6 +267,21 @@ test "a part of a split that's raised by a change took over only its first day's
   ]
   expect revenue_on_days(lines, ["02-28", "03-31", "04-30"], with_replaces)
     == "100.00 160.00 160.00"
+}
+
+test "a part of a split that's raised by a change shows as an early expansion" with scenarios {
+  rows = """
+    subscription,Acme,A1,2026-01-01,,monthly,100,,,
+    subscription,Acme,A2,2026-03-15,,monthly,0,,,A1
+    change,,A2,2026-03-22,,,60,,,
+    subscription,Acme,A3,2026-04-10,,monthly,100,,,A1
+    """
+  with_tool(() => {
+    expect run_on(rows) == table_of(:customers, [
+      "Acme,2026-01,new,0.00,100.00,100.00",
+      "Acme,2026-03,expanded,100.00,60.00,160.00",
+    ])
+  })
 }
 
 test "naming a renewal doesn't lengthen the grace period" {

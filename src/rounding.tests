@@ -133,6 +133,22 @@ test "exported rows add up even if their nearest amounts don't" with scenarios {
   })
 }
 
+test "each row opens with the rounded amount that the one before closed with" with scenarios {
+  rows = """
+    subscription,Acme,A1,2026-01-01,,monthly,100.40,,,
+    subscription,Birch,B1,2026-02-01,,monthly,100.40,,,
+    subscription,Cedar,C1,2026-03-01,,monthly,10.70,,,
+    change,,A1,2026-03-01,,,105,,,
+    """
+  options = "--from 2026-02 --to 2026-03 --round units --csv movements"
+  with_tool(() => {
+    expect run_on(rows, options) == table_of(:months, [
+      "2026-02,100,101,0,0,0,0,201,2,no",
+      "2026-03,201,11,4,0,0,0,216,3,no",
+    ])
+  })
+}
+
 test "the tables of customers and retention keep their cents" with scenarios {
   with_tool(() => {
     expect run_on(small_changes, "--to 2026-04 --round thousands --csv customers")

@@ -1,3 +1,5 @@
+import server/scenarios
+import ./command { run_on, table_of, with_tool }
 import ./reading { refusal }
 import ./samples { day, monthly, with_seats }
 
@@ -10,6 +12,19 @@ test "a subscription is read whatever its columns' order, case and padding" {
   contract = monthly("2026-01-01", "2026-12-31", 49.90)
   expect read_all(text).subscriptions
     == [Subscription { line: 3, id: "A1", customer: "Acme, Inc.", contract }]
+}
+
+test "the command reads a file as a spreadsheet may save it" with scenarios {
+  header = "\u{feff}Price, Kind ,Start,Contract,Customer,Period,Note\r\n"
+  rows = "1e3,Subscription,2026-01-01,A1,\"Acme, Inc.\",Monthly,\"two\r\nlines\"\r\n"
+    + ",,,,,,\r\n"
+    + "12.000,subscription,2026-01-01,B1,=1+1,1,\r\n"
+  with_tool(() => {
+    expect run_on(rows, "--to 2026-01 --csv customers", header: header) == table_of(:customers, [
+      `"'=1+1","2026-01","new","0.00","12.00","12.00"`,
+      `"Acme, Inc.",2026-01,new,0.00,1000.00,1000.00`,
+    ])
+  })
 }
 
 test "a subscription with no end runs forever" {
