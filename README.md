@@ -1,12 +1,21 @@
 # mrr
 
-Turns subscription contracts into a monthly account of new, expanded, reduced, lost and returning
+mrr is a command that tells a software company's board how its monthly recurring revenue changed. It
+reads a CSV file of subscriptions, and prints each month's new, expanded, reduced, lost and returning
 revenue, with retention for each starting group of customers. It also gives quarters and years, net and
 gross retention, and churn.
 
-Build it with `stet build`, which writes tmp/main, and run it on a CSV file:
+Its main calculations are proved, while reading the file and printing the tables are mostly only tested.
+[What's proved and what's tested](#whats-proved-and-whats-tested) says just how far each goes, and
+[Limits](#limits) lists the cases in which a figure can mislead.
 
+## Running it
+From this folder, build the program and run it on the example file:
+
+    stet build
     tmp/main examples/subscriptions.csv --to 2026-06 --today 2026-07-06
+
+It prints this report:
 
 ```text
 Monthly recurring revenue
@@ -34,6 +43,8 @@ Group    Customers    +1    +2    +3    +4    +5  2026-06
 2026-02          2  100%    0%   50%  100%           100%
 ```
 
+These options choose what it shows.
+
 | Option | Meaning |
 |-|-|
 | `--from YYYY-MM` | The first month of movements and rates to show. Every starting group is shown regardless. |
@@ -53,7 +64,7 @@ pipe, as after `| head`, ends it quietly with 141.
 ## The file
 [examples/subscriptions.csv](examples/subscriptions.csv) has every kind of row. Rows and columns can
 be in any order, and columns that you don't use can be left out. Dates are written as 2026-01-31,
-`end` is the last day that's included, and a blank `end` means no end. Amounts are in one currency.
+`end` is the last day that's included, and a blank `end` means no end.
 
 | `kind` | Needs | May have | Meaning |
 |-|-|-|-|
@@ -66,12 +77,9 @@ be in any order, and columns that you don't use can be left out. Dates are writt
 
 Any row may have a `customer` and a `note`.
 
-- `period` is `weekly`, `monthly`, `quarterly`, `semiannual`, `annual`, `yearly` or a number of months,
-  so `30` is 30 months, and not days.
-- `price` is for one seat for one period, and has to come to whole cents. A point is always a decimal
-  point, so `12.000` is read as 12.00, and not as twelve thousand.
-- `discount` is a percentage such as `15%`, or an amount such as `20.00` off each bill. So `0.15` is
-  15 cents.
+- `period` is `weekly`, `monthly`, `quarterly`, `semiannual`, `annual`, `yearly` or a number of months.
+- `price` is for one seat for one period, and has to come to whole cents.
+- `discount` is a percentage such as `15%`, or an amount such as `20.00` off each bill.
 - `replaces` names an earlier contract, which then ends when this one starts, if it hasn't already.
   A contract that's canceled before it starts never began, and ends nothing. To name one is to name
   whatever it was to replace, going back through any number that never began. If none began, nothing
@@ -94,31 +102,19 @@ Any row may have a `customer` and a `note`.
 - A customer is **new** in the first month that they pay, **lost** when they no longer have a
   contract, and **returning** if they pay again after that. Any other change is **expanded** or
   **reduced**, including a pause.
+- A loss is booked at the first month end without a contract, and not when notice is given or when the
+  grace period runs out.
 - A contract renews another of the customer's if it starts later, ends later, and the gap or the
-  overlap between them is within the grace period. In a gap the smaller of the two counts, and in an
-  overlap the larger, so only a difference in value is a movement.
+  overlap between them is within the grace period. A customer who renews isn't lost in between.
+- In a gap, the smaller of the old contract's last day's value and the new one's first day's counts. In
+  an overlap, whichever is larger on the day counts. So only a difference in value is a movement.
+- `replaces` says which contract a renewal is for. Without it, the closest in date goes first, and takes
+  as much of the old value as it can. Use it whenever several could be meant, and for an upgrade in the
+  middle of a term. If one part of a split names the old contract, the others have to as well.
 - A `discount` or `pause` row whose dates include no month's last day is checked, but changes no figure.
   It's the row's own dates that decide, even where they run past its contract's.
-- A gap goes by the old contract's value on its last day and the new one's on its first. Any other
-  `discount` or `pause` row, a `change`, and the discount on a subscription's own row all count on those
-  days, so they can move a month that they aren't in force at the end of. If 100 ends on 20 March, and is
-  renewed from 10 April with 25% off until 30 April, March closes at 75. If the first week is made free
-  by a price of 0 and a `change`, March closes at 0.
-- Such a `change` can raise a month too. If 100 is split into 60 from 15 March and 100 from 10 April,
-  and the 60 starts at a price of 0, all of the old 100 waits for the second part, and March closes
-  at 160. So write a few free days as a `discount` row.
-- A contract that spans no month end isn't seen by itself, but counts in a gap if it renews another or is
-  renewed. One week at 100 a week is shown as nothing, but one such week in every month is 433.33 a month.
-- If several could renew a contract, the closest in date goes first, and takes as much of its value
-  as it can. That's a guess, and a wrong one adds or hides a reduction and an expansion. Use
-  `replaces` to settle it, and for an upgrade in the middle of a term. If one part of a split names
-  the old contract, the others have to as well.
-- `replaces` only settles a renewal that starts within the grace period. With a later one, each of the
-  two contracts can still be guessed to pair with another of the customer's, which can hide revenue.
 - A month is marked **provisional** for one grace period after its last day. Until then, a renewal
-  that has yet to start could keep a customer whom that month shows as lost. An earlier month's amounts
-  can still change when a renewal displaces a guessed one, such as an add-on that started just before
-  a contract's end. `--csv customers` and `--csv retention` don't have the mark.
+  that has yet to start could keep a customer whom that month shows as lost.
 
 ## Quarters and years
 - Quarters end in the month of `--year-end`, and in every third month from it.
@@ -171,11 +167,82 @@ Month        Base     Net   Gross  Churn  Customers  Customer churn
 - Percentages come from the exact amounts. A base that's shown as `0` still has its rates, if anybody
   paid something then.
 
+## Limits
+### Slips in the file that aren't caught
+- All amounts are taken to be in one currency.
+- A point is always a decimal point, so `12.000` is read as 12.00, and not as twelve thousand.
+- A `period` of `30` is 30 months, and not days. A `discount` of `0.15` is 15 cents, and not 15%.
+- A `discount` row that's written twice counts twice.
+- A wrong year in a cancellation is only caught if it puts `end` before `start`, or makes the row too
+  late. Too early a year can take the contract out of every month.
+- A change, discount or pause that only comes after a cancellation or a replacement is accepted, and
+  does nothing.
+- A fee's `contract` and `customer` aren't checked against the subscriptions.
+- Customers' names match whatever their case, even if they're codes that differ in nothing else. Names
+  that look alike are different customers if the spaces or apostrophes inside them differ.
+- Two stray quotes are only sure to be caught if the rows that they swallow have all their cells and a
+  known kind.
+
+### Renewals that are guessed
+Dates alone can't always tell a renewal from an add-on, when several of a customer's contracts end or
+start close together. A wrong guess adds or hides a reduction and an expansion, and the report doesn't
+list its guesses. Use `replaces` to settle it.
+
+- An add-on just before a contract's end passes for its renewal, until a closer one comes. That can
+  change the amounts of a month that's no longer provisional.
+- A short add-on in a renewal's gap passes for the renewal, so the month shows a large reduction.
+- A cheaper month between two contracts is hidden if it overlaps one of them, or if several
+  subscriptions get cheaper at once and one seems to skip the month.
+- An early renewal that's canceled or replaced by the old contract's end counts as an add-on.
+- Short contracts that overlap can count twice, as monthly ones do that are each renewed 12 days early.
+- A named upgrade's extra value is taken to renew any other contract that ends near it, which can hide
+  a reduction and an expansion.
+- A contract that a renewal had no room for on its first day counts beside it until it ends, even if
+  the renewal grows.
+- `replaces` only settles a renewal that starts within the grace period. With a later one, each of the
+  two contracts can still be guessed to pair with another of the customer's, which can hide revenue.
+
+### Gaps and short contracts
+- A gap goes by just two days: the old contract's last and the new one's first. A `change`, the discount
+  on a subscription's own row, and a `discount` or `pause` row that covers some month's last day all count
+  on those days, so they can move a month that they aren't in force at the end of. If 100 ends on
+  20 March, and is renewed from 10 April with 25% off until 30 April, March closes at 75. If the first
+  week is made free by a price of 0 and a `change`, March closes at 0.
+- Such a `change` can raise a month too. If 100 is split into 60 from 15 March and 100 from 10 April,
+  and the 60 starts at a price of 0, all of the old 100 waits for the second part, and March closes
+  at 160. So write a few free days as a `discount` row.
+- A contract that spans no month end isn't seen by itself, but counts in a gap if it renews another or is
+  renewed. One week at 100 a week is shown as nothing, but one such week in every month is 433.33 a month.
+
+### The tables
+- `--csv customers` and `--csv retention` don't have the provisional mark.
+- A customer who pays nothing in the earlier month is outside the base, so if they leave during a
+  pause that covers that month, the row's churn doesn't count them.
+- Since each rate is rounded by itself, gross retention and churn can add up to 100.1%.
+- With `--round`, each row is rounded from its own exact amounts, so a quarter's movement needn't be the
+  sum of its rounded months'. A starting group's revenue can be one away from its month's `New`.
+
+### Size and speed
+- A file whose amounts are too large to add up is refused.
+- A file of 1.3 million rows, for 250,000 customers over ten years, takes about 4 seconds for a CSV table
+  or 6 for the report, and 1.2 GB.
+- Each customer is followed from their own first contract, so a very early start costs time only for
+  that customer. It's noticed if they have thousands of contracts: a start in the year 226 adds
+  0.2 seconds beside 1,000 of them, and 45 seconds beside 100,000.
+
 ## What's proved and what's tested
-The proofs are mostly about the calculations. Reading the file and the options, telling which rows
-belong to one customer, and putting the figures into the tables are only tested, apart from what's under
-"Proved of the file". The proofs assume that no amount overflows. A file whose amounts are too large to
-add up is refused, which is only tested too.
+The main calculations are proved: what a contract is worth, when a customer is new, lost or returning,
+and the rates. It's proved that the movements add up from opening to closing revenue, to the cent and
+when they're rounded, that nobody is lost in a gap that's within the grace period, and that a row that's
+read as a fee adds nothing.
+
+Reading the file and the options, telling which rows belong to one customer, choosing between rival
+renewals, and putting the figures into the tables are only tested, apart from what's under "Proved of the
+file". The main tests compare the command's output for generated files with a simple model's. The proofs
+assume that no amount overflows, and the check that refuses such a file is only tested too.
+
+`stet prove` checks the proofs, and `stet test --scripts` runs the tests. The rest of this section gives
+each in full.
 
 **Proved of a contract and its renewals**
 
@@ -212,7 +279,7 @@ add up is refused, which is only tested too.
   up to the closing revenue.
 - A month is provisional until the grace period after its last day is over. After that, adding
   contracts that start today or later doesn't change who had left by its end, if the other contracts
-  keep their dates. Its amounts can still change, as explained above.
+  keep their dates. That says nothing of its amounts.
 
 **Proved of quarters, years and rates**
 
@@ -253,31 +320,25 @@ add up is refused, which is only tested too.
 
 **Only tested**
 
-- Reading the rows, putting each with its contract and customer, ending a contract by `cancel`, and
-  passing on the terms and the named renewals to be counted. Choosing the months, including how far back
-  the first quarter or year goes, and which month's rates go with each row. A group's count of
-  customers, the groups' percentages and the printing. For these, generated files with every kind of row
-  are compared with a simple model, in the report and in all four CSV tables.
-- That the tables show the rounded amounts that the proofs are about, which movements are rounded the
-  other way, and that `--round` changes no percentage and no count. These are compared with the model too.
-- That the whole report is the same whether a contract names one that never began or the one that it
-  was to replace, and that only one of a run of replacements counts on any day.
-- Which contract renews which when there are rivals, and what they then count for. The model follows
-  the same rules for that as the code, so it would catch a slip, but not a bad rule. Apart from the
+- Generated files with every kind of row are compared with a simple model, in the report and in all four
+  CSV tables. That's the check on reading the rows, putting each with its contract and customer, ending a
+  contract by `cancel`, and passing on the terms and the named renewals to be counted. It also covers
+  choosing the months, how far back the first quarter or year goes, which month's rates go with each row,
+  a group's count of customers, the groups' percentages and the printing.
+- The model also checks that the tables show the rounded amounts that the proofs are about, which
+  movements are rounded the other way, and that `--round` changes no percentage and no count.
+- The whole report is the same whether a contract names one that never began or the one that it was to
+  replace, and only one of a run of replacements counts on any day.
+- When there are rivals, the model checks which contract renews which, and what they then count for. It
+  follows the same rules for that as the code, so it would catch a slip, but not a bad rule. Apart from the
   model, generated files check that a renewal stands in for no more than it's worth, that the larger
   side of a merge or a split counts, and that subscriptions don't affect each other if their renewals
   are named and within the grace period.
-- That a longer run of renewals within the grace period, at the same value, moves nothing, if each uses
-  `replaces` or each contract lasts over three grace periods. Otherwise it can move: monthly contracts
-  that are each renewed 12 days early, without `replaces`, can count twice.
-- Which other rows are refused, and that the error names the right line. Each kind of bad row is put
-  at random places in generated files, and so are stray quotes and notes of several lines.
-- That the provisional mark is printed on the right months, and that a new contract with no rival
-  changes no other month.
+- A longer run of renewals within the grace period, at the same value, moves nothing, if each uses
+  `replaces` or each contract lasts over three grace periods.
+- The other bad rows are refused, and the error names the right line. Each kind of bad row is put at
+  random places in generated files, and so are stray quotes and notes of several lines.
+- The provisional mark is printed on the right months, and a new contract with no rival changes no other
+  month.
 
 Every run checks that a contract replaces at most one other, and starts after it.
-
-A file of 1.3 million rows, for 250,000 customers over ten years, takes about 4 seconds for a CSV table or
-6 for the report, and 1.2 GB. Each customer is followed from their own first contract, so a very early
-start costs time only for that customer. It's noticed if they have thousands of contracts: a start in
-the year 226 adds 0.2 seconds beside 1,000 of them, and 45 seconds beside 100,000.

@@ -199,7 +199,7 @@ test "a change in March to one of two merged contracts doesn't move February" {
   expect revenue_on_days(lines, ["01-31", "02-28", "03-31"]) == "100.00 100.00 100.00"
 }
 
-// NOTES.md lists this among the limits of the guess.
+// README.md lists this among the limits of the guess.
 test "a renewal takes over no contract that it had no room for on its first day" {
   lines = [
     "subscription,Acme,A1,2026-01-01,2026-03-05,monthly,60,",
@@ -292,7 +292,7 @@ test "naming a renewal doesn't lengthen the grace period" {
   expect revenue_on_days(lines, ["02-28"], with_replaces) == "0.00"
 }
 
-// NOTES.md lists these limits of the guess. A2 is given without its link to A1, and then with it.
+// README.md lists these limits of the guess. A2 is given without its link to A1, and then with it.
 test "`replaces` settles a renewal that dates alone leave in doubt" {
   (others, renewal, guessed, named) = each(
     (
