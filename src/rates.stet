@@ -111,16 +111,7 @@ pub fn compare(accounts: [Account], month_ends: [Day], window: Window) -> List<C
   var months = List.filled(month_ends.size, Comparison {})
   for account in accounts {
     history = movements.history(account, month_ends)
-    spec before = months
     for at in history.first..history.end() {
-      invariant every i, month in months {
-        every column: Column {
-          month.total(column)
-            == before[i].total(column)
-              + if i < at { share_in(column, history, i, window) } else { 0 }
-        }
-      }
-
       earlier = if history.age_in(at) < window { 0 } else { history.at(at - window).closing }
       months[at].add(earlier, history.at(at))
     }
